@@ -1,0 +1,121 @@
+// The gear train: how fast each of its parts shakes, for each turn of the motor.
+import ./fraction { Fraction }
+
+pub type Teeth = Int where it >= 1
+pub type WheelKind = gear | sprocket
+
+// `shaft` is a position in the train's `shafts`.
+pub data Wheel { name: Text, kind: WheelKind, shaft: Size, teeth: Teeth }
+
+// Two gears that mesh, or two sprockets on one chain. It doesn't matter which drives which.
+pub data Link { first: Wheel, second: Wheel }
+
+// `motor` is the position of the motor's own shaft.
+pub data Train { shafts: List<Text>, motor: Size, wheels: List<Wheel>, links: List<Link> }
+
+pub type Error = undriven(shaft: Text) | locked(first: Text, second: Text)
+
+pub Error is Shown {
+  fn text(self) -> Text {
+    match self {
+      :undriven(shaft) => "no mesh or chain connects the shaft \"{shaft}\" to the motor"
+      :locked(first, second) =>
+        "the train is locked: \"{first}\" and \"{second}\" are in a loop " + "whose ratios disagree"
+    }
+  }
+}
+
+// How often a wheel's teeth strike, given how often each shaft turns.
+fn Wheel.strikes(self, turns: [Fraction]) -> Fraction { turns[@shaft].times(Fraction(@teeth)) }
+
+// Returns how often each shaft turns, for each turn of the motor.
+pub fn Train.turns(self) -> List<Fraction> {
+  claim if succeeds { result.size == @shafts.size }
+  claim if succeeds {
+    @motor < result.size and result[@motor].top() == result[@motor].bottom()
+  }
+
+  claim if succeeds {
+    every link in @links { passes_equal_teeth(link, result) }
+  }
+
+  var turns = List<Fraction>()
+  for shaft, found in @spread_from_motor() {
+    turns.push(found else fail Error.undriven(@shafts[shaft]))
+  }
+
+  // Spreading follows only one path to each shaft, so a link that closes a loop may disagree.
+  for at, link in @links {
+    invariant every done in @links[..at] { passes_equal_teeth(done, turns) }
+
+    if not link.agrees_with(turns) { fail Error.locked(link.first.name, link.second.name) }
+  }
+
+  turns
+}
+
+fn Link.agrees_with(self, turns: [Fraction]) -> Bool {
+  claim result == passes_equal_teeth(self, turns)
+
+  @first.strikes(turns).equals(@second.strikes(turns))
+}
+
+spec fn passes_equal_teeth(link: Link, turns: [Fraction]) -> Bool {
+  first = turns.get(link.first.shaft) else return false
+  second = turns.get(link.second.shaft) else return false
+  first.top() * link.first.teeth * second.bottom()
+    == second.top() * link.second.teeth * first.bottom()
+}
+
+// Follows the links outward from the motor. A shaft that they don't reach is left as none.
+fn Train.spread_from_motor(self) -> List<Fraction?> {
+  claim result.size == @shafts.size
+  claim @motor < result.size and result[@motor] is some(one) and one.top() == one.bottom()
+
+  var links_from = List.filled(@shafts.size, List<Link>())
+  for link in @links {
+    links_from[link.first.shaft].push(link)
+    links_from[link.second.shaft].push(Link { first: link.second, second: link.first })
+  }
+
+  var turns: List<Fraction?> = List.filled(@shafts.size, none)
+  turns[@motor] = Fraction(1)
+  var waiting: List<(Size, Fraction)> = [(@motor, Fraction(1))]
+  while waiting.pop() is some((shaft, driver)) {
+    for Link { first, second } in links_from[shaft] {
+      if turns[second.shaft] is not none { continue }
+      driven = driver.times(Fraction(first.teeth, second.teeth)).lowest_terms()
+      turns[second.shaft] = driven
+      waiting.push((second.shaft, driven))
+    }
+  }
+
+  turns
+}
+
+// All the parts that shake at one rate, such as two gears that mesh. `order` is how often they
+// shake for each turn of the motor.
+pub data Ray { order: Fraction, parts: List<Part> }
+
+pub data Part { name: Text, teeth: Teeth? }  // A shaft has no teeth.
+
+// The ray's frequency in Hz, at a motor speed in rpm.
+pub fn Ray.hertz_at(self, speed: Fraction) -> Fraction { @order.times(speed).over(Fraction(60)) }
+
+// Returns one ray for each different rate, with the slowest first.
+pub fn Train.rays(self) -> List<Ray> {
+  turns = @turns()
+  var parts_by_order = Map<Fraction, List<Part>>()
+  for shaft, name in @shafts {
+    parts_by_order.get_or_insert(turns[shaft].lowest_terms(), []).push(Part { name, teeth: none })
+  }
+
+  for wheel in @wheels {
+    order = wheel.strikes(turns).lowest_terms()
+    parts_by_order.get_or_insert(order, []).push(Part { name: wheel.name, teeth: wheel.teeth })
+  }
+
+  var rays = parts_by_order.map((order, parts) => Ray { order, parts })
+  rays.sort_with((a, b) => a.order.is_below(b.order))
+  rays
+}
