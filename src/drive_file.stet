@@ -1,0 +1,158 @@
+// Reads the text that describes a drive. README.md gives the format.
+import scan
+import unicode
+import ./train { Link, Teeth, Train, Wheel, WheelKind }
+
+pub data Drive { title: Text, train: Train }
+
+// `line` is none for something that's missing from the whole file.
+pub data Error { line: Int?, message: Text }
+
+pub Error is Shown {
+  fn text(self) -> Text {
+    if @line is some(line) { "line {line}: {@message}" } else { @message }
+  }
+}
+
+// What's wrong with the line that's being read.
+type Mistake { message: Text }
+
+table Keyword | form: Str {
+  title       | "title \"TEXT\""
+  motor       | "motor NAME"
+  shaft       | "shaft NAME"
+  gear        | "gear NAME 20 teeth"
+  sprocket    | "sprocket NAME 20 teeth"
+  mesh        | "mesh GEAR GEAR"
+  chain       | "chain SPROCKET SPROCKET ..."
+}
+
+// What the lines so far have said.
+type Draft {
+  title: Text? = none,
+  motor: Size? = none,
+  shafts: List<Text> = [],
+  wheels: Map<Text, Wheel> = Map(),
+  links: List<Link> = [],
+  name_keys: Set<Text> = Set(),
+}
+
+pub fn parse(text: Str) -> Drive {
+  var draft = Draft {}
+  for index, line in text.trim_prefix("\u{feff}").lines() {
+    draft.read_line(line) catch mistake { fail Error { line: index + 1, message: mistake.message } }
+  }
+
+  motor = draft.motor else fail missing(:motor)
+  Drive {
+    title: draft.title else "Drive resonance speed map",
+    train: Train { shafts: draft.shafts, motor, wheels: draft.wheels.values(), links: draft.links },
+  }
+}
+
+fn missing(keyword: Keyword) -> Error {
+  Error { line: none, message: "there's no {keyword.name} line, as in: {keyword.form}" }
+}
+
+fn Draft.read_line(edit self, line: Str) {
+  words = split_words(line)
+  first = words.first() else return
+  keyword = Keyword.from_name(first) else {
+    known = Keyword.all.map(each => each.name).join(", ")
+    fail Mistake { message: "\"{first}\" isn't one of {known}" }
+  }
+
+  match (keyword, words[1..]) {
+    (:title, [title]) => set_once(edit @title, Text(title), keyword)
+    (:motor, [name]) => {
+      set_once(edit @motor, @shafts.size, keyword)
+      @add_shaft(name)
+    }
+    (:shaft, [name]) => @add_shaft(name)
+    (:gear, [name, teeth, "teeth" | "tooth"]) => @add_wheel(:gear, name, teeth)
+    (:sprocket, [name, teeth, "teeth" | "tooth"]) => @add_wheel(:sprocket, name, teeth)
+    (:mesh, [_, _]) => @link(:gear, words[1..])
+    (:chain, [_, _, ..]) => @link(:sprocket, words[1..])
+    else => fail Mistake { message: "expected {keyword.form}" }
+  }
+}
+
+const word_ends = ascii_set(" \t#\"")
+const blanks = ascii_set(" \t")
+
+// Splits a line at its blanks, apart from those in quotes, and drops a comment.
+fn split_words(line: Str) -> List<Str> {
+  var scanner = scan.new(line), words = List<Str>()
+  loop {
+    scanner.skip_while(blanks)
+    if scanner.is_at_end() or scanner.eat("#") { return words }
+    is_quoted = scanner.eat("\"")
+    word = if is_quoted { scanner.eat_until('"') } else { scanner.eat_until_one_of(word_ends) }
+    if is_quoted and not scanner.eat("\"") { fail Mistake { message: "a quote isn't closed" } }
+    if word.chars.any(is_unprintable) {
+      fail Mistake { message: "there's a character that can't be printed" }
+    }
+
+    words.push(word)
+  }
+}
+
+// Names go to the terminal, and into XML, which can't hold U+FFFE or U+FFFF.
+fn is_unprintable(c: Char) -> Bool {
+  c < ' ' or c.is_unsafe_to_print() or c is '\u{fffe}' | '\u{ffff}'
+}
+
+fn set_once<T>(edit setting: T?, take value: T, keyword: Keyword) {
+  if setting is not none {
+    fail Mistake { message: "there's already a {keyword.name} line" }
+  }
+
+  setting = some(value)
+}
+
+// A band names its causes, so no two names may look alike.
+fn Draft.reserve_name(edit self, name: Str) {
+  if unicode.trim(name).is_empty() { fail Mistake { message: "a name can't be blank" } }
+  key = unicode.name_key(name)
+  if @name_keys.has(key) {
+    fail Mistake { message: "the name \"{name}\" is already taken" }
+  }
+
+  @name_keys.add(key)
+}
+
+fn Draft.add_shaft(edit self, name: Str) {
+  @reserve_name(name)
+  @shafts.push(name)
+}
+
+fn Draft.add_wheel(edit self, kind: WheelKind, name: Str, count: Str) {
+  shaft = Size.of(@shafts.size - 1)
+    else fail Mistake { message: "a {kind.name} has to follow the shaft that carries it" }
+  teeth = read_teeth(count)
+    else fail Mistake { message: "\"{count}\" isn't a tooth count, such as 20" }
+  @reserve_name(name)
+  @wheels[name] = Wheel { name, kind, shaft, teeth }
+}
+
+fn read_teeth(word: Str) -> Teeth? { Teeth.of(try word.to_int()) }
+
+// Links each of these wheels to the one before it.
+fn Draft.link(edit self, kind: WheelKind, names: [Str]) {
+  var previous: Wheel? = none, shafts = Set<Size>()
+  for name in names {
+    wheel = @wheels.get(name)
+      else fail Mistake { message: "no {kind.name} above this line is called \"{name}\"" }
+    if wheel.kind != kind {
+      fail Mistake { message: "\"{name}\" is a {wheel.kind.name}, not a {kind.name}" }
+    }
+
+    if shafts.has(wheel.shaft) {
+      fail Mistake { message: "\"{name}\" can't be linked to a {kind.name} on its own shaft" }
+    }
+
+    shafts.add(wheel.shaft)
+    if previous is some(first) { @links.push(Link { first, second: wheel }) }
+    previous = wheel
+  }
+}
