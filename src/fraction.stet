@@ -139,3 +139,11 @@ pub fn Fraction.to_fixed(self, places: Size) -> Text {
   point = digits.size - places
   if places == 0 { digits } else { "{digits[..point]}.{digits[point..]}" }
 }
+
+pub spec fn Fraction.at_most(self, other: Fraction) -> Bool {
+  @top() * other.bottom() <= other.top() * @bottom()
+}
+
+pub proof fn order_is_transitive(a: Fraction, b: Fraction, c: Fraction) {
+  claim if a.at_most(b) and b.at_most(c) { a.at_most(c) }
+}
