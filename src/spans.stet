@@ -39,6 +39,15 @@ pub data Line { slope: Fraction, intercept: Fraction }
 
 pub fn Line.at(self, speed: Fraction) -> Fraction { @slope.times(speed).plus(@intercept) }
 
+pub fn Line.times(self, factor: Fraction) -> Line {
+  claim every x: Fraction {
+    result.top_at(x) == @top_at(x) * factor.top() * factor.bottom()
+      and result.bottom_at(x) == @bottom_at(x) * factor.bottom() * factor.bottom()
+  }
+
+  Line { slope: @slope.times(factor), intercept: @intercept.times(factor) }
+}
+
 // The line's value at a speed, as a numerator and a denominator.
 pub spec fn Line.top_at(self, x: Fraction) -> Int {
   @slope.top() * x.top() * @intercept.bottom() + @intercept.top() * @slope.bottom() * x.bottom()
