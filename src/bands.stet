@@ -1,0 +1,113 @@
+// Merges risky speeds into bands, and finds the clear windows between them.
+//
+// Speeds here are whole tenths of an rpm, which is how they're printed. So what holds for these
+// numbers also holds for the ones that the user reads.
+pub type Tenths = Size
+
+// The speeds from `low` to `high`, with both ends.
+pub data Range { low: Tenths, high: Tenths } where low <= high
+
+pub spec fn Range.has(self, speed: Int) -> Bool { @low <= speed <= @high }
+
+// The speeds that are risky because of one ray and one mode, which are given by their positions.
+pub data Hazard { range: Range, ray: Size, mode: Size }
+
+pub type Band { pub readonly range: Range, pub readonly hazards: List<Hazard> }
+  // A band shades the speeds of its hazards, and no others.
+  claim every hazard in @hazards {
+    @range.low <= hazard.range.low and hazard.range.high <= @range.high
+  }
+  claim every speed in @range.low..=@range.high {
+    any hazard in @hazards { hazard.range.has(speed) }
+  }
+
+fn Band.new(hazard: Hazard) -> Band { Band { range: hazard.range, hazards: [hazard] } }
+
+fn Band.absorb(edit self, hazard: Hazard) {
+  require @range.low <= hazard.range.low <= @range.high + 1
+  claim @hazards == old @hazards + [hazard] and @range.low == old @range.low
+
+  @range.high = max(@range.high, hazard.range.high)
+  @hazards.push(hazard)
+}
+
+// Says that the bands are in order, with a clear speed between each and the next.
+pub spec fn are_apart(bands: [Band]) -> Bool {
+  every j in 0..bands.size {
+    every i in 0..j { bands[i].range.high + 1 < bands[j].range.low }
+  }
+}
+
+pub fn merge(hazards: [Hazard]) -> List<Band> {
+  claim are_apart(result)
+  claim every hazard in hazards {
+    any band in result { band.hazards.has(hazard) }
+  }
+
+  claim every band in result {
+    every hazard in band.hazards { hazards.has(hazard) }
+  }
+
+  sorted = hazards.sorted_by(hazard => hazard.range.low)
+  var bands = List<Band>()
+  for at, hazard in sorted {
+    invariant are_apart(bands)
+    invariant every done in sorted[..at] {
+      any band in bands { band.hazards.has(done) }
+    }
+
+    invariant every band in bands {
+      every held in band.hazards { hazards.has(held) }
+    }
+
+    invariant every band in bands {
+      every later in sorted[at..] { band.range.low <= later.range.low }
+    }
+
+    if bands.last() is some(last) and hazard.range.low <= last.range.high + 1 {
+      bands[bands.size - 1].absorb(hazard)
+    } else {
+      bands.push(Band(hazard))
+    }
+  }
+
+  bands
+}
+
+// Returns the stretches of `whole` that no band shades.
+pub fn clear_windows(bands: [Band], whole: Range) -> List<Range> {
+  proved require are_apart(bands)
+  claim every speed: Int {
+    (any window in result { window.has(speed) })
+      == (whole.has(speed) and not any band in bands { band.range.has(speed) })
+  }
+
+  var windows = List<Range>(), low = Int(whole.low)
+  for at, band in bands {
+    invariant low == if at == 0 { whole.low } else { max(whole.low, bands[at - 1].range.high + 1) }
+    invariant every speed: Int {
+      (any window in windows { window.has(speed) })
+        == (whole.has(speed) and speed < low and not any each in bands { each.range.has(speed) })
+    }
+
+    high = min(band.range.low - 1, whole.high)
+    if low <= high { windows.push(Range { low, high }) }
+    low = max(low, band.range.high + 1)
+  }
+
+  if low <= whole.high { windows.push(Range { low, high: whole.high }) }
+  windows
+}
+
+// Returns the speed to recommend in a clear window: its middle, as a whole rpm if there's room.
+pub fn Range.best_speed(self) -> Tenths {
+  claim @has(result)
+
+  middle = (@low + @high) / 2
+  whole_rpm = (middle + 5) / 10 * 10
+  if @low < whole_rpm < @high { whole_rpm } else { middle }
+}
+
+pub fn rpm_text(speed: Tenths) -> Text { "{speed / 10}.{speed % 10}" }
+
+pub fn Range.rpm_text(self) -> Text { "{rpm_text(@low)} to {rpm_text(@high)}" }

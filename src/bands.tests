@@ -1,0 +1,34 @@
+// Each hazard has a ray of its own, numbered by its place in the list.
+fn bands_of(ranges: [(Tenths, Tenths)]) -> List<Band> {
+  merge(List.filled_by(ranges.size, ray => {
+    Hazard { range: Range { low: ranges[ray].0, high: ranges[ray].1 }, ray, mode: 0 }
+  }))
+}
+
+fn described(bands: [Band]) -> List<Text> {
+  bands.map(band => "{band.range.rpm_text()}: {band.hazards.map(hazard => hazard.ray)}")
+}
+
+test "a band keeps the causes of all the bands that merged into it" {
+  bands = bands_of([(90, 95), (30, 60), (10, 35), (12, 14), (55, 70)])
+  expect described(bands) == ["1.0 to 7.0: [2, 3, 1, 4]", "9.0 to 9.5: [0]"]
+}
+
+test "bands merge unless a speed lies between them" {
+  expect described(bands_of([(10, 20), (21, 30)])) == ["1.0 to 3.0: [0, 1]"]
+  expect bands_of([(10, 20), (22, 30)]).size == 2
+}
+
+test "the windows are what the bands leave" {
+  whole = Range { low: 10, high: 50 }
+  expect clear_windows(bands_of([]), whole) == [whole]
+  expect clear_windows(bands_of([(10, 50)]), whole) == []
+  expect clear_windows(bands_of([(10, 20), (22, 30)]), whole).map(window => window.rpm_text())
+    == ["2.1 to 2.1", "3.1 to 5.0"]
+}
+
+test "the best speed is a whole rpm, unless that's at or past the window's edge" {
+  expect Range { low: 6000, high: 7013 }.best_speed() == 6510
+  expect Range { low: 6000, high: 6006 }.best_speed() == 6003
+  expect Range { low: 6001, high: 6001 }.best_speed() == 6001
+}
