@@ -1,9 +1,14 @@
 // Reads the text that describes a drive. README.md gives the format.
+import decimal
 import scan
 import unicode
+import ./bands { Range, Tenths }
+import ./fraction { Fraction }
+import ./margin { Margin }
+import ./modes { Measurement, Mode }
 import ./train { Link, Teeth, Train, Wheel, WheelKind }
 
-pub data Drive { title: Text, train: Train }
+pub data Drive { title: Text, speeds: Range, margin: Margin, train: Train, modes: List<Mode> }
 
 // `line` is none for something that's missing from the whole file.
 pub data Error { line: Int?, message: Text }
@@ -19,23 +24,33 @@ type Mistake { message: Text }
 
 table Keyword | form: Str {
   title       | "title \"TEXT\""
+  speeds      | "speeds 300 to 1500 rpm"
+  margin      | "margin 5%"
   motor       | "motor NAME"
   shaft       | "shaft NAME"
   gear        | "gear NAME 20 teeth"
   sprocket    | "sprocket NAME 20 teeth"
   mesh        | "mesh GEAR GEAR"
   chain       | "chain SPROCKET SPROCKET ..."
+  mode        | "mode NAME"
+  at          | "at 900 rpm 12.5 Hz"
 }
 
 // What the lines so far have said.
 type Draft {
   title: Text? = none,
+  speeds: Range? = none,
+  margin: Margin? = none,
   motor: Size? = none,
   shafts: List<Text> = [],
   wheels: Map<Text, Wheel> = Map(),
   links: List<Link> = [],
+  modes: List<DraftMode> = [],
   name_keys: Set<Text> = Set(),
 }
+
+// Its speeds are in their lowest terms, so that 900 and 900.0 are the same key.
+type DraftMode { name: Text, hertz_by_speed: Map<Fraction, Fraction> = Map() }
 
 pub fn parse(text: Str) -> Drive {
   var draft = Draft {}
@@ -44,8 +59,12 @@ pub fn parse(text: Str) -> Drive {
   }
 
   motor = draft.motor else fail missing(:motor)
+  if draft.modes.is_empty() { fail missing(:mode) }
   Drive {
     title: draft.title else "Drive resonance speed map",
+    speeds: draft.speeds else fail missing(:speeds),
+    margin: draft.margin else fail missing(:margin),
+    modes: draft.modes.map(mode => mode.finish()),
     train: Train { shafts: draft.shafts, motor, wheels: draft.wheels.values(), links: draft.links },
   }
 }
@@ -64,6 +83,8 @@ fn Draft.read_line(edit self, line: Str) {
 
   match (keyword, words[1..]) {
     (:title, [title]) => set_once(edit @title, Text(title), keyword)
+    (:speeds, [low, "to", high, "rpm"]) => set_once(edit @speeds, read_range(low, high), keyword)
+    (:margin, [percent]) => set_once(edit @margin, read_margin(percent), keyword)
     (:motor, [name]) => {
       set_once(edit @motor, @shafts.size, keyword)
       @add_shaft(name)
@@ -73,6 +94,8 @@ fn Draft.read_line(edit self, line: Str) {
     (:sprocket, [name, teeth, "teeth" | "tooth"]) => @add_wheel(:sprocket, name, teeth)
     (:mesh, [_, _]) => @link(:gear, words[1..])
     (:chain, [_, _, ..]) => @link(:sprocket, words[1..])
+    (:mode, [name]) => @add_mode(name)
+    (:at, [speed, "rpm", hertz, "Hz" | "hz"]) => @add_measurement(speed, hertz)
     else => fail Mistake { message: "expected {keyword.form}" }
   }
 }
@@ -155,4 +178,57 @@ fn Draft.link(edit self, kind: WheelKind, names: [Str]) {
     if previous is some(first) { @links.push(Link { first, second: wheel }) }
     previous = wheel
   }
+}
+
+fn read_range(low_word: Str, high_word: Str) -> Range {
+  low = read_tenths(low_word)
+  high = read_tenths(high_word)
+  if low >= high {
+    fail Mistake { message: "the first speed has to be below the second" }
+  }
+
+  Range { low, high }
+}
+
+fn read_tenths(word: Str) -> Tenths {
+  if decimal.read(word, 1) is some(number) and Tenths.of(number) is some(tenths) { return tenths }
+  fail Mistake { message: "\"{word}\" isn't a speed to a tenth of an rpm, such as 1450.5" }
+}
+
+fn read_margin(word: Str) -> Margin {
+  Margin.read(word) else fail Mistake { message: "the margin {Margin.misfit}" }
+}
+
+fn read_number(word: Str) -> Fraction {
+  Fraction.parse(word) else fail Mistake { message: "\"{word}\" isn't a number, such as 12.5" }
+}
+
+fn Draft.add_mode(edit self, name: Str) {
+  @reserve_name(name)
+  @modes.push(DraftMode { name })
+}
+
+fn Draft.add_measurement(edit self, speed_word: Str, hertz_word: Str) {
+  edit mode = @modes.last() else fail Mistake { message: "a measurement has to follow its mode" }
+  speed = read_number(speed_word).lowest_terms()
+  hertz = read_number(hertz_word)
+  if not hertz.is_positive() {
+    fail Mistake { message: "a natural frequency has to be above 0" }
+  }
+
+  if mode.hertz_by_speed.has(speed) {
+    fail Mistake { message: "\"{mode.name}\" was already measured at {speed_word} rpm" }
+  }
+
+  mode.hertz_by_speed[speed] = hertz
+}
+
+fn DraftMode.finish(self) -> Mode {
+  var measurements = @hertz_by_speed.map((speed, hertz) => Measurement { speed, hertz })
+  measurements.sort_with((a, b) => a.speed.is_below(b.speed))
+  if measurements.is_empty() {
+    fail Error { line: none, message: "the mode \"{@name}\" has no measurements" }
+  }
+
+  Mode { name: @name, measurements }
 }

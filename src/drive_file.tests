@@ -1,4 +1,8 @@
 const two_shafts = "motor m\ngear a 20 teeth\nsprocket p 9 teeth\nshaft s\ngear b 50 teeth\n"
+const settings = "\nspeeds 100 to 200 rpm\nmargin 5%\n"
+const one_mode = "\nmode hum\nat 100 rpm 9 Hz\n"
+
+fn parse_train(text: Str) -> Drive { parse(text + settings + one_mode) }
 
 fn complaint(text: Str) -> Text {
   _ = parse(text) catch e { return "{e}" }
@@ -6,7 +10,7 @@ fn complaint(text: Str) -> Text {
 }
 
 test "a wheel is on the shaft above it, and the motor needn't come first" {
-  train = parse("shaft s\ngear b 50 teeth\nmotor m\ngear a 1 tooth\nmesh a b").train
+  train = parse_train("shaft s\ngear b 50 teeth\nmotor m\ngear a 1 tooth\nmesh a b").train
   a = Wheel { name: "a", kind: :gear, shaft: 1, teeth: 1 }
   b = Wheel { name: "b", kind: :gear, shaft: 0, teeth: 50 }
   expect train
@@ -15,12 +19,13 @@ test "a wheel is on the shaft above it, and the motor needn't come first" {
 
 test "one chain can pass over several sprockets" {
   text = "motor m\nsprocket a 10 teeth\nshaft s\nsprocket b 20 teeth\nshaft t\nsprocket c 5 teeth\n"
-  turns = parse(text + "chain a b c").train.turns()
+  turns = parse_train(text + "chain a b c").train.turns()
   expect turns.map(rate => rate.ratio_text()) == ["1", "1/2", "2"]
 }
 
 test "quotes, comments, tabs, CR LF and a byte-order mark are understood" {
-  drive = parse("\u{feff}title \"No. #4\"# note\r\n\r\n# \"\r\n\tmotor\t\"Müller's rotor\"\r\n")
+  drive =
+    parse_train("\u{feff}title \"No. #4\"# note\r\n\r\n# \"\r\n\tmotor\t\"Müller's rotor\"\r\n")
   expect drive.title == "No. #4"
   expect drive.train.shafts == ["Müller's rotor"]
 }
@@ -47,4 +52,34 @@ test "a train that can't be built is refused" {
   count = each("0", "-3", "2.5", "9223372036854775808")
   expect complaint("motor m\ngear a {count} teeth")
     == "line 2: \"{count}\" isn't a tooth count, such as 20"
+}
+
+test "measurements are put in order of speed" {
+  drive = parse("motor m" + settings + "mode hum\nat 900 rpm 8.25 Hz\nat 20.125 rpm 7 Hz")
+  points = drive.modes[0].measurements.map(at => (at.speed.ratio_text(), at.hertz.ratio_text()))
+  expect "{points}" == `[("161/8", "7"), ("900", "33/4")]`
+  expect drive.speeds == Range { low: 1000, high: 2000 } and "{drive.margin}" == "5%"
+}
+
+test "the speeds and the margin are needed, and have to make sense" {
+  expect complaint("motor m\nmargin 5%" + one_mode).starts_with("there's no speeds line")
+  expect complaint("motor m\nspeeds 0 to 9 rpm" + one_mode).starts_with("there's no margin line")
+  expect complaint("speeds 9 to {each(8, 9)} rpm")
+    == "line 1: the first speed has to be below the second"
+  expect complaint("margin 100%") == "line 1: the margin must be a percentage below 100, such as 5%"
+
+  speed = each("-1", "0.05", "fast", "99999999999999999")
+  expect complaint("speeds {speed} to 9 rpm")
+    == "line 1: \"{speed}\" isn't a speed to a tenth of an rpm, such as 1450.5"
+}
+
+test "a mode needs measurements that make sense" {
+  expect complaint("motor m" + settings) == "there's no mode line, as in: mode NAME"
+  expect complaint("motor m" + settings + "mode hum") == "the mode \"hum\" has no measurements"
+  expect complaint("at 9 rpm 9 Hz") == "line 1: a measurement has to follow its mode"
+  expect complaint("mode hum\nat 9 Hz 9 rpm") == "line 2: expected at 900 rpm 12.5 Hz"
+  expect complaint("mode hum\nat -9 rpm 9 Hz") == "line 2: \"-9\" isn't a number, such as 12.5"
+  expect complaint("mode hum\nat 9 rpm 0.0 Hz") == "line 2: a natural frequency has to be above 0"
+  expect complaint("mode hum\nat 9 rpm 5 Hz\nat 9.0 rpm 6 Hz")
+    == "line 3: \"hum\" was already measured at 9.0 rpm"
 }

@@ -6,11 +6,19 @@ const escalator: [u8] = embed "../examples/escalator.drive"
 
 const hoist = """
   title Hoist
+  speeds 150 to 1000 rpm
+  margin 10%
   motor rotor
     gear pinion 3 teeth
   shaft drum
     gear wheel 7 teeth
   mesh pinion wheel
+  mode frame
+    at 100 rpm 10 Hz
+    at 800 rpm 10 Hz
+  mode cover
+    at 100 rpm 33 Hz
+    at 1000 rpm 33 Hz
   """
 
 fn with_tool(scene: fn()) {

@@ -2,7 +2,14 @@
 # Runs the built program, $PROGRAM, on real files.
 set -eu
 
-printf 'motor rotor\ngear pinion 3 teeth\n' > drive
+cat > drive <<'END'
+speeds 100 to 1000 rpm
+margin 5%
+motor rotor
+gear pinion 3 teeth
+mode frame
+at 500 rpm 10 Hz
+END
 "$PROGRAM" drive > report
 grep -qF 'pinion (3 teeth)' report
 
