@@ -123,6 +123,20 @@ pub fn Fraction.equals(self, other: Fraction) -> Bool {
   @numerator.mul(other.denominator).compare(other.numerator.mul(@denominator)) == 0
 }
 
+// The caller has to know that the answer fits in an Int.
+pub fn Fraction.floor(self) -> Int {
+  claim result * @bottom() <= @top() < (result + 1) * @bottom()
+
+  division = @numerator.div_rem_floor(@denominator) else panic("a denominator isn't zero")
+  division.quotient.to_int() else panic("only fractions that fit in an Int are rounded")
+}
+
+pub fn Fraction.ceiling(self) -> Int {
+  claim (result - 1) * @bottom() < @top() <= result * @bottom()
+
+  -@negated().floor()
+}
+
 // Writes the fraction in its lowest terms, as in 2/49, or 3 if it's whole.
 pub fn Fraction.ratio_text(self) -> Text {
   Fraction { numerator, denominator } = @lowest_terms()

@@ -120,7 +120,7 @@ pub spec fn cover(spans: [Span], speed: Fraction) -> Bool {
   any span in spans { span.has(speed) }
 }
 
-fn Span.includes(self, speed: Fraction) -> Bool {
+pub fn Span.includes(self, speed: Fraction) -> Bool {
   claim result == @has(speed)
 
   not speed.is_below(@low) and not @high.is_below(speed)

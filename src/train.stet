@@ -1,5 +1,6 @@
 // The gear train: how fast each of its parts shakes, for each turn of the motor.
 import ./fraction { Fraction }
+import ./spans { Line }
 
 pub type Teeth = Int where it >= 1
 pub type WheelKind = gear | sprocket
@@ -99,8 +100,10 @@ pub data Ray { order: Fraction, parts: List<Part> }
 
 pub data Part { name: Text, teeth: Teeth? }  // A shaft has no teeth.
 
-// The ray's frequency in Hz, at a motor speed in rpm.
-pub fn Ray.hertz_at(self, speed: Fraction) -> Fraction { @order.times(speed).over(Fraction(60)) }
+// The ray's frequency in Hz, against the motor's speed in rpm.
+pub fn Ray.line(self) -> Line {
+  Line { slope: @order.over(Fraction(60)), intercept: Fraction(0) }
+}
 
 // Returns one ray for each different rate, with the slowest first.
 pub fn Train.rays(self) -> List<Ray> {
