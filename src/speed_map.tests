@@ -34,3 +34,16 @@ test "the margin starts from both ends of a stretch where the ray runs along the
   map = motor_with("speeds 100 to 2000 rpm\nmargin 10%", "at 600 rpm 10 Hz\nat 1200 rpm 20 Hz")
   expect map.listed() == ["600"] and map.shaded() == ["540.0 to 1320.0"]
 }
+
+test "a ray that skims a mode without crossing it is still avoided" {
+  skimmed = "at 600 rpm 10.1 Hz\nat 1200 rpm 20.2 Hz\nat 1300 rpm 90 Hz"
+  map = motor_with("speeds 100 to 2000 rpm\nmargin 5%", skimmed)
+  expect map.listed() == [] and map.shaded() == ["575.7 to 1201.3"]
+  expect map.near_misses.map(miss => miss.hazard.range.rpm_text()) == ["575.7 to 1201.3"]
+}
+
+test "a shallow crossing shades all the speeds at which the frequencies are close" {
+  map = motor_with("speeds 100 to 2000 rpm\nmargin 5%", "at 600 rpm 10.2 Hz\nat 1200 rpm 19.8 Hz")
+  expect map.listed() == ["900"] and map.shaded() == ["581.4 to 1247.4"]
+  expect map.near_misses.is_empty()
+}
