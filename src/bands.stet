@@ -31,6 +31,16 @@ fn Band.absorb(edit self, hazard: Hazard) {
   @hazards.push(hazard)
 }
 
+// Returns each (mode, ray) that's behind the band, once.
+pub fn Band.causes(self) -> List<(Size, Size)> {
+  claim every hazard in @hazards { result.has((hazard.mode, hazard.ray)) }
+  claim every cause in result {
+    any hazard in @hazards { cause == (hazard.mode, hazard.ray) }
+  }
+
+  Set.of(@hazards.map(hazard => (hazard.mode, hazard.ray))).keys()
+}
+
 // Says that the bands are in order, with a clear speed between each and the next.
 pub spec fn are_apart(bands: [Band]) -> Bool {
   every j in 0..bands.size {

@@ -3,14 +3,17 @@ import cli
 import io
 import system
 import ./drive_file
+import ./margin { Margin }
 import ./report
+import ./speed_map
 
 // Finds the motor speeds at which a geared drive shakes its frame.
 data Options {
   drive: cli.FileOrDash,  // the drive file, or - for standard input
+  margin: Margin?,        // use this margin, such as 8%, in place of the file's
 }
 
-Options is cli.Cli { drive as "DRIVE" }
+Options is cli.Cli { drive as "DRIVE", margin as "-m --margin PERCENT" }
 
 type Failure = bad_drive(Text) | read_failed(Text) | write_failed(Text)
 
@@ -21,11 +24,10 @@ fn read_text(file: cli.FileOrDash) -> Text {
 
 fn run(options: Options) {
   source = read_text(options.drive)
-  drive = drive_file.parse(source) catch e { fail Failure.bad_drive("{e}") }
-  rays = drive.train.rays() catch e { fail Failure.bad_drive("{e}") }
-  io.with_stdout(add => add(report.text(drive.title, rays))) catch e {
-    fail Failure.write_failed("{e}")
-  }
+  var drive = drive_file.parse(source) catch e { fail Failure.bad_drive("{e}") }
+  if options.margin is some(margin) { drive.margin = margin }
+  map = speed_map.survey(drive) catch e { fail Failure.bad_drive("{e}") }
+  io.with_stdout(add => add(report.text(map))) catch e { fail Failure.write_failed("{e}") }
 }
 
 fn complain(exit_code: u8, message: Str) -> u8 {

@@ -32,17 +32,44 @@ fn refusal(exit_code: u8, message: Str) -> CommandResult {
 test "the report on a drive that was worked out by hand" with scenarios {
   expected = """
     Hoist
+    Motor speeds 150.0 to 1000.0 rpm, margin 10%
+
+    Recommended speeds
+        rpm     Clear window  Notes
+      165.0   150.0 to 179.9
+      380.0   220.1 to 539.9  widest window
+      863.0  726.1 to 1000.0  not measured at this speed: frame
+
+    Speeds to avoid
+      Band             rpm  Causes
+      B1    180.0 to 220.0  pinion, wheel (R3) against frame
+      B2    540.0 to 726.0  rotor (R2) against frame
+                            pinion, wheel (R3) against cover
+
+    Crossings
+      Crossing    rpm     Hz  Band  Cause
+      C1        200.0  10.00  B1    pinion, wheel (R3) against frame
+      C2        600.0  10.00  B2    rotor (R2) against frame
+      C3        660.0  33.00  B2    pinion, wheel (R3) against cover
 
     Rays
-      Ray  Per motor turn  Parts
-      R1              3/7  drum (turning)
-      R2                1  rotor (turning)
-      R3                3  pinion (3 teeth), wheel (7 teeth)
+      Ray  Per motor turn  Hz at 1000.0 rpm  Parts
+      R1              3/7             7.143  drum (turning)
+      R2                1            16.667  rotor (turning)
+      R3                3            50.000  pinion (3 teeth), wheel (7 teeth)
 
     """
   with_tool(() => {
     expect run_command("hoist") == CommandResult { stdout: expected }
     expect run_command("-", input: hoist) == CommandResult { stdout: expected }
+  })
+}
+
+test "--margin replaces the file's margin" with scenarios {
+  with_tool(() => {
+    printed = run_command("hoist --margin 1%").stdout
+    expect printed.contains("margin 1%") and printed.contains("B3    653.4 to 666.6")
+    expect run_command("hoist --margin 100").exit_code == 2
   })
 }
 
@@ -66,8 +93,8 @@ test "a damaged drive file never hangs or crashes the program" (position: u16, n
   if new_byte is some(byte) { input[index] = byte } else { input.truncate(index) }
   _ = tasks.isolated(limits: tasks.Limits { cpu: :total(5s), memory: 1 << 28 }, () => {
     drive = drive_file.parse(input.utf8_lossy()) catch _ { return 0 }
-    rays = drive.train.rays() catch _ { return 0 }
-    report.text(drive.title, rays).size
+    map = speed_map.survey(drive) catch _ { return 0 }
+    report.text(map).size
   })
 }
 

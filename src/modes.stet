@@ -7,9 +7,11 @@ pub data Measurement { speed: Fraction, hertz: Fraction }
 // The measurements are in order of speed, with no two at the same speed.
 pub data Mode { name: Text, measurements: List<Measurement> } where measurements.size > 0
 
-// The speeds from the first measurement to the last.
-pub fn Mode.measured(self) -> Span {
-  Span { low: @measurements[0].speed, high: @measurements[@measurements.size - 1].speed }
+// Returns true if the speed is between the first measurement and the last.
+pub fn Mode.is_measured_at(self, speed: Fraction) -> Bool {
+  Span { low: @measurements[0].speed, high: @measurements[@measurements.size - 1].speed }.includes(
+    speed
+  )
 }
 
 // A straight part of a natural frequency's curve.

@@ -1,40 +1,178 @@
-// Puts the findings into words and tables.
+// Puts a speed map into words and tables.
 import unicode { Align }
-import ./train { Part, Ray }
+import ./bands { Hazard, rpm_text }
+import ./spans { Span }
+import ./speed_map { Encounter, SpeedMap, rpm }
+import ./train { Part }
 
-// Only the last column holds the user's names, so only that one can be long.
-pub data Table { heading: Text, columns: List<Column>, rows: List<List<Text>> }
-pub data Column { name: Text, align: Align = :right }
+// Only the last column holds the user's names. `if_empty` is shown in place of a table with no
+// rows.
+pub data Table {
+  heading: Text,
+  columns: List<Column>,
+  rows: List<List<Text>>,
+  if_empty: Text = "None.",
+}
 
-pub fn text(title: Str, rays: [Ray]) -> Text { "{title}\n\n{table_text(ray_table(rays))}" }
+pub data Column { name: Text, align: Align }
 
-fn table_text(table: Table) -> Text {
-  names = table.columns.map(column => column.name)
-  lines = unicode.format_table([names] + table.rows, table.columns.map(column => column.align))
-  var output = "{table.heading}\n"
-  for line in lines.lines() { output.add("  {line}\n") }
+fn left(name: Str) -> Column { Column { name, align: :left } }
+fn right(name: Str) -> Column { Column { name, align: :right } }
+
+pub fn text(map: SpeedMap) -> Text {
+  var output = "{map.drive.title}\n{subtitle(map)}\n"
+  for table in tables(map) {
+    output.add("\n{table.heading}\n")
+    for line in table.body_text().lines() { output.add("  {line}\n") }
+  }
+
   output
 }
 
-fn ray_table(rays: [Ray]) -> Table {
+fn Table.body_text(self) -> Text {
+  if @rows.is_empty() { return @if_empty }
+  names = @columns.map(column => column.name)
+  unicode.format_table([names] + @rows, @columns.map(column => column.align))
+}
+
+pub fn subtitle(map: SpeedMap) -> Text {
+  "Motor speeds {map.drive.speeds.rpm_text()} rpm, margin {map.drive.margin}"
+}
+
+pub fn tables(map: SpeedMap) -> List<Table> {
+  var all: List<Table> = [speed_table(map), band_table(map), crossing_table(map)]
+  if not map.near_misses.is_empty() { all.push(near_miss_table(map)) }
+  all.push(ray_table(map))
+  all
+}
+
+pub fn band_label(position: Size) -> Text { "B{position + 1}" }
+pub fn crossing_label(position: Size) -> Text { "C{position + 1}" }
+pub fn ray_label(position: Size) -> Text { "R{position + 1}" }
+
+fn speed_table(map: SpeedMap) -> Table {
+  widest = map.windows.find_max_by(window => window.range.high - window.range.low)
   var rows = List<List<Text>>()
-  for at, ray in rays {
-    parts = ray.parts.map(described_part).join(", ")
-    rows.push([ray_label(at), ray.order.ratio_text(), parts])
+  for at, window in map.windows {
+    var notes = List<Text>()
+    if widest == at { notes.push("widest window") }
+    unmeasured = map.drive.modes.filter_map(mode => {
+      if mode.is_measured_at(rpm(window.speed)) { none } else { mode.name }
+    })
+
+    if not unmeasured.is_empty() {
+      notes.push("not measured at this speed: {unmeasured.join(", ")}")
+    }
+
+    rows.push([rpm_text(window.speed), window.range.rpm_text(), notes.join("; ")])
   }
 
   Table {
-    heading: "Rays",
-    columns: [
-      Column { name: "Ray", align: :left },
-      Column { name: "Per motor turn" },
-      Column { name: "Parts", align: :left },
-    ],
+    heading: "Recommended speeds",
+    columns: [right("rpm"), right("Clear window"), left("Notes")],
+    rows,
+    if_empty: "None: no speed in the range is clear at this margin.",
+  }
+}
+
+fn band_table(map: SpeedMap) -> Table {
+  var rows = List<List<Text>>()
+  for at, band in map.bands {
+    for line, (mode, ray) in band.causes() {
+      cause = cause_text(map, mode, ray)
+      rows.push(
+        if line == 0 { [band_label(at), band.range.rpm_text(), cause] } else { ["", "", cause] }
+      )
+    }
+  }
+
+  Table { heading: "Speeds to avoid", columns: [left("Band"), right("rpm"), left("Causes")], rows }
+}
+
+pub fn cause_text(map: SpeedMap, mode: Size, ray: Size) -> Text {
+  parts = map.rays[ray].parts.map(part => part.name).join(", ")
+  "{parts} ({ray_label(ray)}) against {map.drive.modes[mode].name}"
+}
+
+fn crossing_table(map: SpeedMap) -> Table {
+  var rows = List<List<Text>>()
+  for at, crossing in map.crossings {
+    Encounter { speeds, hazard } = crossing
+    line = map.rays[hazard.ray].line()
+    rows.push([
+      crossing_label(at),
+      span_text(speeds, places: 1),
+      span_text(Span { low: line.at(speeds.low), high: line.at(speeds.high) }, places: 2),
+      band_of(map, hazard),
+      cause_text(map, hazard.mode, hazard.ray) + caveats(map, crossing),
+    ])
+  }
+
+  columns = [left("Crossing"), right("rpm"), right("Hz"), left("Band"), left("Cause")]
+  Table { heading: "Crossings", columns, rows }
+}
+
+pub fn span_text(span: Span, places: Size) -> Text {
+  low = span.low.to_fixed(places)
+  if span.low.equals(span.high) { low } else { "{low} to {span.high.to_fixed(places)}" }
+}
+
+fn band_of(map: SpeedMap, hazard: Hazard) -> Text {
+  band_label(map.bands.partition_point(band => band.range.high < hazard.range.low))
+}
+
+fn caveats(map: SpeedMap, crossing: Encounter) -> Text {
+  Span { low, high } = crossing.speeds
+  var notes = ""
+  if high.is_below(rpm(map.drive.speeds.low)) or rpm(map.drive.speeds.high).is_below(low) {
+    notes.add("; outside the speed range")
+  }
+
+  if not map.drive.modes[crossing.hazard.mode].is_measured_at(low) {
+    notes.add("; not measured at this speed")
+  }
+
+  notes
+}
+
+fn near_miss_table(map: SpeedMap) -> Table {
+  var rows = List<List<Text>>()
+  for Encounter { hazard, .. } in map.near_misses {
+    rows.push([
+      hazard.range.rpm_text(),
+      band_of(map, hazard),
+      cause_text(map, hazard.mode, hazard.ray),
+    ])
+  }
+
+  Table {
+    heading: "Near misses: within the margin of a natural frequency, away from any listed crossing",
+    columns: [right("rpm"), left("Band"), left("Cause")],
     rows,
   }
 }
 
-pub fn ray_label(position: Size) -> Text { "R{position + 1}" }
+fn ray_table(map: SpeedMap) -> Table {
+  top_speed = map.drive.speeds.high
+  var rows = List<List<Text>>()
+  for at, ray in map.rays {
+    hertz = ray.line().at(rpm(top_speed)).to_fixed(3)
+    rows.push([
+      ray_label(at),
+      ray.order.ratio_text(),
+      hertz,
+      ray.parts.map(described_part).join(", "),
+    ])
+  }
+
+  columns = [
+    left("Ray"),
+    right("Per motor turn"),
+    right("Hz at {rpm_text(top_speed)} rpm"),
+    left("Parts"),
+  ]
+  Table { heading: "Rays", columns, rows }
+}
 
 fn described_part(part: Part) -> Text {
   teeth = part.teeth else return "{part.name} (turning)"

@@ -1,0 +1,32 @@
+import ./drive_file
+
+// The report on a bare motor, whose one ray is at 1 Hz for each 60 rpm.
+fn report_on(speeds: Str, measurements: Str) -> Text {
+  source = "speeds {speeds} rpm\nmargin 5%\nmotor rotor\nmode hum\n{measurements}"
+  text(speed_map.survey(drive_file.parse(source)))
+}
+
+test "a range with no clear speed says so" {
+  expect report_on("580 to 620", "at 600 rpm 10 Hz")
+    .contains("Recommended speeds\n  None: no speed in the range is clear at this margin.\n")
+}
+
+test "a range with no crossing says so" {
+  expect report_on("100 to 200", "at 600 rpm 10 Hz")
+    .contains("Speeds to avoid\n  None.\n\nCrossings\n  None.\n")
+}
+
+test "a crossing outside the range and the measurements is marked" {
+  expect report_on("100 to 590", "at 100 rpm 10 Hz")
+    .contains("rotor (R1) against hum; outside the speed range; not measured at this speed\n")
+}
+
+test "a ray that runs along a mode is listed from end to end" {
+  expect report_on("100 to 2000", "at 600 rpm 10 Hz\nat 1200 rpm 20 Hz")
+    .contains("C1        600.0 to 1200.0  10.00 to 20.00  B1    rotor (R1) against hum\n")
+}
+
+test "a near miss is listed with its band" {
+  expect report_on("100 to 2000", "at 600 rpm 10.1 Hz\nat 1200 rpm 20.2 Hz\nat 1300 rpm 90 Hz")
+    .contains("575.7 to 1201.3  B1    rotor (R1) against hum\n")
+}
