@@ -123,6 +123,14 @@ pub fn Fraction.equals(self, other: Fraction) -> Bool {
   @numerator.mul(other.denominator).compare(other.numerator.mul(@denominator)) == 0
 }
 
+pub fn Fraction.larger(self, other: Fraction) -> Fraction {
+  if @is_below(other) { other } else { self }
+}
+
+pub fn Fraction.smaller(self, other: Fraction) -> Fraction {
+  if other.is_below(self) { other } else { self }
+}
+
 // The caller has to know that the answer fits in an Int.
 pub fn Fraction.floor(self) -> Int {
   claim result * @bottom() <= @top() < (result + 1) * @bottom()
@@ -136,6 +144,9 @@ pub fn Fraction.ceiling(self) -> Int {
 
   -@negated().floor()
 }
+
+// Returns none if it's too large for a float.
+pub fn Fraction.to_float(self) -> F64? { @numerator.divide_to_float(@denominator) }
 
 // Writes the fraction in its lowest terms, as in 2/49, or 3 if it's whole.
 pub fn Fraction.ratio_text(self) -> Text {

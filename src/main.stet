@@ -1,7 +1,8 @@
-// The command: it reads a drive file, and prints the report on it.
+// The command: it reads a drive file, prints the report on it, and saves the diagram.
 import cli
 import io
 import system
+import ./diagram
 import ./drive_file
 import ./margin { Margin }
 import ./report
@@ -11,9 +12,12 @@ import ./speed_map
 data Options {
   drive: cli.FileOrDash,  // the drive file, or - for standard input
   margin: Margin?,        // use this margin, such as 8%, in place of the file's
+  svg: cli.FileOrDash?,   // save the diagram, or with - print it in place of the report
 }
 
-Options is cli.Cli { drive as "DRIVE", margin as "-m --margin PERCENT" }
+Options is cli.Cli {
+  drive as "DRIVE", margin as "-m --margin PERCENT", svg as "-o --svg FILE"
+}
 
 type Failure = bad_drive(Text) | read_failed(Text) | write_failed(Text)
 
@@ -24,10 +28,30 @@ fn read_text(file: cli.FileOrDash) -> Text {
 
 fn run(options: Options) {
   source = read_text(options.drive)
+  refuse_to_overwrite_drive(options)
   var drive = drive_file.parse(source) catch e { fail Failure.bad_drive("{e}") }
   if options.margin is some(margin) { drive.margin = margin }
   map = speed_map.survey(drive) catch e { fail Failure.bad_drive("{e}") }
-  io.with_stdout(add => add(report.text(map))) catch e { fail Failure.write_failed("{e}") }
+  if options.svg is some(svg) {
+    write(svg.path(), diagram.svg(map))
+    if svg.path() is none { return }
+  }
+
+  write(none, report.text(map))
+}
+
+// Saves the text, or prints it if there's no path.
+fn write(path: Path?, text: Str) {
+  io.save_or_print(path, add => add(text)) catch e { fail Failure.write_failed("{e}") }
+}
+
+fn refuse_to_overwrite_drive(options: Options) {
+  drive = options.drive.path() else return
+  svg = options.svg?.path() else return
+  is_same = io.is_same_file(drive, svg) catch e { fail Failure.write_failed("{e}") }
+  if is_same {
+    fail Failure.write_failed("the diagram would overwrite the drive file")
+  }
 }
 
 fn complain(exit_code: u8, message: Str) -> u8 {

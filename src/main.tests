@@ -73,6 +73,27 @@ test "--margin replaces the file's margin" with scenarios {
   })
 }
 
+test "--svg saves the diagram, or prints it alone" with scenarios {
+  with_tool(() => {
+    expect run_command("hoist --svg map.svg") == run_command("hoist")
+    saved = scenarios.read_file("map.svg") else panic("the diagram wasn't saved")
+    expect saved.starts_with("<svg ") and saved.ends_with("</svg>\n")
+    expect run_command("hoist --svg -") == CommandResult { stdout: saved }
+  })
+}
+
+test "the drive file is never overwritten, and a bad one leaves the old diagram" with scenarios {
+  with_tool(() => {
+    expect run_command("hoist --svg ./hoist")
+      == refusal(3, "the diagram would overwrite the drive file")
+    expect scenarios.read_file("hoist") == hoist
+
+    scenarios.write_file("map.svg", "old")
+    expect run_command("- --svg map.svg", input: "motor").exit_code == 1
+    expect scenarios.read_file("map.svg") == "old"
+  })
+}
+
 test "each kind of failure has its message and exit code" with scenarios {
   with_tool(() => {
     expect run_command("-", input: "motor") == refusal(1, "line 1: expected motor NAME")
@@ -81,6 +102,8 @@ test "each kind of failure has its message and exit code" with scenarios {
     scenarios.write_file("binary", [u8(0xff)])
     expect run_command("binary") == refusal(1, "the drive file isn't UTF-8 text")
     expect run_command("x") == refusal(2, "\"x\": no such file or folder")
+    expect run_command("hoist --svg no/map.svg")
+      == refusal(3, "\"no/map.svg\": no such file or folder")
     expect run_command("").exit_code == 2
     expect run_command("--help").stdout.contains("usage")
   })
@@ -94,7 +117,7 @@ test "a damaged drive file never hangs or crashes the program" (position: u16, n
   _ = tasks.isolated(limits: tasks.Limits { cpu: :total(5s), memory: 1 << 28 }, () => {
     drive = drive_file.parse(input.utf8_lossy()) catch _ { return 0 }
     map = speed_map.survey(drive) catch _ { return 0 }
-    report.text(map).size
+    report.text(map).size + diagram.svg(map).size
   })
 }
 

@@ -35,7 +35,7 @@ pub fn Mode.curve(self, top_speed: Fraction) -> List<Piece> {
 }
 
 fn level(hertz: Fraction, span: Span) -> Piece {
-  Piece { span, line: Line { slope: Fraction(0), intercept: hertz }, is_assumed: true }
+  Piece { span, line: Line.level(hertz), is_assumed: true }
 }
 
 fn between(from: Measurement, to: Measurement) -> Piece {

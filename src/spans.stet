@@ -34,8 +34,12 @@ fn Span.up_to(self, limit: Fraction) -> Span? {
   Span { low: @low, high: if limit.is_below(@high) { limit } else { @high } }
 }
 
+pub fn Span.overlap(self, other: Span) -> Span? { (try @from(other.low)).up_to(other.high) }
+
 // A frequency in Hz that changes steadily with the motor's speed.
 pub data Line { slope: Fraction, intercept: Fraction }
+
+pub fn Line.level(hertz: Fraction) -> Line { Line { slope: Fraction(0), intercept: hertz } }
 
 pub fn Line.at(self, speed: Fraction) -> Fraction { @slope.times(speed).plus(@intercept) }
 

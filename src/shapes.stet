@@ -1,0 +1,59 @@
+// The SVG elements that the diagram is made of. Every name is escaped on its way into one.
+import markup
+
+pub data Point { x: F64, y: F64 }
+pub data Rect { left: F64, top: F64, right: F64, bottom: F64 }
+
+// Which part of a text is at its position.
+pub type Anchor = start | middle | end
+
+const style: Html = embed "style.html"
+
+fn px(length: F64) -> Text { length.to_fixed(1) }
+
+pub fn document(width: F64, height: F64, title: Str, body: [Html]) -> Text {
+  svg: Html = """
+    <svg xmlns="http://www.w3.org/2000/svg" width="{px(width)}" height="{px(height)}" viewBox="0 0 {px(width)} {px(height)}">
+    <title>{title}</title>
+    {style}<rect width="100%" height="100%" fill="white"/>
+    {Html.join(body)}</svg>
+
+    """
+  svg.xml()
+}
+
+pub fn line(class: Str, from: Point, to: Point, color: Str = "black") -> Html {
+  """
+    <line class="{class}" x1="{px(from.x)}" y1="{px(from.y)}" x2="{px(to.x)}" y2="{px(to.y)}" stroke="{color}"/>
+
+    """
+}
+
+pub fn rect(class: Str, area: Rect) -> Html {
+  width = area.right - area.left
+  height = area.bottom - area.top
+  """
+    <rect class="{class}" x="{px(area.left)}" y="{px(area.top)}" width="{px(width)}" height="{px(height)}"/>
+
+    """
+}
+
+pub fn dot(class: Str, at: Point, radius: F64, color: Str) -> Html {
+  """
+    <circle class="{class}" cx="{px(at.x)}" cy="{px(at.y)}" r="{px(radius)}" fill="{color}"/>
+
+    """
+}
+
+// `at` is on the text's baseline.
+pub fn text(class: Str, at: Point, words: Str, anchor: Anchor = :start) -> Html {
+  """
+    <text class="{class}" x="{px(at.x)}" y="{px(at.y)}" text-anchor="{anchor.name}">{words}</text>
+
+    """
+}
+
+// Turns a shape so that its text reads upward.
+pub fn upright(pivot: Point, shape: Html) -> Html {
+  "<g transform=\"rotate(-90 {px(pivot.x)} {px(pivot.y)})\">{shape}</g>\n"
+}
