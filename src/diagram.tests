@@ -26,3 +26,21 @@ test "a name can't become markup" {
   expect drawn.contains("&lt;script&gt;&amp;")
   expect not drawn.contains("<script") and not drawn.contains("<b>")
 }
+
+test "a crossing is marked in its band, with a recommended speed on each side" {
+  drawn = diagram_of("100 to 1000", hum)
+  expect drawn.contains(`<circle class="crossing" cx="539.0" cy="186.0"`)
+  expect drawn.contains("<title>Avoid 513.0 to 567.0 rpm: rotor (R1) against hum</title>")
+  expect drawn.contains(`<rect class="band" x="516.0" y="130.0" width="45.9" height="560.0"/>`)
+  expect drawn.contains(`<line class="recommended" x1="340.1"`)  // 306 rpm
+  expect drawn.contains(`<line class="recommended" x1="746.4"`)  // 784 rpm
+}
+
+test "the plot widens to show a crossing outside the speed range" {
+  expect diagram_of(each("500 to 520", "560 to 570"), hum).contains(`<circle class="crossing"`)
+}
+
+test "a ray that runs along a mode is marked for the whole stretch" {
+  expect diagram_of("700 to 800", "mode hum\nat 600 rpm 10 Hz\nat 1200 rpm 20 Hz")
+    .contains(`<line class="along" x1="80.0"`)
+}

@@ -57,3 +57,7 @@ pub fn text(class: Str, at: Point, words: Str, anchor: Anchor = :start) -> Html 
 pub fn upright(pivot: Point, shape: Html) -> Html {
   "<g transform=\"rotate(-90 {px(pivot.x)} {px(pivot.y)})\">{shape}</g>\n"
 }
+
+pub fn with_tooltip(tip: Str, group: [Html]) -> Html {
+  "<g><title>{tip}</title>\n{Html.join(group)}</g>\n"
+}

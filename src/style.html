@@ -8,4 +8,12 @@ text { font-family: Helvetica, Arial, "Liberation Sans", sans-serif; font-size: 
 .ray { stroke: #3e4c59; stroke-width: 1.3 }
 .mode { stroke-width: 2.4 }
 .assumed { stroke-width: 1.6; stroke-dasharray: 5 4 }
+.unsurveyed { fill: #eceff1 }
+.surveyed { fill: white }
+.band { fill: #fde0dd; stroke: #f2a6a0; stroke-width: 0.7 }
+.band-strip { fill: #ef9a9a; stroke: #ef9a9a; stroke-width: 0.7 }
+.clear-strip { fill: #b7e1bb }
+.recommended { stroke: #2e7d32; stroke-width: 1.5; stroke-dasharray: 2 3 }
+.crossing { stroke: white; stroke-width: 1.5 }
+.along { stroke: #c62828; stroke-width: 5; stroke-linecap: round }
 </style>
