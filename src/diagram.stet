@@ -1,8 +1,10 @@
 // Draws a speed map as a Campbell diagram.
 import markup
-import ./bands { Range }
+import ./bands { Range, rpm_text }
+import ./lettering
 import ./modes { Mode }
-import ./plot { Plot, shown_pieces }
+import ./placement { Board }
+import ./plot { Plot, Segment, shown_pieces }
 import ./report
 import ./shapes { Point, Rect }
 import ./speed_map { Encounter, SpeedMap, rpm }
@@ -15,30 +17,51 @@ const plot_area = Rect { left: 80.0, top: 130.0, right: 930.0, bottom: 690.0 }
 const strip_top = 104.0
 const strip_bottom = 124.0
 
+// Labels can also be in the strip and above it, and to the right of the plot.
+const label_area = Rect { left: 40.0, top: 70.0, right: page_width - 8.0, bottom: 710.0 }
+const longest_label = 220.0
+
 // Red and green are kept for risky and clear speeds.
-const mode_colors = ["#1565c0", "#8e24aa", "#b26a00", "#00838f", "#5d4037", "#3949ab"]
+const risky_color = "#b71c1c"
+const clear_color = "#1b6e20"
+const ray_color = "#3e4c59"
+const mode_colors = ["#1565c0", "#8e24aa", "#a35f00", "#00838f", "#5d4037", "#3949ab"]
 
 fn mode_color(position: Size) -> Str { mode_colors[position % mode_colors.size] }
 
-// The shapes so far, from the back to the front.
-type Drawing { plot: Plot, shapes: List<Html> = [] }
+// `shapes` go from the back to the front. The labels wait until all else is drawn, to keep clear
+// of it.
+type Drawing { plot: Plot, board: Board, shapes: List<Html> = [], labels: List<Label> = [] }
+
+// `brief` is used if there's no room for `text`.
+type Label { target: Point, side: Side, color: Text, text: Text, brief: Text }
+type Side = around | beside | over(rows: Size)
 
 pub fn svg(map: SpeedMap) -> Text {
-  var drawing = Drawing { plot: Plot(map, plot_area) }
+  var drawing = Drawing { plot: Plot(map, plot_area), board: Board(label_area) }
   drawing.add_heading(map)
   drawing.add_shading(map)
   drawing.add_axes()
   drawing.add_recommendations(map)
-  drawing.add_rays(map)
   for position, mode in map.drive.modes { drawing.add_mode(mode, mode_color(position)) }
-  for crossing in map.crossings { drawing.add_crossing(map, crossing) }
+  drawing.add_rays(map)
+  for position, crossing in map.crossings { drawing.add_crossing(map, position, crossing) }
+  _ = drawing.add_labels()
   shapes.document(page_width, plot_area.bottom + 70.0, map.drive.title, drawing.shapes)
 }
 
 fn Drawing.add(edit self, take shape: Html) { @shapes.push(shape) }
 
+// Adds a line that labels should keep off.
+fn Drawing.add_line(edit self, class: Str, segment: Segment, color: Str) {
+  @add(shapes.line(class, segment.from, segment.to, color))
+  @board.mark_line(segment.from, segment.to)
+}
+
 fn Drawing.add_heading(edit self, map: SpeedMap) {
-  @add(shapes.text("title", Point { x: page_margin, y: 42.0 }, map.drive.title))
+  // The title's letters are bold, and nearly twice the usual size.
+  title = lettering.shortened(map.drive.title, (page_width - 2.0 * page_margin) / 2.0)
+  @add(shapes.text("title", Point { x: page_margin, y: 42.0 }, title))
   @add(shapes.text("subtitle", Point { x: page_margin, y: 64.0 }, report.subtitle(map)))
 }
 
@@ -47,11 +70,15 @@ fn Drawing.add_shading(edit self, map: SpeedMap) {
   @add(shapes.rect("unsurveyed", plot_area))
   @add(shapes.rect("surveyed", surveyed))
   @add(shapes.rect("clear-strip", in_strip(surveyed)))
-  for band in map.bands {
+  for position, band in map.bands {
     column = @column(band.range)
     causes = band.causes().map(((mode, ray)) => report.cause_text(map, mode, ray)).join("; ")
     shaded = [shapes.rect("band", column), shapes.rect("band-strip", in_strip(column))]
     @add(shapes.with_tooltip("Avoid {band.range.rpm_text()} rpm: {causes}", shaded))
+
+    name = report.band_label(position)
+    target = Point { x: (column.left + column.right) / 2.0, y: (strip_top + strip_bottom) / 2.0 }
+    @labels.push(Label { target, side: :over(0), color: shapes.ink, text: name, brief: name })
   }
 }
 
@@ -65,7 +92,18 @@ fn in_strip(column: Rect) -> Rect { Rect { ..column, top: strip_top, bottom: str
 fn Drawing.add_recommendations(edit self, map: SpeedMap) {
   for window in map.windows {
     x = @plot.x(rpm(window.speed))
-    @add(shapes.line("recommended", Point { x, y: strip_top }, Point { x, y: plot_area.bottom }))
+    mark = Segment { from: Point { x, y: strip_top }, to: Point { x, y: plot_area.bottom } }
+    @add_line("recommended", mark, clear_color)
+
+    speed = rpm_text(window.speed).trim_suffix(".0")
+    target = Point { x, y: strip_top - 9.0 }
+    @labels.push(Label {
+      target,
+      side: :over(1),
+      color: clear_color,
+      text: "{speed} rpm",
+      brief: speed,
+    })
   }
 }
 
@@ -91,23 +129,27 @@ fn Drawing.add_axes(edit self) {
 }
 
 fn Drawing.add_rays(edit self, map: SpeedMap) {
-  for ray in map.rays {
+  for position, ray in map.rays {
     segment = @plot.segment(ray.line(), @plot.speeds.span()) else continue
-    @add(shapes.line("ray", segment.from, segment.to))
+    @add_line("ray", segment, ray_color)
+
+    brief = report.ray_label(position)
+    text = "{brief} {ray.parts.map(part => part.name).join(", ")}"
+    side: Side = if segment.to.x < plot_area.right { :around } else { :beside }
+    @labels.push(Label { target: segment.to, side, color: ray_color, text, brief })
   }
 }
 
 fn Drawing.add_mode(edit self, mode: Mode, color: Str) {
-  for piece in shown_pieces(mode, @plot.speeds) {
-    segment = @plot.segment(piece.line, piece.span) else panic("the plot shows every mode")
-    @add(
-      shapes.line(
-        if piece.is_assumed { "assumed" } else { "mode" },
-        segment.from,
-        segment.to,
-        color,
-      )
+  segments = shown_pieces(mode, @plot.speeds).map(piece => {
+    (
+      piece.is_assumed,
+      @plot.segment(piece.line, piece.span) else panic("the plot shows every mode"),
     )
+  })
+
+  for (is_assumed, segment) in segments {
+    @add_line(if is_assumed { "assumed" } else { "mode" }, segment, color)
   }
 
   shown = @plot.speeds.span()
@@ -116,15 +158,64 @@ fn Drawing.add_mode(edit self, mode: Mode, color: Str) {
       @add(shapes.dot("measured", @plot.point(measured.speed, measured.hertz), 3.0, color))
     }
   }
+
+  (_, last) = segments.last() else panic("a mode spans the plot")
+  @labels.push(Label { target: last.to, side: :beside, color, text: mode.name, brief: mode.name })
 }
 
-fn Drawing.add_crossing(edit self, map: SpeedMap, crossing: Encounter) {
+fn Drawing.add_crossing(edit self, map: SpeedMap, position: Size, crossing: Encounter) {
   Encounter { speeds, hazard } = crossing
-  segment =
+  Segment { from, to } =
     @plot.segment(map.rays[hazard.ray].line(), speeds) else panic("the plot shows every crossing")
   var marks = List<Html>()
-  if segment.from != segment.to { marks.push(shapes.line("along", segment.from, segment.to)) }
-  marks.push(shapes.dot("crossing", segment.from, 5.0, "#c62828"))
-  cause = report.cause_text(map, hazard.mode, hazard.ray)
-  @add(shapes.with_tooltip("{report.span_text(speeds, places: 1)} rpm: {cause}", marks))
+  if from != to { marks.push(shapes.line("along", from, to, risky_color)) }
+  marks.push(shapes.dot("crossing", from, 5.0, risky_color))
+  @board.mark_dot(from)
+
+  brief = report.crossing_label(position)
+  text = "{brief}: {report.span_text(speeds, places: 1)} rpm"
+  @add(shapes.with_tooltip("{text}, {report.cause_text(map, hazard.mode, hazard.ray)}", marks))
+  @labels.push(Label { target: from, side: :around, color: risky_color, text, brief })
+}
+
+// Returns how many labels there was no room for.
+fn Drawing.add_labels(edit self) -> Int {
+  var left_out = 0
+  for label in replace(edit @labels, []) {
+    if not @add_label(label, label.text) and not @add_label(label, label.brief) { left_out += 1 }
+  }
+
+  left_out
+}
+
+// Returns false if there's no room for it.
+fn Drawing.add_label(edit self, label: Label, wording: Str) -> Bool {
+  Label { target, side, color, .. } = label
+  text = lettering.shortened(wording, longest_label)
+  width = lettering.width(text)
+  spots = match side {
+    :around => placement.around(target, width).filter(spot => plot_area.surrounds(spot))
+    :beside => placement.beside(target, width)
+    :over(rows) => placement.over(target, width, rows)
+  }
+
+  spot = @board.place(target, spots) else return false
+  nearest = spot.nearest_to(target)
+  if placement.distance(target, nearest) > 5.0 {
+    @add_line("leader", Segment { from: target, to: nearest }, color)
+  }
+
+  // The width is only an estimate, so the text is held by the end that's nearest its target.
+  anchor: shapes.Anchor = if target.x < spot.left {
+    :start
+  } else if target.x > spot.right {
+    :end
+  } else {
+    :middle
+  }
+
+  x = if anchor is :middle { (spot.left + spot.right) / 2.0 } else { nearest.x }
+  class = if side is :around { "label haloed" } else { "label" }
+  @add(shapes.text(class, Point { x, y: spot.bottom - 3.0 }, text, anchor, color))
+  true
 }

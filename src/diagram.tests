@@ -44,3 +44,8 @@ test "a ray that runs along a mode is marked for the whole stretch" {
   expect diagram_of("700 to 800", "mode hum\nat 600 rpm 10 Hz\nat 1200 rpm 20 Hz")
     .contains(`<line class="along" x1="80.0"`)
 }
+
+test "each crossing, ray, mode, band and recommended speed has its label" {
+  label = each("C1: 540.0 rpm", "R1 rotor", "hum", "B1", "306 rpm", "784 rpm")
+  expect diagram_of("100 to 1000", hum).contains(">{label}</text>")
+}

@@ -4,8 +4,18 @@ import markup
 pub data Point { x: F64, y: F64 }
 pub data Rect { left: F64, top: F64, right: F64, bottom: F64 }
 
+pub fn Rect.surrounds(self, inner: Rect) -> Bool {
+  @left <= inner.left and inner.right <= @right and @top <= inner.top and inner.bottom <= @bottom
+}
+
+pub fn Rect.nearest_to(self, point: Point) -> Point {
+  Point { x: point.x.clamp(@left, @right), y: point.y.clamp(@top, @bottom) }
+}
+
 // Which part of a text is at its position.
 pub type Anchor = start | middle | end
+
+pub const ink = "#1f2933"
 
 const style: Html = embed "style.html"
 
@@ -22,7 +32,7 @@ pub fn document(width: F64, height: F64, title: Str, body: [Html]) -> Text {
   svg.xml()
 }
 
-pub fn line(class: Str, from: Point, to: Point, color: Str = "black") -> Html {
+pub fn line(class: Str, from: Point, to: Point, color: Str = ink) -> Html {
   """
     <line class="{class}" x1="{px(from.x)}" y1="{px(from.y)}" x2="{px(to.x)}" y2="{px(to.y)}" stroke="{color}"/>
 
@@ -46,9 +56,9 @@ pub fn dot(class: Str, at: Point, radius: F64, color: Str) -> Html {
 }
 
 // `at` is on the text's baseline.
-pub fn text(class: Str, at: Point, words: Str, anchor: Anchor = :start) -> Html {
+pub fn text(class: Str, at: Point, words: Str, anchor: Anchor = :start, color: Str = ink) -> Html {
   """
-    <text class="{class}" x="{px(at.x)}" y="{px(at.y)}" text-anchor="{anchor.name}">{words}</text>
+    <text class="{class}" x="{px(at.x)}" y="{px(at.y)}" text-anchor="{anchor.name}" fill="{color}">{words}</text>
 
     """
 }

@@ -1,11 +1,11 @@
 <style>
-text { font-family: Helvetica, Arial, "Liberation Sans", sans-serif; font-size: 12px; fill: #1f2933 }
+text { font-family: Helvetica, Arial, "Liberation Sans", sans-serif; font-size: 12px }
 .title { font-size: 22px; font-weight: bold }
 .subtitle { font-size: 14px; fill: #52606d }
 .quiet { fill: #52606d }
-.grid { stroke: #1f2933; stroke-opacity: 0.08 }
+.grid { stroke-opacity: 0.08 }
 .frame { fill: none; stroke: #7b8794 }
-.ray { stroke: #3e4c59; stroke-width: 1.3 }
+.ray { stroke-width: 1.3 }
 .mode { stroke-width: 2.4 }
 .assumed { stroke-width: 1.6; stroke-dasharray: 5 4 }
 .unsurveyed { fill: #eceff1 }
@@ -13,7 +13,9 @@ text { font-family: Helvetica, Arial, "Liberation Sans", sans-serif; font-size: 
 .band { fill: #fde0dd; stroke: #f2a6a0; stroke-width: 0.7 }
 .band-strip { fill: #ef9a9a; stroke: #ef9a9a; stroke-width: 0.7 }
 .clear-strip { fill: #b7e1bb }
-.recommended { stroke: #2e7d32; stroke-width: 1.5; stroke-dasharray: 2 3 }
+.recommended { stroke-width: 1.5; stroke-dasharray: 2 3 }
 .crossing { stroke: white; stroke-width: 1.5 }
-.along { stroke: #c62828; stroke-width: 5; stroke-linecap: round }
+.along { stroke-width: 5; stroke-linecap: round }
+.leader { stroke-width: 0.8 }
+.haloed { stroke: white; stroke-opacity: 0.75; stroke-width: 3; stroke-linejoin: round; paint-order: stroke }
 </style>
