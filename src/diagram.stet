@@ -1,6 +1,7 @@
 // Draws a speed map as a Campbell diagram.
 import markup
 import ./bands { Range, rpm_text }
+import ./key { Key }
 import ./lettering
 import ./modes { Mode }
 import ./placement { Board }
@@ -46,8 +47,45 @@ pub fn svg(map: SpeedMap) -> Text {
   for position, mode in map.drive.modes { drawing.add_mode(mode, mode_color(position)) }
   drawing.add_rays(map)
   for position, crossing in map.crossings { drawing.add_crossing(map, position, crossing) }
-  _ = drawing.add_labels()
-  shapes.document(page_width, plot_area.bottom + 70.0, map.drive.title, drawing.shapes)
+  left_out = drawing.add_labels()
+
+  var key = Key(left: page_margin, right: page_width - page_margin, top: plot_area.bottom + 60.0)
+  for note in notes(map, drawing.plot, left_out) { key.add_note(note) }
+  for table in report.tables(map) { key.add_table(table) }
+  shapes.document(
+    page_width,
+    key.bottom + page_margin,
+    map.drive.title,
+    drawing.shapes + key.shapes,
+  )
+}
+
+// Says how to read the plot, and what it doesn't show.
+fn notes(map: SpeedMap, plot: Plot, labels_left_out: Int) -> List<Text> {
+  var all: List<Text> = [
+    "Dark rays are turning and tooth-strike rates. Colored lines are natural frequencies, with a "
+      + "dot at each measurement, and dashed where they're only assumed.",
+    "Red speeds are risky, green ones are clear, and gray ones are outside the speed range.",
+  ]
+
+  var too_high = List<Text>()
+  for position, ray in map.rays {
+    if plot.segment(ray.line(), plot.speeds.span()) is none {
+      too_high.push(report.ray_label(position))
+    }
+  }
+
+  if not too_high.is_empty() {
+    all.push("Above the plot at these speeds: {too_high.join(", ")}.")
+  }
+
+  if labels_left_out > 0 {
+    all.push(
+      "There was no room for {labels_left_out.with_noun("label", "labels")}. The tables list everything."
+    )
+  }
+
+  all
 }
 
 fn Drawing.add(edit self, take shape: Html) { @shapes.push(shape) }

@@ -49,3 +49,19 @@ test "each crossing, ray, mode, band and recommended speed has its label" {
   label = each("C1: 540.0 rpm", "R1 rotor", "hum", "B1", "306 rpm", "784 rpm")
   expect diagram_of("100 to 1000", hum).contains(">{label}</text>")
 }
+
+test "a crowded band still names every part" {
+  var gears = ""
+  for teeth in 1000..1300 { gears.add("gear g{teeth} {teeth} teeth\n") }
+  drawn = diagram_of("100 to 1000", "{gears}mode hum\nat 500 rpm 9000 Hz")
+  expect drawn.count(`<rect class="band" `) == 1 and drawn.contains("There was no room for ")
+  for teeth in 1000..1300 {
+    // It's once in the band's table, and once in the table of crossings.
+    expect drawn.count(">g{teeth} (R{teeth - 998}) against hum") == 2
+  }
+}
+
+test "a ray that's above the plot is mentioned" {
+  expect diagram_of("500 to 600", "gear fast 90 teeth\n{hum}")
+    .contains(">Above the plot at these speeds: R2.</text>")
+}

@@ -36,6 +36,31 @@ pub fn shortened(text: Str, room: F64) -> Text {
   "{text[..fitting_size(text, room - width("…"))].trim_end()}…"
 }
 
+// Breaks the text into lines at its spaces, or inside a word that's too wide by itself.
+pub fn wrapped(text: Str, room: F64) -> List<Text> {
+  var lines = List<Text>(), rest = text
+  loop {
+    fitting = fitting_size(rest, room)
+    if fitting == rest.size { break }
+    end = rest.bytes[1..=fitting].find_last(' ').map(at => at + 1) else fitting
+    lines.push(rest[..end])
+    rest = rest[end..].trim_start()
+  }
+
+  lines.push(rest)
+  lines
+}
+
+test "a text is wrapped at its spaces, if it has any" {
+  expect wrapped("aa aa aaaa", 35.0) == ["aa aa", "aaaa"]
+  expect wrapped("aaaaaaa a", 35.0) == ["aaaaa", "aa a"]
+  expect wrapped("", 35.0) == [""]
+}
+
+test "wrapping loses nothing but blanks" (text: Text, room: u8) {
+  expect wrapped(text, F64(room)).join("").words().list().join("") == text.words().list().join("")
+}
+
 test "a text is only shortened if it's too wide" {
   expect shortened("aaaaa", 35.0) == "aaaaa"
   expect shortened("aaaaaa", 35.0) == "aaa…"

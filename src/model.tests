@@ -1,5 +1,6 @@
 // Compares the printed report with a slow model, which tries every tenth of an rpm in small whole
 // numbers, and uses none of the program's arithmetic.
+import ./diagram
 import ./drive_file
 import ./report
 import ./speed_map
@@ -193,4 +194,12 @@ test "they match where the motor's ray runs along a mode" {
   along = [Sample { gap: 3, level: 3 }, Sample { gap: 2, level: 5 }, Sample { gap: 1, level: 12 }]
   stage = Stage { driver: 2, driven: 5 }
   check(Case { low: 2, width: 12, percent: each(0, 7), stages: [stage; 2], modes: [along; 2] })
+}
+
+test "any drive can be drawn, and the drawing has each band of the model" (case: Case) {
+  set_time_limit(120s)
+  drawn = diagram.svg(speed_map.survey(drive_file.parse(case.source())))
+  bands = case.expected_runs().filter(run => not run.causes.is_empty())
+  expect drawn.count(`<rect class="band" `) == bands.size
+  for band in bands { expect drawn.contains(">{band.range}</text>") }
 }

@@ -2,6 +2,8 @@
 text { font-family: Helvetica, Arial, "Liberation Sans", sans-serif; font-size: 12px }
 .title { font-size: 22px; font-weight: bold }
 .subtitle { font-size: 14px; fill: #52606d }
+.heading { font-size: 15px; font-weight: bold }
+.rule { stroke-opacity: 0.25 }
 .quiet { fill: #52606d }
 .grid { stroke-opacity: 0.08 }
 .frame { fill: none; stroke: #7b8794 }
