@@ -218,9 +218,14 @@ fn Drawing.add_crossing(edit self, map: SpeedMap, position: Size, crossing: Enco
 
 // Returns how many labels there was no room for.
 fn Drawing.add_labels(edit self) -> Int {
-  var left_out = 0
-  for label in replace(edit @labels, []) {
-    if not @add_label(label, label.text) and not @add_label(label, label.brief) { left_out += 1 }
+  // The labels beside the plot are stacked from the bottom, so that their leaders don't cross.
+  var labels = replace(edit @labels, []), left_out = 0
+  labels.sort_by(label => if label.side is :beside { -label.target.y } else { 0.0 })
+  for label in labels {
+    is_placed = @add_label(label, label.text)
+      or @add_label(label, label.brief)
+      or (label.side is :beside and @add_label(Label { ..label, side: :around }, label.brief))
+    if not is_placed { left_out += 1 }
   }
 
   left_out

@@ -65,3 +65,9 @@ test "a ray that's above the plot is mentioned" {
   expect diagram_of("500 to 600", "gear fast 90 teeth\n{hum}")
     .contains(">Above the plot at these speeds: R2.</text>")
 }
+
+test "a mode keeps its label when rays fill the room beside the plot" {
+  var gears = ""
+  for teeth in 2..60 { gears.add("gear g{teeth} {teeth} teeth\n") }
+  expect diagram_of("0 to 10", "{gears}mode hum\nat 5 rpm 10 Hz").contains(">hum</text>")
+}
