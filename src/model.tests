@@ -75,23 +75,37 @@ fn excess(shaker: Shaker, points: [Point], speed: Int, percent: Int) -> Int {
   shaker.top * speed * width * 100 - natural * percent * shaker.bottom * 60
 }
 
-// Returns each crossing's speed as (top, bottom), found between one tenth and the next.
-fn crossings(shaker: Shaker, points: [Point], up_to: Int) -> List<(Int, Int)> {
-  var found = List<(Int, Int)>()
-  for speed in 0..=up_to {
+// A crossing from first / bottom to last / bottom tenths of an rpm.
+type Crossing { first: Int, last: Int, bottom: Int }
+
+// Returns the crossings whose margins reach the speed range, found between one tenth and the next.
+fn Case.crossings(self, shaker: Shaker, points: [Point]) -> List<Crossing> {
+  var found = List<Crossing>()
+  for speed in 0..=2 * @last() {
     here = excess(shaker, points, speed, 100)
-    if here == 0 { found.push((speed, 1)) }
+    if here == 0 {
+      if edit found.last() is some(along) and along.bottom == 1 and along.last == speed - 1 {
+        along.last = speed
+      } else {
+        found.push(Crossing { first: speed, last: speed, bottom: 1 })
+      }
+    }
+
     if here.sign() * excess(shaker, points, speed + 1, 100).sign() >= 0 { continue }
 
     // `excess` has one scale from this tenth up to the next measurement, but not at it.
     before = points.last_where(point => point.speed <= speed) else points[0]
     after = points.first_where(point => point.speed > speed) else before
     width = max(after.speed - before.speed, 1)
-    step = (shaker.top * width - (after.hertz - before.hertz) * shaker.bottom * 60) * 100
-    found.push((speed * step.abs() + here.abs(), step.abs()))
+    step = (shaker.top * width - (after.hertz - before.hertz) * shaker.bottom * 60).abs() * 100
+    top = speed * step + here.abs()
+    found.push(Crossing { first: top, last: top, bottom: step })
   }
 
-  found
+  found.filter(crossing => {
+    crossing.first * (100 - @percent) <= @last() * crossing.bottom * 100
+      and crossing.last * (100 + @percent) >= @first() * crossing.bottom * 100
+  })
 }
 
 // Returns true if something that changes steadily from `a` to `b` is ever 0 or more between them.
@@ -114,13 +128,9 @@ fn Case.risky(self, shaker: Shaker, points: [Point]) -> Set<Int> {
     }
   }
 
-  var along: Int? = none  // The last tenth at which the ray was on the mode.
-  for (top, bottom) in crossings(shaker, points, 2 * @last()) {
-    from = if bottom == 1 and along == top - 1 { top - 1 } else { top }
-    along = if bottom == 1 { top } else { none }
-    if from * under > @last() * bottom * 100 or top * over < @first() * bottom * 100 { continue }
-    low = max((from * under).floor_div(bottom * 100), @first())
-    high = min((top * over).ceil_div(bottom * 100), @last())
+  for Crossing { first, last, bottom } in @crossings(shaker, points) {
+    low = max((first * under).floor_div(bottom * 100), @first())
+    high = min((last * over).ceil_div(bottom * 100), @last())
     for speed in low..=high { risky.add(speed) }
   }
 
@@ -149,6 +159,19 @@ fn Case.expected_runs(self) -> List<Run> {
   runs
 }
 
+fn Case.expected_crossings(self) -> List<Text> {
+  var all = List<Text>()
+  for mode in 0..@modes.size {
+    for shaker in @shakers() {
+      for Crossing { first, bottom, .. } in @crossings(shaker, @points(mode)) {
+        all.push("{tenths((2 * first + bottom) / (2 * bottom))} {shaker.name} m{mode}")
+      }
+    }
+  }
+
+  all.sorted()
+}
+
 // Returns the words in each row of one of the report's tables.
 fn rows_under(heading: Str, printed: Str) -> List<List<Text>> {
   rest = printed.cut_text("\n{heading}\n").1 else panic("the report has every table")
@@ -169,8 +192,23 @@ fn printed_bands(printed: Str) -> List<Run> {
   runs
 }
 
+fn printed_crossings(printed: Str) -> List<Text> {
+  var all = List<Text>()
+  for row in rows_under("Crossings", printed) {
+    band = row.find_where(word => word.starts_with("B")) else panic("a crossing has a band")
+    against = row.find("against") else panic("a crossing has a mode")
+    for part in row[band + 1..against - 1] {
+      all.push("{row[1]} {part.trim_suffix(",")} {row[against + 1].trim_suffix(";")}")
+    }
+  }
+
+  all.sorted()
+}
+
 fn check(case: Case) {
   printed = report.text(speed_map.survey(drive_file.parse(case.source())))
+  expect printed_crossings(printed) == case.expected_crossings()
+
   runs = case.expected_runs()
   expect printed_bands(printed) == runs.filter(run => not run.causes.is_empty())
 
@@ -185,7 +223,7 @@ fn check(case: Case) {
   }
 }
 
-test "the printed bands, causes and windows match the model" (case: Case) {
+test "the printed crossings, bands, causes and windows match the model" (case: Case) {
   set_time_limit(120s)
   check(case)
 }
