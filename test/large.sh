@@ -1,0 +1,26 @@
+#!/bin/sh
+# Runs a drive that's far larger than a real one: 300 stages, and 20 modes of 100 measurements.
+set -eu
+
+# The first 150 stages slow down by 17/19 and the rest undo that, through ratios of 190 digits.
+awk 'BEGIN {
+  print "speeds 100 to 3000 rpm\nmargin 0.5%\nmotor s0"
+  for (i = 0; i < 300; i++) {
+    printf "gear a%d %d teeth\nshaft s%d\n", i, (i < 150 ? 17 : 19), i + 1
+    printf "gear b%d %d teeth\nmesh a%d b%d\n", i, (i < 150 ? 19 : 17), i, i
+  }
+  for (m = 0; m < 20; m++) {
+    print "mode m" m
+    for (p = 0; p < 100; p++) printf "at %d rpm %d.%02d Hz\n", 100 + 30 * p, 10 + 17 * m, p * 37 % 100
+  }
+}' > drive
+
+"$PROGRAM" drive --svg map.svg > report
+
+# The last shaft turns exactly as fast as the motor, so they share a ray.
+grep -qE ' 1 +50\.000  s0 \(turning\), s300 \(turning\)$' report
+
+listed=$(grep -cE '^  C[0-9]+ ' report)
+[ "$listed" -gt 100 ]
+[ "$(grep -c '<circle class="crossing"' map.svg)" = "$listed" ]
+[ "$(tail -n 1 map.svg)" = '</svg>' ]
