@@ -21,3 +21,24 @@
 4. At a recommended speed, nothing shakes within the margin of a natural frequency.
 5. Each shaded band names all the parts that cause it, even when several bands merge, and no others.
 6. Every speed in the range is either shaded or offered as clear, and never both.
+
+## Other rules
+
+- Bands are rounded outward to a tenth of an rpm, and merge unless a tenth lies between them. A
+  speed exactly on the margin is risky.
+- A recommended speed is a whole rpm, unless that would be at or past its window's edge. Every
+  window gets one, however narrow, and the widest in rpm is marked.
+- A range with no clear speed isn't an error: the report says so, and the exit code is 0.
+- Where a ray runs along a natural frequency, that whole stretch is one crossing.
+- A gear or a sprocket with no `mesh` or `chain` still strikes, as a step sprocket does on its chain.
+- Every shaft has to be connected to the motor, and a loop's ratios have to agree exactly. Directions
+  of turning aren't tracked, and axes are fixed, so there are no planetary stages.
+- Names that differ only in case count as the same name when they're declared, and a `mesh` or a
+  `chain` has to spell one as it was declared.
+- Measurements may come in any order, but a mode can't have two at one speed.
+- The margin is at least 0% and below 100%. The file needs one even if `--margin` replaces it.
+- The diagram never overwrites the drive file.
+- The speed axis starts at 0, unless the speeds shown start at a third of the highest or more. The
+  frequency axis stops a little above the highest mode, and a note names any ray that's above it.
+- A label with no room is shortened or left out, and a note counts those left out. The tables under
+  the plot are always complete.
