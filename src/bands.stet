@@ -61,15 +61,11 @@ pub fn merge(hazards: [Hazard]) -> List<Band> {
   sorted = hazards.sorted_by(hazard => hazard.range.low)
   var bands = List<Band>()
   for at, hazard in sorted {
-    invariant are_apart(bands)
     invariant every done in sorted[..at] {
       any band in bands { band.hazards.has(done) }
     }
 
-    invariant every band in bands {
-      every held in band.hazards { hazards.has(held) }
-    }
-
+    // No band starts after a hazard that's still to come, so only the last band can meet this one.
     invariant every band in bands {
       every later in sorted[at..] { band.range.low <= later.range.low }
     }

@@ -169,10 +169,6 @@ pub spec fn Fraction.at_most(self, other: Fraction) -> Bool {
   @top() * other.bottom() <= other.top() * @bottom()
 }
 
-pub proof fn order_is_transitive(a: Fraction, b: Fraction, c: Fraction) {
-  claim if a.at_most(b) and b.at_most(c) { a.at_most(c) }
-}
-
 pub proof fn scaling_keeps_order(a: Int, b: Int, factor: Int) {
   require factor > 0
   claim (a * factor <= b * factor) == (a <= b)

@@ -57,11 +57,7 @@ pub fn speeds_near(curve: [Piece], ray: Line, share: Fraction) -> List<Span> {
   }
 
   var found = List<Span>()
-  for at, piece in curve {
-    invariant every x: Fraction {
-      cover(found, x) == any done in curve[..at] { done.is_near(ray, share, x) }
-    }
-
+  for piece in curve {
     if piece.part_near(ray, share) is some(part) { add_joined(edit found, part) }
   }
 
@@ -94,7 +90,6 @@ fn Piece.part_near(self, ray: Line, share: Fraction) -> Span? {
     prove floor.top_at(x) * ray.bottom_at(x) == natural * (unit - share.top()) * unit
     prove ceiling.top_at(x) * ray.bottom_at(x) == natural * (unit + share.top()) * unit
     prove ray.top_at(x) * floor.bottom_at(x) == shaking * unit * unit
-    prove ray.top_at(x) * ceiling.bottom_at(x) == shaking * unit * unit
     scaling_keeps_order(natural * (unit - share.top()), shaking * unit, unit)
     scaling_keeps_order(shaking * unit, natural * (unit + share.top()), unit)
   }

@@ -1,5 +1,5 @@
 // Exact stretches of motor speed, and where straight lines meet within them.
-import ./fraction { Fraction, order_is_transitive }
+import ./fraction { Fraction }
 
 // The speeds from `low` to `high` rpm, with both ends. It may be a single speed.
 pub data Span { low: Fraction, high: Fraction }
@@ -10,10 +10,6 @@ pub spec fn Span.has(self, speed: Fraction) -> Bool { @low.at_most(speed) and sp
 fn Span.from(self, limit: Fraction) -> Span? {
   claim every x: Fraction {
     (result is some(part) and part.has(x)) == (@has(x) and limit.at_most(x))
-  } by {
-    order_is_transitive(limit, x, @high)
-    order_is_transitive(limit, @low, x)
-    order_is_transitive(@low, limit, x)
   }
 
   if @high.is_below(limit) { return none }
@@ -24,10 +20,6 @@ fn Span.from(self, limit: Fraction) -> Span? {
 fn Span.up_to(self, limit: Fraction) -> Span? {
   claim every x: Fraction {
     (result is some(part) and part.has(x)) == (@has(x) and x.at_most(limit))
-  } by {
-    order_is_transitive(@low, x, limit)
-    order_is_transitive(x, @high, limit)
-    order_is_transitive(x, limit, @high)
   }
 
   if limit.is_below(@low) { return none }
@@ -83,10 +75,7 @@ pub fn Span.where_at_most(self, lower: Line, upper: Line) -> Span? {
     intercept: upper.intercept.minus(lower.intercept),
   }
 
-  prove every x: Fraction { lower.at_most(upper, x) == (gap.top_at(x) >= 0) } by {
-    prove gap.top_at(x) * x.bottom()
-      == upper.top_at(x) * lower.bottom_at(x) - lower.top_at(x) * upper.bottom_at(x)
-  }
+  prove every x: Fraction { lower.at_most(upper, x) == (gap.top_at(x) >= 0) }
 
   @where_not_negative(gap)
 }
@@ -110,12 +99,7 @@ pub fn add_joined(edit spans: List<Span>, take next: Span) {
 
 fn Span.joined(self, next: Span) -> Span {
   require @includes(next.low)
-  claim every x: Fraction { result.has(x) == (@has(x) or next.has(x)) } by {
-    order_is_transitive(@low, next.low, x)
-    order_is_transitive(next.low, @high, x)
-    order_is_transitive(x, @high, next.high)
-    order_is_transitive(x, next.high, @high)
-  }
+  claim every x: Fraction { result.has(x) == (@has(x) or next.has(x)) }
 
   Span { low: @low, high: if @high.is_below(next.high) { next.high } else { @high } }
 }

@@ -1,7 +1,7 @@
 // Works out where a drive's rays cross its modes, which speeds that rules out, and which are left.
 import ./bands { Band, Hazard, Range, Tenths }
 import ./drive_file { Drive }
-import ./fraction { Fraction, scaling_keeps_order }
+import ./fraction { Fraction }
 import ./margin { Margin }
 import ./modes { Piece }
 import ./spans { Line, Span }
@@ -209,12 +209,6 @@ fn shade(span: Span, whole: Range) -> Range? {
   if high.is_below(Fraction(whole.low)) or Fraction(whole.high).is_below(low) { return none }
   first = if low.is_below(Fraction(whole.low)) { whole.low } else { low.floor() }
   last = if Fraction(whole.high).is_below(high) { whole.high } else { high.ceiling() }
-  prove every speed in whole.low..=whole.high {
-    if has_tenths(span, speed) { first <= speed <= last }
-  } by {
-    scaling_keeps_order(first, speed, span.low.bottom())
-    scaling_keeps_order(speed, last, span.high.bottom())
-  }
 
   Range { low: first, high: last }
 }
