@@ -49,6 +49,9 @@ pub fn survey(drive: Drive) -> SpeedMap {
     }
   }
 
+  // Each speed in the range is either shaded or in a clear window, and never both.
+  claim if succeeds { are_complements(result.windows, result.bands, drive.speeds) }
+
   rays = drive.train.rays()
 
   // No faster crossing has a margin that reaches the speed range.
@@ -65,6 +68,13 @@ pub fn survey(drive: Drive) -> SpeedMap {
     near_misses: without_crossings(approaches, crossings),
     bands: shaded,
     windows: recommend(shaded, drive.speeds),
+  }
+}
+
+spec fn are_complements(windows: [Window], shaded: [Band], whole: Range) -> Bool {
+  every speed: Int {
+    (any window in windows { window.range.has(speed) })
+      == (whole.has(speed) and not any band in shaded { band.range.has(speed) })
   }
 }
 
@@ -220,6 +230,7 @@ spec fn has_tenths(span: Span, speed: Int) -> Bool {
 
 fn recommend(shaded: [Band], whole: Range) -> List<Window> {
   proved require bands.are_apart(shaded)
+  claim are_complements(result, shaded, whole)
   claim every window in result {
     whole.has(window.speed) and not any band in shaded { band.range.has(window.speed) }
   }
