@@ -99,6 +99,10 @@ test "each kind of failure has its message and exit code" with scenarios {
     expect run_command("-", input: "motor") == refusal(1, "line 1: expected motor NAME")
     expect run_command("-", input: hoist + "\nshaft loose")
       == refusal(1, "no mesh or chain connects the shaft \"loose\" to the motor")
+    expect run_command("-", input: hoist + "\ngear extra 8 teeth\nmesh pinion extra") == refusal(
+      1,
+      "the train is locked: \"pinion\" and \"extra\" are in a loop whose ratios disagree",
+    )
     scenarios.write_file("binary", [u8(0xff)])
     expect run_command("binary") == refusal(1, "the drive file isn't UTF-8 text")
     expect run_command("x") == refusal(2, "\"x\": no such file or folder")
