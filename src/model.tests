@@ -42,7 +42,33 @@ fn Case.points(self, mode: Size) -> List<Point> {
   points
 }
 
-fn Case.shakers(self) -> List<Shaker> { Train(@joints).shakers() }
+// The parts that shake at one rate.
+type Ray { label: Text, rate: Ratio, parts: List<Shaker> }
+
+fn Case.rays(self) -> List<Ray> {
+  shakers = Train(@joints).shakers(@is_backward)
+  var rates = Set.of(shakers.map(shaker => shaker.rate)).keys()
+  rates.sort_with((a, b) => a.top * b.bottom < b.top * a.bottom)
+  List.filled_by(rates.size, at => {
+    parts = shakers.filter(shaker => shaker.rate == rates[at])
+    Ray { label: "R{at + 1}", rate: rates[at], parts }
+  })
+}
+
+// One ray against one mode.
+type Pair { cause: Text, rate: Ratio, points: List<Point> }
+
+fn Case.pairs(self) -> List<Pair> {
+  var pairs = List<Pair>()
+  for mode in 0..@modes.size {
+    for Ray { label, rate, parts } in @rays() {
+      cause = "{parts.map(part => part.name).join(", ")} ({label}) against m{mode}"
+      pairs.push(Pair { cause, rate, points: @points(mode) })
+    }
+  }
+
+  pairs
+}
 
 fn tenths(n: Int) -> Text { "{n / 10}.{n % 10}" }
 
@@ -60,24 +86,40 @@ fn Case.source_without_train(self) -> Text {
   text
 }
 
-// Returns a number whose sign is that of the shaker's frequency minus so many thousandths of the
+// Returns the measurements on each side of a speed. Beyond the measurements, they're the same one.
+fn Pair.around(self, speed: Int) -> (Point, Point) {
+  before = @points.last_where(point => point.speed <= speed) else @points[0]
+  (before, @points.first_where(point => point.speed > speed) else before)
+}
+
+// Returns a number whose sign is that of the ray's frequency minus so many thousandths of the
 // mode's.
-fn excess(shaker: Shaker, points: [Point], speed: Int, per_mille: Int) -> Int {
-  before = points.last_where(point => point.speed <= speed) else points[0]
-  after = points.first_where(point => point.speed > speed) else before
+fn Pair.excess(self, speed: Int, per_mille: Int) -> Int {
+  (before, after) = @around(speed)
   width = max(after.speed - before.speed, 1)
   natural = before.hertz * width + (after.hertz - before.hertz) * (speed - before.speed)
-  shaker.rate.top * speed * width * 1000 - natural * per_mille * shaker.rate.bottom * 60
+  @rate.top * speed * width * 1000 - natural * per_mille * @rate.bottom * 60
+}
+
+// The tenths from `low` to `high`, with both ends.
+type Stretch { low: Int, high: Int }
+
+fn Stretch.written(self) -> Text { "{tenths(@low)} to {tenths(@high)}" }
+
+// A margin below 50% can't reach the range from twice its top speed. But a ray can run along a mode
+// for as long as that was measured.
+fn Case.horizon(self, pair: Pair) -> Int {
+  max(2 * @last(), pair.points[pair.points.size - 1].speed)
 }
 
 // A crossing from first / bottom to last / bottom tenths of an rpm.
 type Crossing { first: Int, last: Int, bottom: Int }
 
 // Returns the crossings whose margins reach the speed range, found between one tenth and the next.
-fn Case.crossings(self, shaker: Shaker, points: [Point]) -> List<Crossing> {
+fn Case.crossings(self, pair: Pair) -> List<Crossing> {
   var found = List<Crossing>()
-  for speed in 0..=2 * @last() {
-    here = excess(shaker, points, speed, 1000)
+  for speed in 0..=@horizon(pair) {
+    here = pair.excess(speed, 1000)
     if here == 0 {
       if edit found.last() is some(along) and along.bottom == 1 and along.last == speed - 1 {
         along.last = speed
@@ -86,14 +128,12 @@ fn Case.crossings(self, shaker: Shaker, points: [Point]) -> List<Crossing> {
       }
     }
 
-    if here.sign() * excess(shaker, points, speed + 1, 1000).sign() >= 0 { continue }
+    if here.sign() * pair.excess(speed + 1, 1000).sign() >= 0 { continue }
 
     // `excess` has one scale from this tenth up to the next measurement, but not at it.
-    before = points.last_where(point => point.speed <= speed) else points[0]
-    after = points.first_where(point => point.speed > speed) else before
+    (before, after) = pair.around(speed)
     width = max(after.speed - before.speed, 1)
-    rise = after.hertz - before.hertz
-    step = (shaker.rate.top * width - rise * shaker.rate.bottom * 60).abs()
+    step = (pair.rate.top * width - (after.hertz - before.hertz) * pair.rate.bottom * 60).abs()
     top = speed * step + here.abs() / 1000
     found.push(Crossing { first: top, last: top, bottom: step })
   }
@@ -104,68 +144,94 @@ fn Case.crossings(self, shaker: Shaker, points: [Point]) -> List<Crossing> {
   })
 }
 
+fn Case.margin_around(self, crossing: Crossing) -> Stretch {
+  Crossing { first, last, bottom } = crossing
+  Stretch {
+    low: max((first * (1000 - @per_mille())).floor_div(bottom * 1000), @first()),
+    high: min((last * (1000 + @per_mille())).ceil_div(bottom * 1000), @last()),
+  }
+}
+
 // Returns true if something that changes steadily from `a` to `b` is ever 0 or more between them.
 fn reaches_zero(a: Int, b: Int) -> Bool { a > 0 or b > 0 or (a == 0 and b == 0) }
 
-// Returns the speeds that the shaker and the mode should shade: those within the margin, and the
-// tenths on both sides of any such speed that lies between two.
-fn Case.risky(self, shaker: Shaker, points: [Point]) -> Set<Int> {
-  var risky = Set<Int>()
+// Returns true if the ray comes within the margin of the mode in this cell. Cell 2n is the speed of
+// n tenths, and cell 2n + 1 is all the speeds between that and the next.
+fn Case.is_near(self, pair: Pair, cell: Int) -> Bool {
+  from = cell / 2
+  to = (cell + 1) / 2
   under = 1000 - @per_mille()
   over = 1000 + @per_mille()
-  for speed in @first()..=@last() {
-    above_floor = excess(shaker, points, speed, under)
-    below_ceiling = -excess(shaker, points, speed, over)
-    if above_floor >= 0 and below_ceiling >= 0 { risky.add(speed) }
-    if speed < @last()
-        and reaches_zero(above_floor, excess(shaker, points, speed + 1, under))
-        and reaches_zero(below_ceiling, -excess(shaker, points, speed + 1, over)) {
-      risky.extend([speed, speed + 1])
+  reaches_zero(pair.excess(from, under), pair.excess(to, under))
+    and reaches_zero(-pair.excess(from, over), -pair.excess(to, over))
+}
+
+// An unbroken run of cells in which a ray is within the margin of a mode, and what that shades.
+type Approach { shaded: Stretch, has_crossing: Bool }
+
+fn Case.approaches(self, pair: Pair) -> List<Approach> {
+  crossing_cells = @crossings(pair).map(crossing => {
+    crossing.first.floor_div(crossing.bottom) + crossing.first.ceil_div(crossing.bottom)
+  })
+
+  var found = List<Approach>(), start = 0
+  last_cell = 2 * @horizon(pair)
+  for cell in 0..=last_cell + 1 {
+    if cell <= last_cell and @is_near(pair, cell) { continue }
+    low = max(start, 2 * @first())
+    high = min(cell - 1, 2 * @last())
+    if low <= high {
+      found.push(Approach {
+        shaded: Stretch { low: low / 2, high: (high + 1) / 2 },
+        has_crossing: crossing_cells.any(at => start <= at < cell),
+      })
     }
+
+    start = cell + 1
   }
 
-  for Crossing { first, last, bottom } in @crossings(shaker, points) {
-    low = max((first * under).floor_div(bottom * 1000), @first())
-    high = min((last * over).ceil_div(bottom * 1000), @last())
-    for speed in low..=high { risky.add(speed) }
-  }
-
-  risky
+  found
 }
 
 // A run of speeds. A clear one has no causes.
-type Run { range: Text, causes: Set<Text> }
+type Run { range: Stretch, causes: List<Text> }
 
-fn Case.expected_runs(self) -> List<Run> {
+fn Case.runs(self) -> List<Run> {
   var causes = List.filled(@last() + 1, List<Text>())
-  for mode in 0..@modes.size {
-    for shaker in @shakers() {
-      for speed in @risky(shaker, @points(mode)) { causes[speed].push("{shaker.name} m{mode}") }
+  for pair in @pairs() {
+    risky = @crossings(pair).map(crossing => @margin_around(crossing))
+      + @approaches(pair).map(approach => approach.shaded)
+    for Stretch { low, high } in risky {
+      for speed in low..=high { causes[speed].push(pair.cause) }
     }
   }
 
   var runs = List<Run>(), start = @first()
   for speed in @first()..=@last() {
     if speed < @last() and causes[speed + 1].is_empty() == causes[speed].is_empty() { continue }
-    all = causes[start..=speed].flat_map(each => each)
-    runs.push(Run { range: "{tenths(start)} to {tenths(speed)}", causes: Set.of(all) })
+    all = Set.of(causes[start..=speed].flat_map(each => each)).keys()
+    runs.push(Run { range: Stretch { low: start, high: speed }, causes: all.sorted() })
     start = speed + 1
   }
 
   runs
 }
 
-fn Case.expected_crossings(self) -> List<Text> {
-  var all = List<Text>()
-  for mode in 0..@modes.size {
-    for shaker in @shakers() {
-      for Crossing { first, bottom, .. } in @crossings(shaker, @points(mode)) {
-        all.push("{tenths((2 * first + bottom) / (2 * bottom))} {shaker.name} m{mode}")
-      }
-    }
-  }
+fn Case.bands(self) -> List<Run> { @runs().filter(run => not run.causes.is_empty()) }
 
-  all.sorted()
+fn Case.windows(self) -> List<Stretch> {
+  @runs().filter(run => run.causes.is_empty()).map(run => run.range)
+}
+
+fn Stretch.recommended(self) -> Int {
+  middle = (@low + @high) / 2
+  whole_rpm = middle - middle % 10 + (if middle % 10 < 5 { 0 } else { 10 })
+  if whole_rpm <= @low or whole_rpm >= @high { middle } else { whole_rpm }
+}
+
+fn is_measured(points: [Point], top: Int, bottom: Int) -> Bool {
+  points.any(point => point.speed * bottom <= top)
+    and points.any(point => point.speed * bottom >= top)
 }
 
 // Writes the nearest decimal with this many places.
@@ -175,93 +241,139 @@ fn fixed(value: Ratio, places: Size) -> Text {
   "{count / unit}.{(count % unit).zero_pad(places)}"
 }
 
-// The rate of each ray, with the slowest first.
-fn Case.rates(self) -> List<Ratio> {
-  var rates = Set.of(@shakers().map(shaker => shaker.rate)).keys()
-  rates.sort_with((a, b) => a.top * b.bottom < b.top * a.bottom)
-  rates
+// Writes the crossing's speeds in rpm, multiplied by `factor`.
+fn Crossing.written(self, factor: Ratio, places: Size) -> Text {
+  first = fixed(factor.times(@first, @bottom * 10), places)
+  last = fixed(factor.times(@last, @bottom * 10), places)
+  if @first == @last { first } else { "{first} to {last}" }
 }
 
-// The first three columns of a row in the table of rays, and the parts in the last.
-type RayRow { columns: Text, parts: List<Text> }
+fn band_holding(bands: [Run], held: Stretch) -> Text {
+  at = bands.find_where(band => band.range.low <= held.low and held.high <= band.range.high)
+    else panic("whatever is risky is in a band")
+  "B{at + 1}"
+}
 
-fn Case.expected_rays(self) -> List<RayRow> {
-  var rows = List<RayRow>()
-  for at, rate in @rates() {
-    ratio = if rate.bottom == 1 { "{rate.top}" } else { "{rate.top}/{rate.bottom}" }
-    parts = @shakers().filter(shaker => shaker.rate == rate).map(shaker => match shaker.teeth {
-      none => "{shaker.name} (turning)"
-      some(1) => "{shaker.name} (1 tooth)"
-      some(teeth) => "{shaker.name} ({teeth} teeth)"
-    })
+fn Case.window_rows(self) -> List<Text> {
+  windows = @windows()
+  widest = windows.find_where(window => {
+    windows.all(other => other.high - other.low <= window.high - window.low)
+  })
 
-    hertz = fixed(rate.times(@last(), 600), places: 3)
-    rows.push(RayRow { columns: "R{at + 1} {ratio} {hertz}", parts: parts.sorted() })
+  List.filled_by(windows.size, at => {
+    speed = windows[at].recommended()
+    unmeasured = List
+      .filled_by(@modes.size, mode => mode)
+      .filter(mode => not is_measured(@points(mode), speed, 1))
+      .map(mode => "m{mode}")
+    var notes = List<Text>()
+    if widest == at { notes.push(" widest window") }
+    if unmeasured.size > 0 {
+      notes.push(" not measured at this speed: {unmeasured.join(", ")}")
+    }
+
+    "{tenths(speed)} {windows[at].written()}{notes.join(";")}"
+  })
+}
+
+// These rows have no label, and are in no order.
+fn Case.crossing_rows(self) -> List<Text> {
+  bands = @bands()
+  var rows = List<Text>()
+  for pair in @pairs() {
+    for crossing in @crossings(pair) {
+      Crossing { first, last, bottom } = crossing
+      speeds = crossing.written(Ratio(1, 1), places: 1)
+      hertz = crossing.written(pair.rate.times(1, 60), places: 2)
+      var row = "{speeds} {hertz} {band_holding(bands, @margin_around(crossing))} {pair.cause}"
+      if last < @first() * bottom or first > @last() * bottom {
+        row.add("; outside the speed range")
+      }
+
+      if not [first, last].all(end => is_measured(pair.points, end, bottom)) {
+        row.add("; not measured at this speed")
+      }
+
+      rows.push(row)
+    }
   }
 
   rows
 }
 
-// Returns the words in each row of one of the report's tables.
-fn rows_under(heading: Str, printed: Str) -> List<List<Text>> {
-  rest = printed.cut_text("\n{heading}\n").1 else panic("the report has every table")
-  rest.cut_text("\n\n").0.lines()[1..].map(line => line.words().map(word => Text(word)))
+// These rows are in no order.
+fn Case.near_miss_rows(self) -> List<Text> {
+  bands = @bands()
+  @pairs().flat_map(pair => {
+    @approaches(pair)
+      .filter(approach => not approach.has_crossing)
+      .map(miss => "{miss.shaded.written()} {band_holding(bands, miss.shaded)} {pair.cause}")
+  })
 }
 
-fn printed_bands(printed: Str) -> List<Run> {
-  var runs = List<Run>()
+fn Case.ray_rows(self) -> List<Text> {
+  @rays().map(ray => {
+    Ratio { top, bottom } = ray.rate
+    ratio = if bottom == 1 { "{top}" } else { "{top}/{bottom}" }
+    parts = ray.parts.map(part => match part.teeth {
+      none => "{part.name} (turning)"
+      some(1) => "{part.name} (1 tooth)"
+      some(teeth) => "{part.name} ({teeth} teeth)"
+    })
+
+    "{ray.label} {ratio} {fixed(ray.rate.times(@last(), 600), places: 3)} {parts.join(", ")}"
+  })
+}
+
+// Returns the rows of one of the report's tables, with one space between each word and the next.
+fn rows_under(heading: Str, printed: Str) -> List<Text> {
+  rest = printed.cut_text("\n{heading}").1 else panic("the report has every table")
+  rest.cut_text("\n\n").0.lines()[2..].map(line => line.words().list().join(" "))
+}
+
+// Returns each band's speeds, and its causes in sorted order.
+fn printed_bands(printed: Str) -> List<(Text, List<Text>)> {
+  var bands = List<(Text, List<Text>)>()
   for row in rows_under("Speeds to avoid", printed) {
-    starts_band = row[0].starts_with("B")
-    if starts_band { runs.push(Run { range: row[1..4].join(" "), causes: Set() }) }
-    [.., _ray, "against", mode] = row else panic("a cause ends with its mode")
-    for part in row[if starts_band { 4 } else { 0 }..row.size - 3] {
-      runs[runs.size - 1].causes.add("{part.trim_suffix(",")} {mode}")
+    if row.strip_prefix("B{bands.size + 1} ") is some(rest) {
+      words = rest.words().list()
+      bands.push((words[..3].join(" "), [words[3..].join(" ")]))
+    } else {
+      bands[bands.size - 1].1.push(row)
     }
   }
 
-  runs
+  for edit band in bands { band.1.sort() }
+  bands
 }
 
 fn printed_crossings(printed: Str) -> List<Text> {
-  var all = List<Text>()
-  for row in rows_under("Crossings", printed) {
-    band = row.find_where(word => word.starts_with("B")) else panic("a crossing has a band")
-    against = row.find("against") else panic("a crossing has a mode")
-    for part in row[band + 1..against - 1] {
-      all.push("{row[1]} {part.trim_suffix(",")} {row[against + 1].trim_suffix(";")}")
-    }
-  }
-
-  all.sorted()
+  rows = rows_under("Crossings", printed)
+  List.filled_by(rows.size, at => {
+    Text(rows[at].strip_prefix("C{at + 1} ") else panic("the crossings are numbered in order"))
+  })
 }
 
-fn printed_rays(printed: Str) -> List<RayRow> {
-  rows_under("Rays", printed).map(row => {
-    parts = row[3..].join(" ").split_text(", ").map(part => Text(part))
-    RayRow { columns: row[..3].join(" "), parts: parts.sorted() }
-  })
+fn are_in_order_of_speed(rows: [Text]) -> Bool {
+  rows.map(row => row.cut(' ').0.replace(".", "").to_int() else panic("a speed")).is_sorted()
 }
 
 fn check(case: Case) {
   printed = report.text(speed_map.survey(drive_file.parse(case.source())))
-  expect printed_rays(printed) == case.expected_rays()
-  expect printed_crossings(printed) == case.expected_crossings()
+  expect rows_under("Rays", printed) == case.ray_rows()
+  expect printed_bands(printed) == case.bands().map(band => (band.range.written(), band.causes))
+  expect rows_under("Recommended speeds", printed) == case.window_rows()
 
-  runs = case.expected_runs()
-  expect printed_bands(printed) == runs.filter(run => not run.causes.is_empty())
+  crossings = printed_crossings(printed)
+  expect crossings.sorted() == case.crossing_rows().sorted()
+  expect are_in_order_of_speed(crossings)
 
-  windows = rows_under("Recommended speeds", printed)
-  expect windows.map(row => row[1..4].join(" "))
-    == runs.filter(run => run.causes.is_empty()).map(run => run.range)
-  for row in windows {
-    [speed, low, high] = [row[0], row[1], row[3]].map(
-      word => word.to_float() else panic("a number")
-    ) else panic("there are three")
-    expect low <= speed <= high
-  }
+  misses = if printed.contains("Near misses") { rows_under("Near misses", printed) } else { [] }
+  expect misses.sorted() == case.near_miss_rows().sorted()
+  expect are_in_order_of_speed(misses)
 }
 
-test "the printed rays, crossings, bands, causes and windows match the model" (case: Case) {
+test "every row of the report matches the model" (case: Case) {
   set_time_limit(120s)
   check(case)
 }
@@ -274,6 +386,11 @@ test "they match where the motor's ray runs along a mode" {
   ]
   joints: Joints = [:stage(:gear, 0, 2, 5), :stage(:gear, 1, 2, 5)]
   check(Case { low: 2, width: 12, percent: each(0, 7), joints, modes: [along, along] })
+}
+
+test "they match where it runs along the mode until far beyond the range" {
+  along: Samples = [Sample { gap: 5, level: 5 }, Sample { gap: 7, level: 12 }]
+  check(Case { low: 4, width: 3, percent: 0, joints: [], modes: [along, along] })
 }
 
 test "they match for a train with an idler, a branch, a long chain and a loop" {
@@ -290,6 +407,20 @@ test "they match for a train with an idler, a branch, a long chain and a loop" {
   check(Case { low: 3, width: 12, percent: 2, percent_tenths: 5, joints, modes, is_backward })
 }
 
+test "they match where a ray crosses a mode, skims it, and crosses it again" {
+  // After n gaps, the motor's ray is at level n.
+  skimmed: Samples = [
+    Sample { gap: 2, level: 1 },
+    Sample { gap: 6, level: 7 },
+    Sample { gap: 1, level: 3 },
+    Sample { gap: 2, level: 12 },
+  ]
+  level: Samples = [Sample { gap: 1, level: 4 }]
+  case = Case { low: 1, width: 12, percent: 15, joints: [], modes: [skimmed, level] }
+  expect case.crossing_rows().size == 3 and case.near_miss_rows().size == 1
+  check(case)
+}
+
 test "one tooth too many locks any loop" (case: Case, kind: Kind, from: Pick, to: Pick) {
   var train = Train(case.joints)
   if not train.close_loop(kind, from, to, extra_teeth: 1) { return }
@@ -300,7 +431,7 @@ test "one tooth too many locks any loop" (case: Case, kind: Kind, from: Pick, to
 test "any drive can be drawn, and the drawing has each band of the model" (case: Case) {
   set_time_limit(120s)
   drawn = diagram.svg(speed_map.survey(drive_file.parse(case.source())))
-  bands = case.expected_runs().filter(run => not run.causes.is_empty())
+  bands = case.bands()
   expect drawn.count(`<rect class="band" `) == bands.size
-  for band in bands { expect drawn.contains(">{band.range}</text>") }
+  for band in bands { expect drawn.contains(">{band.range.written()}</text>") }
 }

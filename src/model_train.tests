@@ -98,18 +98,22 @@ pub fn Train.source(self, is_backward: Bool) -> Text {
   (in_order(shafts, is_backward) + in_order(links, is_backward)).join("")
 }
 
-pub fn in_order(items: [Text], is_backward: Bool) -> List<Text> {
+pub fn in_order<T: Copy>(items: [T], is_backward: Bool) -> List<T> {
   if is_backward { items.reversed() } else { copy items }
 }
 
 // A shaft, which has no teeth, or a wheel. It shakes `rate` times for each turn of the motor.
 pub data Shaker { name: Text, teeth: Int?, rate: Ratio }
 
-pub fn Train.shakers(self) -> List<Shaker> {
-  shafts =
-    List.filled_by(@turns.size, at => { Shaker { name: "s{at}", teeth: none, rate: @turns[at] } })
+// The shafts come first, and then the wheels, each in the order of the file.
+pub fn Train.shakers(self, is_backward: Bool) -> List<Shaker> {
+  var shafts = List<Shaker>(), wheels = List<Shaker>()
+  for shaft in in_order(List.filled_by(@turns.size, at => at), is_backward) {
+    shafts.push(Shaker { name: "s{shaft}", teeth: none, rate: @turns[shaft] })
+    for Wheel { name, teeth, .. } in @wheels.filter(each => each.shaft == shaft) {
+      wheels.push(Shaker { name, teeth, rate: @turns[shaft].times(teeth, 1) })
+    }
+  }
 
-  shafts + @wheels.map(wheel => {
-    Shaker { name: wheel.name, teeth: wheel.teeth, rate: @turns[wheel.shaft].times(wheel.teeth, 1) }
-  })
+  shafts + wheels
 }
