@@ -1,5 +1,5 @@
-// Compares the printed report with a slow model, which tries every tenth of an rpm in small whole
-// numbers, and uses none of the program's arithmetic.
+// Compares the report and the diagram with a slow model, which tries every tenth of an rpm in small
+// whole numbers, and uses none of the program's arithmetic.
 import ./diagram
 import ./drive_file
 import ./model_train { Joints, Kind, Pick, Ratio, Shaker, Train, in_order }
@@ -428,10 +428,70 @@ test "one tooth too many locks any loop" (case: Case, kind: Kind, from: Pick, to
   expect speed_map.survey(drive) fails :locked(_, _)
 }
 
-test "any drive can be drawn, and the drawing has each band of the model" (case: Case) {
+fn number_after(start: Str, tag: Str) -> F64 {
+  rest = tag.cut_text(start).1 else panic("{tag} has {start}")
+  rest.cut('"').0.cut('<').0.to_float() else panic("a number follows {start}")
+}
+
+fn attribute(name: Str, tag: Str) -> F64 { number_after(" {name}=\"", tag) }
+
+// What the labels at the two ends of an axis say, and where on the page those ends are.
+type Scale { low: F64, high: F64, start: F64, end: F64 }
+
+fn read_scale(tags: [Str], anchor: Str, start: F64, end: F64) -> Scale {
+  ticks = tags
+    .filter(tag => tag.starts_with(`<text class="quiet"`) and tag.contains("anchor=\"{anchor}\""))
+    .map(tag => number_after(">", tag))
+  Scale { low: ticks[0], high: ticks[ticks.size - 1], start, end }
+}
+
+// Positions are written to a tenth of a pixel, and a band's right edge is the sum of two.
+fn Scale.shows(self, value: F64, position: F64) -> Bool {
+  (@start + (value - @low) / (@high - @low) * (@end - @start) - position).abs() < 0.101
+}
+
+fn in_rpm(speed: Int) -> F64 { F64(speed) / 10.0 }
+
+test "the diagram's bands, recommended speeds and crossings are where the model says" (case: Case) {
   set_time_limit(120s)
   drawn = diagram.svg(speed_map.survey(drive_file.parse(case.source())))
+
+  // The plot is above the first table.
+  tags = drawn.cut_text(`<text class="heading"`).0.lines()
+  speeds = read_scale(tags, "middle", start: 80.0, end: 930.0)
+  hertz = read_scale(tags, "end", start: 690.0, end: 130.0)
+
   bands = case.bands()
-  expect drawn.count(`<rect class="band" `) == bands.size
-  for band in bands { expect drawn.contains(">{band.range.written()}</text>") }
+  shaded = tags.filter(tag => tag.starts_with(`<rect class="band" `))
+  expect shaded.size == bands.size
+  for at, Run { range, causes } in bands {
+    left = attribute("x", shaded[at])
+    expect speeds.shows(in_rpm(range.low), left)
+    expect speeds.shows(in_rpm(range.high), left + attribute("width", shaded[at]))
+    expect drawn.contains(">{range.written()}</text>")
+
+    tip = drawn.cut_text("<title>Avoid {range.written()} rpm: ").1 else panic("a band has a tip")
+    expect tip.cut('<').0.split_text("; ").map(cause => Text(cause)).sorted() == causes
+  }
+
+  windows = case.windows()
+  marks = tags.filter(tag => tag.starts_with(`<line class="recommended" `))
+  expect marks.size == windows.size
+  for at, window in windows {
+    expect speeds.shows(in_rpm(window.recommended()), attribute("x1", marks[at]))
+  }
+
+  dots = tags.filter(tag => tag.starts_with(`<circle class="crossing" `))
+  expect dots.size == case.pairs().sum(pair => case.crossings(pair).size)
+  for pair in case.pairs() {
+    for crossing in case.crossings(pair) {
+      // A ray may already run along the mode at the plot's left edge.
+      start = in_rpm(crossing.first) / F64(crossing.bottom)
+      speed = if crossing.first == crossing.last { start } else { max(start, speeds.low) }
+      shaking = speed / 60.0 * F64(pair.rate.top) / F64(pair.rate.bottom)
+      expect dots.any(dot => {
+        speeds.shows(speed, attribute("cx", dot)) and hertz.shows(shaking, attribute("cy", dot))
+      })
+    }
+  }
 }
