@@ -102,23 +102,100 @@ pub data Part { name: Text, teeth: Teeth? }  // A shaft has no teeth.
 
 // The ray's frequency in Hz, against the motor's speed in rpm.
 pub fn Ray.line(self) -> Line {
+  claim every speed: Fraction {
+    result.top_at(speed) == @order.top() * speed.top()
+      and result.bottom_at(speed) == 60 * @order.bottom() * speed.bottom()
+  }
+
   Line { slope: @order.over(Fraction(60)), intercept: Fraction(0) }
+}
+
+// Says that `order` is exactly `count` times the rate at which the shaft turns.
+spec fn is_multiple(order: Fraction, count: Int, shaft: Int, turns: [Fraction]) -> Bool {
+  rate = turns.get(shaft) else return false
+  order.top() * rate.bottom() == rate.top() * count * order.bottom()
+}
+
+spec fn Part.is_shaft(self, name: Text) -> Bool { @name == name and @teeth is none }
+spec fn Part.is_wheel(self, wheel: Wheel) -> Bool { @name == wheel.name and @teeth == wheel.teeth }
+
+spec fn Train.shakes_at(self, part: Part, order: Fraction, turns: [Fraction]) -> Bool {
+  (any shaft, name in @shafts { part.is_shaft(name) and is_multiple(order, 1, shaft, turns) })
+    or any wheel in @wheels {
+      part.is_wheel(wheel) and is_multiple(order, wheel.teeth, wheel.shaft, turns)
+    }
+}
+
+// Says that each shaft and wheel is on a ray of its exact rate, and that the rays have no other
+// parts.
+pub spec fn Train.has_rays(self, rays: [Ray], turns: [Fraction]) -> Bool {
+  (every shaft, name in @shafts {
+    any ray in rays {
+      is_multiple(ray.order, 1, shaft, turns) and any part in ray.parts { part.is_shaft(name) }
+    }
+  })
+    and (every wheel in @wheels {
+      any ray in rays {
+        is_multiple(ray.order, wheel.teeth, wheel.shaft, turns)
+          and any part in ray.parts { part.is_wheel(wheel) }
+      }
+    })
+    and every ray in rays {
+      ray.parts.size > 0 and every part in ray.parts { @shakes_at(part, ray.order, turns) }
+    }
 }
 
 // Returns one ray for each different rate, with the slowest first.
 pub fn Train.rays(self) -> List<Ray> {
+  claim if @turns() returns turns { succeeds and @has_rays(result, turns) } else { fails }
+
   turns = @turns()
-  var parts_by_order = Map<Fraction, List<Part>>()
+  var rays = group_by_order(@shakers(turns))
+  rays.sort_with((a, b) => a.order.is_below(b.order))
+  rays
+}
+
+// A part, and how often it shakes for each turn of the motor, in its lowest terms.
+type Shaker { part: Part, order: Fraction }
+
+fn Train.shakers(self, turns: [Fraction]) -> List<Shaker> {
+  claim every shaker in result { @shakes_at(shaker.part, shaker.order, turns) }
+  claim every shaft, name in @shafts {
+    any shaker in result {
+      shaker.part.is_shaft(name) and is_multiple(shaker.order, 1, shaft, turns)
+    }
+  }
+
+  claim every wheel in @wheels {
+    any shaker in result {
+      shaker.part.is_wheel(wheel) and is_multiple(shaker.order, wheel.teeth, wheel.shaft, turns)
+    }
+  }
+
+  var shakers = List<Shaker>()
   for shaft, name in @shafts {
-    parts_by_order.get_or_insert(turns[shaft].lowest_terms(), []).push(Part { name, teeth: none })
+    shakers.push(Shaker { part: Part { name, teeth: none }, order: turns[shaft].lowest_terms() })
   }
 
   for wheel in @wheels {
-    order = wheel.strikes(turns).lowest_terms()
-    parts_by_order.get_or_insert(order, []).push(Part { name: wheel.name, teeth: wheel.teeth })
+    part = Part { name: wheel.name, teeth: wheel.teeth }
+    shakers.push(Shaker { part, order: wheel.strikes(turns).lowest_terms() })
   }
 
-  var rays = parts_by_order.map((order, parts) => Ray { order, parts })
-  rays.sort_with((a, b) => a.order.is_below(b.order))
-  rays
+  shakers
+}
+
+fn group_by_order(shakers: [Shaker]) -> List<Ray> {
+  claim every shaker in shakers {
+    any ray in result { ray.order == shaker.order and ray.parts.has(shaker.part) }
+  }
+
+  claim every ray in result {
+    ray.parts.size > 0
+      and every part in ray.parts { shakers.has(Shaker { part, order: ray.order }) }
+  }
+
+  shakers
+    .group_by(shaker => shaker.order)
+    .map((order, group) => { Ray { order, parts: group.map(shaker => shaker.part) } })
 }
