@@ -29,20 +29,60 @@ pub Error is Shown {
 // How often a wheel's teeth strike, given how often each shaft turns.
 fn Wheel.strikes(self, turns: [Fraction]) -> Fraction { turns[@shaft].times(Fraction(@teeth)) }
 
+// Says that the shafts can turn at these rates, while the motor turns once.
+spec fn Train.can_turn_at(self, rates: [Fraction]) -> Bool {
+  rates.size == @shafts.size
+    and @motor < rates.size
+    and rates[@motor].top() == rates[@motor].bottom()
+    and every link in @links { passes_equal_teeth(link, rates) }
+}
+
+// Says that the motor's shaft is marked, and that no link joins a marked shaft to an unmarked one.
+spec fn Train.is_closed(self, marked: [Bool]) -> Bool {
+  marked.size == @shafts.size and marked.get(@motor) == true and every link in @links {
+    marked.get(link.first.shaft) == marked.get(link.second.shaft)
+  }
+}
+
 // Returns how often each shaft turns, for each turn of the motor.
 pub fn Train.turns(self) -> List<Fraction> {
-  claim if succeeds { result.size == @shafts.size }
-  claim if succeeds {
-    @motor < result.size and result[@motor].top() == result[@motor].bottom()
+  claim if succeeds { @can_turn_at(result) }
+
+  // No other rates would do, and a train that can turn is never called locked.
+  claim every rates: List<Fraction> {
+    if @can_turn_at(rates) {
+      if succeeds {
+        every shaft, rate in result { is_multiple(rate, 1, shaft, rates) }
+      } else {
+        fails :undriven(_)
+      }
+    }
   }
 
-  claim if succeeds {
-    every link in @links { passes_equal_teeth(link, result) }
+  // A train is only called undriven if some of its shafts are cut off from the motor.
+  claim if fails :undriven(_) {
+    any marked: List<Bool> { @is_closed(marked) and marked.has(false) }
   }
 
+  spread = @spread_from_motor()
+  spec marked = spread.map(found => found is not none)
+  prove @is_closed(marked)
   var turns = List<Fraction>()
-  for shaft, found in @spread_from_motor() {
+  for shaft, found in spread {
+    invariant turns.size == shaft and every done in 0..shaft { spread[done] == turns[done] }
+
     turns.push(found else fail Error.undriven(@shafts[shaft]))
+  }
+
+  prove every rates: List<Fraction> {
+    if @can_turn_at(rates) {
+      every link in @links { passes_equal_teeth(link, turns) }
+    }
+  } by {
+    prove every shaft, rate in turns { is_multiple(rate, 1, shaft, rates) }
+    prove every link in @links { passes_equal_teeth(link, turns) } by {
+      equal_rates_agree(link, turns, rates)
+    }
   }
 
   // Spreading follows only one path to each shaft, so a link that closes a loop may disagree.
@@ -68,30 +108,115 @@ spec fn passes_equal_teeth(link: Link, turns: [Fraction]) -> Bool {
     == second.top() * link.second.teeth * first.bottom()
 }
 
-// Follows the links outward from the motor. A shaft that they don't reach is left as none.
-fn Train.spread_from_motor(self) -> List<Fraction?> {
+proof fn equal_rates_agree(link: Link, turns: [Fraction], rates: [Fraction]) {
+  require passes_equal_teeth(link, rates) and turns.size == rates.size
+  require is_multiple(turns[link.first.shaft], 1, link.first.shaft, rates)
+  require is_multiple(turns[link.second.shaft], 1, link.second.shaft, rates)
+  claim passes_equal_teeth(link, turns)
+}
+
+spec fn agree(found: [Fraction?], rates: [Fraction]) -> Bool {
+  every shaft, each in found {
+    if each is some(rate) { is_multiple(rate, 1, shaft, rates) }
+  }
+}
+
+spec fn is_reached(found: [Fraction?], wheel: Wheel) -> Bool {
+  wheel.shaft < found.size and found[wheel.shaft] is not none
+}
+
+fn Link.reversed(self) -> Link { Link { first: @second, second: @first } }
+
+// Returns the links that start at each shaft. Each link is there both ways round.
+fn Train.links_by_shaft(self) -> List<List<Link>> {
   claim result.size == @shafts.size
-  claim @motor < result.size and result[@motor] is some(one) and one.top() == one.bottom()
+  claim every shaft, links in result {
+    every link in links {
+      link.first.shaft == shaft and (@links.has(link) or @links.has(link.reversed()))
+    }
+  }
+
+  claim every link in @links {
+    link.first.shaft < result.size
+      and result[link.first.shaft].has(link)
+      and link.second.shaft < result.size
+      and result[link.second.shaft].has(link.reversed())
+  }
 
   var links_from = List.filled(@shafts.size, List<Link>())
   for link in @links {
     links_from[link.first.shaft].push(link)
-    links_from[link.second.shaft].push(Link { first: link.second, second: link.first })
+    links_from[link.second.shaft].push(link.reversed())
   }
 
+  links_from
+}
+
+spec fn is_followed(links: [Link], found: [Fraction?]) -> Bool {
+  every link in links { is_reached(found, link.second) }
+}
+
+// Follows the links outward from the motor. A shaft that they don't reach is left as none.
+fn Train.spread_from_motor(self) -> List<Fraction?> {
+  claim result.size == @shafts.size
+  claim @motor < result.size and result[@motor] is some(one) and one.top() == one.bottom()
+  claim every rates: List<Fraction> {
+    if @can_turn_at(rates) { agree(result, rates) }
+  }
+
+  claim every link in @links {
+    is_reached(result, link.first) == is_reached(result, link.second)
+  }
+
+  links_from = @links_by_shaft()
   var turns: List<Fraction?> = List.filled(@shafts.size, none)
   turns[@motor] = Fraction(1)
   var waiting: List<(Size, Fraction)> = [(@motor, Fraction(1))]
   while waiting.pop() is some((shaft, driver)) {
-    for Link { first, second } in links_from[shaft] {
-      if turns[second.shaft] is not none { continue }
-      driven = driver.times(Fraction(first.teeth, second.teeth)).lowest_terms()
-      turns[second.shaft] = driven
-      waiting.push((second.shaft, driven))
+    invariant turns.size == @shafts.size
+    invariant every next in waiting { next.0 < turns.size and turns[next.0] == next.1 }
+    invariant every rates: List<Fraction> {
+      if @can_turn_at(rates) { agree(turns, rates) }
+    }
+
+    invariant every at, found in turns {
+      found is none or is_followed(links_from[at], turns) or any next in waiting { next.0 == at }
+    }
+
+    for done, link in links_from[shaft] {
+      invariant turns.size == @shafts.size and turns[shaft] == driver
+      invariant every next in waiting { next.0 < turns.size and turns[next.0] == next.1 }
+      invariant every rates: List<Fraction> {
+        if @can_turn_at(rates) { agree(turns, rates) }
+      }
+
+      invariant is_followed(links_from[shaft][..done], turns)
+      invariant every at, found in turns {
+        at == shaft
+          or found is none
+          or is_followed(links_from[at], turns)
+          or any next in waiting { next.0 == at }
+      }
+
+      if turns[link.second.shaft] is not none { continue }
+      driven = link.driven_at(driver)
+      turns[link.second.shaft] = driven
+      waiting.push((link.second.shaft, driven))
     }
   }
 
   turns
+}
+
+// Returns how often the second wheel turns, given how often the first does.
+fn Link.driven_at(self, driver: Fraction) -> Fraction {
+  claim every rates: List<Fraction> {
+    if passes_equal_teeth(self, rates) and is_multiple(driver, 1, @first.shaft, rates) {
+      is_multiple(result, 1, @second.shaft, rates)
+    }
+  }
+
+  driver.times(Fraction(@first.teeth, @second.teeth)).lowest_terms()
 }
 
 // All the parts that shake at one rate, such as two gears that mesh. `order` is how often they
