@@ -173,3 +173,8 @@ pub proof fn scaling_keeps_order(a: Int, b: Int, factor: Int) {
   require factor > 0
   claim (a * factor <= b * factor) == (a <= b)
 }
+
+pub proof fn order_is_transitive(a: Fraction, b: Fraction, c: Fraction) {
+  require a.at_most(b) and b.at_most(c)
+  claim a.at_most(c)
+}

@@ -1,11 +1,69 @@
 // The structure's natural vibrations, and the speeds at which a ray comes near one.
-import ./fraction { Fraction, scaling_keeps_order }
+part lemmas/modes
+
+import ./fraction { Fraction, order_is_transitive, scaling_keeps_order }
 import ./spans { Line, Span, add_joined, cover }
 
 pub data Measurement { speed: Fraction, hertz: Fraction }
+  where not speed.is_negative() and hertz.is_positive()
 
-// The measurements are in order of speed, with no two at the same speed.
-pub data Mode { name: Text, measurements: List<Measurement> } where measurements.size > 0
+pub data Mode { name: Text, measurements: List<Measurement> }
+  where measurements.size > 0 and every at in 1..measurements.size {
+    measurements[at - 1].speed.is_below(measurements[at].speed)
+  }
+
+// Says that the ray differs from the natural frequency at this speed by no more than `share` of
+// that frequency. With a share of 0, they cross there. It's worked out from the measurements alone.
+pub spec fn Mode.is_near(self, ray: Line, share: Fraction, speed: Fraction) -> Bool {
+  first = @measurements[0]
+  last = @measurements[@measurements.size - 1]
+  (speed.top() >= 0 and speed.at_most(first.speed) and is_within(ray, share, speed, first.value()))
+    or (last.speed.at_most(speed) and is_within(ray, share, speed, last.value()))
+    or any at in 1..@measurements.size {
+      is_near_between(@measurements[at - 1], @measurements[at], ray, share, speed)
+    }
+}
+
+spec fn is_near_between(
+  from: Measurement,
+  to: Measurement,
+  ray: Line,
+  share: Fraction,
+  speed: Fraction,
+) -> Bool {
+  from.speed.at_most(speed)
+    and speed.at_most(to.speed)
+    and is_within(ray, share, speed, interpolated(from, to, speed))
+}
+
+// A frequency, as a numerator and a denominator.
+spec data Hertz { top: Int, bottom: Int }
+
+spec fn Hertz.equals(self, other: Hertz) -> Bool { @top * other.bottom == other.top * @bottom }
+
+spec fn Measurement.value(self) -> Hertz { Hertz { top: @hertz.top(), bottom: @hertz.bottom() } }
+
+spec fn value_at(line: Line, speed: Fraction) -> Hertz {
+  Hertz { top: line.top_at(speed), bottom: line.bottom_at(speed) }
+}
+
+// The mean of two measurements, each weighted by how far the speed is from the other one.
+spec fn interpolated(from: Measurement, to: Measurement, speed: Fraction) -> Hertz {
+  past = (speed.top() * from.speed.bottom() - from.speed.top() * speed.bottom()) * to.speed.bottom()
+  left = (to.speed.top() * speed.bottom() - speed.top() * to.speed.bottom()) * from.speed.bottom()
+  Hertz {
+    top: left * from.hertz.top() * to.hertz.bottom() + past * to.hertz.top() * from.hertz.bottom(),
+    bottom: (left + past) * from.hertz.bottom() * to.hertz.bottom(),
+  }
+}
+
+// Says that |ray - natural| <= share * natural at this speed, with the denominators multiplied out.
+spec fn is_within(ray: Line, share: Fraction, speed: Fraction, hertz: Hertz) -> Bool {
+  shaking = ray.top_at(speed) * hertz.bottom
+  natural = hertz.top * ray.bottom_at(speed)
+  (shaking - natural) * share.bottom() <= share.top() * natural
+    and (natural - shaking) * share.bottom() <= share.top() * natural
+}
 
 // Returns true if the speed is between the first measurement and the last.
 pub fn Mode.is_measured_at(self, speed: Fraction) -> Bool {
@@ -17,13 +75,64 @@ pub fn Mode.is_measured_at(self, speed: Fraction) -> Bool {
 // A straight part of a natural frequency's curve.
 pub data Piece { span: Span, line: Line, is_assumed: Bool }
 
+spec fn Piece.passes_through(self, measured: Measurement) -> Bool {
+  @span.has(measured.speed) and value_at(@line, measured.speed).equals(measured.value())
+}
+
+spec fn Mode.is_on(self, curve: [Piece]) -> Bool {
+  every measured in @measurements {
+    any piece in curve { piece.passes_through(measured) }
+  }
+}
+
+spec fn covers(curve: [Piece], top_speed: Fraction) -> Bool {
+  every speed: Fraction {
+    if speed.top() >= 0 and speed.at_most(top_speed) {
+      any piece in curve { piece.span.has(speed) }
+    }
+  }
+}
+
+// Says that whatever is near the curve is near the mode, and up to `top_speed` the reverse too.
+pub spec fn Mode.is_traced_by(self, curve: [Piece], top_speed: Fraction) -> Bool {
+  every ray: Line {
+    every share: Fraction { @agrees_with(curve, top_speed, ray, share) }
+  }
+}
+
+pub spec fn Mode.agrees_with(
+  self,
+  curve: [Piece],
+  top_speed: Fraction,
+  ray: Line,
+  share: Fraction,
+) -> Bool {
+  every speed: Fraction {
+    if is_near_curve(curve, ray, share, speed) {
+      @is_near(ray, share, speed)
+    } else {
+      not (speed.at_most(top_speed) and @is_near(ray, share, speed))
+    }
+  }
+}
+
 // Returns the natural frequency from a standstill to at least `top_speed`. It runs straight from
 // each measurement to the next, and is assumed to stay level beyond them.
 pub fn Mode.curve(self, top_speed: Fraction) -> List<Piece> {
+  claim @is_traced_by(result, top_speed)
+  claim covers(result, top_speed)
+  claim @is_on(result)
+
   first = @measurements[0]
   last = @measurements[@measurements.size - 1]
   var pieces: List<Piece> = [level(first.hertz, Span { low: Fraction(0), high: first.speed })]
   for at in 1..@measurements.size {
+    invariant pieces.size == at
+      and pieces[0] == level(first.hertz, Span { low: Fraction(0), high: first.speed })
+    invariant every done in 1..at {
+      pieces[done].joins(@measurements[done - 1], @measurements[done])
+    }
+
     pieces.push(between(@measurements[at - 1], @measurements[at]))
   }
 
@@ -31,6 +140,8 @@ pub fn Mode.curve(self, top_speed: Fraction) -> List<Piece> {
     pieces.push(level(last.hertz, Span { low: last.speed, high: top_speed }))
   }
 
+  prove @is_built_as(pieces, top_speed)
+  proof curve_is_right(self, pieces, top_speed)
   pieces
 }
 
@@ -39,22 +150,26 @@ fn level(hertz: Fraction, span: Span) -> Piece {
 }
 
 fn between(from: Measurement, to: Measurement) -> Piece {
+  claim result.joins(from, to)
+
   slope = to.hertz.minus(from.hertz).over(to.speed.minus(from.speed)).lowest_terms()
-  intercept = from.hertz.minus(slope.times(from.speed)).lowest_terms()
-  Piece {
-    span: Span { low: from.speed, high: to.speed },
-    line: Line { slope, intercept },
-    is_assumed: false,
-  }
+  prove is_slope(slope, from, to)
+  line = line_through(from, slope)
+  proof slope_leads_on(line, from, to)
+  Piece { span: Span { low: from.speed, high: to.speed }, line, is_assumed: false }
+}
+
+fn line_through(point: Measurement, slope: Fraction) -> Line {
+  claim result.slope == slope and value_at(result, point.speed).equals(point.value())
+
+  Line { slope, intercept: point.hertz.minus(slope.times(point.speed)).lowest_terms() }
 }
 
 // Returns the speeds at which the ray differs from the natural frequency by no more than `share` of
 // that frequency. With a share of 0, those are the crossings. A crossing is a single speed, unless
 // the ray runs along the curve.
 pub fn speeds_near(curve: [Piece], ray: Line, share: Fraction) -> List<Span> {
-  claim every x: Fraction {
-    cover(result, x) == any piece in curve { piece.is_near(ray, share, x) }
-  }
+  claim every x: Fraction { cover(result, x) == is_near_curve(curve, ray, share, x) }
 
   var found = List<Span>()
   for piece in curve {
@@ -64,14 +179,12 @@ pub fn speeds_near(curve: [Piece], ray: Line, share: Fraction) -> List<Span> {
   found
 }
 
-// Says that |ray - natural| <= share * natural at the speed x, with the denominators multiplied
-// out.
+pub spec fn is_near_curve(curve: [Piece], ray: Line, share: Fraction, speed: Fraction) -> Bool {
+  any piece in curve { piece.is_near(ray, share, speed) }
+}
+
 pub spec fn Piece.is_near(self, ray: Line, share: Fraction, x: Fraction) -> Bool {
-  shaking = ray.top_at(x) * @line.bottom_at(x)
-  natural = @line.top_at(x) * ray.bottom_at(x)
-  @span.has(x)
-    and (shaking - natural) * share.bottom() <= share.top() * natural
-    and (natural - shaking) * share.bottom() <= share.top() * natural
+  @span.has(x) and is_within(ray, share, x, value_at(@line, x))
 }
 
 fn Piece.part_near(self, ray: Line, share: Fraction) -> Span? {
