@@ -2,7 +2,7 @@
 part lemmas/modes
 
 import ./fraction { Fraction, order_is_transitive, scaling_keeps_order }
-import ./spans { Line, Span, add_joined, cover }
+import ./spans { Hertz, Line, Span, add_joined, cover }
 
 pub data Measurement { speed: Fraction, hertz: Fraction }
   where not speed.is_negative() and hertz.is_positive()
@@ -12,40 +12,31 @@ pub data Mode { name: Text, measurements: List<Measurement> }
     measurements[at - 1].speed.is_below(measurements[at].speed)
   }
 
-// Says that the ray differs from the natural frequency at this speed by no more than `share` of
-// that frequency. With a share of 0, they cross there. It's worked out from the measurements alone.
-pub spec fn Mode.is_near(self, ray: Line, share: Fraction, speed: Fraction) -> Bool {
+// Says that `shaking` differs from the natural frequency at this speed by no more than `share` of
+// that frequency. With a share of 0, they're equal. It's worked out from the measurements alone.
+pub spec fn Mode.is_near(self, shaking: Hertz, share: Fraction, speed: Fraction) -> Bool {
   first = @measurements[0]
   last = @measurements[@measurements.size - 1]
-  (speed.top() >= 0 and speed.at_most(first.speed) and is_within(ray, share, speed, first.value()))
-    or (last.speed.at_most(speed) and is_within(ray, share, speed, last.value()))
+  (speed.top() >= 0 and speed.at_most(first.speed) and is_within(shaking, share, first.value()))
+    or (last.speed.at_most(speed) and is_within(shaking, share, last.value()))
     or any at in 1..@measurements.size {
-      is_near_between(@measurements[at - 1], @measurements[at], ray, share, speed)
+      is_near_between(@measurements[at - 1], @measurements[at], shaking, share, speed)
     }
 }
 
 spec fn is_near_between(
   from: Measurement,
   to: Measurement,
-  ray: Line,
+  shaking: Hertz,
   share: Fraction,
   speed: Fraction,
 ) -> Bool {
   from.speed.at_most(speed)
     and speed.at_most(to.speed)
-    and is_within(ray, share, speed, interpolated(from, to, speed))
+    and is_within(shaking, share, interpolated(from, to, speed))
 }
-
-// A frequency, as a numerator and a denominator.
-spec data Hertz { top: Int, bottom: Int }
-
-spec fn Hertz.equals(self, other: Hertz) -> Bool { @top * other.bottom == other.top * @bottom }
 
 spec fn Measurement.value(self) -> Hertz { Hertz { top: @hertz.top(), bottom: @hertz.bottom() } }
-
-spec fn value_at(line: Line, speed: Fraction) -> Hertz {
-  Hertz { top: line.top_at(speed), bottom: line.bottom_at(speed) }
-}
 
 // The mean of two measurements, each weighted by how far the speed is from the other one.
 spec fn interpolated(from: Measurement, to: Measurement, speed: Fraction) -> Hertz {
@@ -57,12 +48,11 @@ spec fn interpolated(from: Measurement, to: Measurement, speed: Fraction) -> Her
   }
 }
 
-// Says that |ray - natural| <= share * natural at this speed, with the denominators multiplied out.
-spec fn is_within(ray: Line, share: Fraction, speed: Fraction, hertz: Hertz) -> Bool {
-  shaking = ray.top_at(speed) * hertz.bottom
-  natural = hertz.top * ray.bottom_at(speed)
-  (shaking - natural) * share.bottom() <= share.top() * natural
-    and (natural - shaking) * share.bottom() <= share.top() * natural
+// Says that |shaking - natural| <= share * natural, with the denominators multiplied out.
+spec fn is_within(shaking: Hertz, share: Fraction, natural: Hertz) -> Bool {
+  gap = shaking.top * natural.bottom - natural.top * shaking.bottom
+  limit = share.top() * (natural.top * shaking.bottom)
+  gap * share.bottom() <= limit and -gap * share.bottom() <= limit
 }
 
 // Returns true if the speed is between the first measurement and the last.
@@ -76,7 +66,7 @@ pub fn Mode.is_measured_at(self, speed: Fraction) -> Bool {
 pub data Piece { span: Span, line: Line, is_assumed: Bool }
 
 spec fn Piece.passes_through(self, measured: Measurement) -> Bool {
-  @span.has(measured.speed) and value_at(@line, measured.speed).equals(measured.value())
+  @span.has(measured.speed) and @line.hertz_at(measured.speed).equals(measured.value())
 }
 
 spec fn Mode.is_on(self, curve: [Piece]) -> Bool {
@@ -109,9 +99,9 @@ pub spec fn Mode.agrees_with(
 ) -> Bool {
   every speed: Fraction {
     if is_near_curve(curve, ray, share, speed) {
-      @is_near(ray, share, speed)
+      @is_near(ray.hertz_at(speed), share, speed)
     } else {
-      not (speed.at_most(top_speed) and @is_near(ray, share, speed))
+      not (speed.at_most(top_speed) and @is_near(ray.hertz_at(speed), share, speed))
     }
   }
 }
@@ -160,7 +150,7 @@ fn between(from: Measurement, to: Measurement) -> Piece {
 }
 
 fn line_through(point: Measurement, slope: Fraction) -> Line {
-  claim result.slope == slope and value_at(result, point.speed).equals(point.value())
+  claim result.slope == slope and result.hertz_at(point.speed).equals(point.value())
 
   Line { slope, intercept: point.hertz.minus(slope.times(point.speed)).lowest_terms() }
 }
@@ -184,7 +174,7 @@ pub spec fn is_near_curve(curve: [Piece], ray: Line, share: Fraction, speed: Fra
 }
 
 pub spec fn Piece.is_near(self, ray: Line, share: Fraction, x: Fraction) -> Bool {
-  @span.has(x) and is_within(ray, share, x, value_at(@line, x))
+  @span.has(x) and is_within(ray.hertz_at(x), share, @line.hertz_at(x))
 }
 
 fn Piece.part_near(self, ray: Line, share: Fraction) -> Span? {

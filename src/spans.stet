@@ -53,6 +53,15 @@ pub spec fn Line.bottom_at(self, x: Fraction) -> Int {
   @slope.bottom() * x.bottom() * @intercept.bottom()
 }
 
+// An exact frequency for claims, as a numerator and a denominator.
+pub spec data Hertz { top: Int, bottom: Int }
+
+pub spec fn Hertz.equals(self, other: Hertz) -> Bool { @top * other.bottom == other.top * @bottom }
+
+pub spec fn Line.hertz_at(self, x: Fraction) -> Hertz {
+  Hertz { top: @top_at(x), bottom: @bottom_at(x) }
+}
+
 fn Span.where_not_negative(self, line: Line) -> Span? {
   claim every x: Fraction {
     (result is some(part) and part.has(x)) == (@has(x) and line.top_at(x) >= 0)

@@ -1,10 +1,11 @@
 // Works out where a drive's rays cross its modes, which speeds that rules out, and which are left.
+part lemmas/speed_map
+
 import ./bands { Band, Hazard, Range, Tenths }
 import ./drive_file { Drive }
 import ./fraction { Fraction }
-import ./margin { Margin }
-import ./modes { Piece }
-import ./spans { Line, Span }
+import ./modes { Mode, Piece }
+import ./spans { Span }
 import ./train { Ray }
 
 // The speeds at which a ray crosses a mode, or at which its frequency is within the margin of the
@@ -14,32 +15,55 @@ pub data Encounter { speeds: Span, hazard: Hazard }
 // A stretch of clear speeds, and the one that's recommended in it.
 pub data Window { range: Range, speed: Tenths }
 
-// `curves` has one curve for each of the drive's modes. What's found is in order of speed.
+// The near misses are the approaches that no crossing explains. All but the approaches are in order
+// of speed.
 pub data SpeedMap {
   drive: Drive,
   rays: List<Ray>,
-  curves: List<List<Piece>>,
   crossings: List<Encounter>,
+  approaches: List<Encounter>,
   near_misses: List<Encounter>,
   bands: List<Band>,
   windows: List<Window>,
 }
 
+// What a search looks for: the speeds at which a ray is within the share `hertz` of a mode's
+// frequency. Those are risky, and so is any speed within the share `speed` of one.
+type Tolerance { hertz: Fraction, speed: Fraction }
+  claim 0 <= @speed.top() < @speed.bottom()
+
 pub fn survey(drive: Drive) -> SpeedMap {
+  spec crossing_rule = Tolerance { hertz: Fraction(0), speed: drive.margin.share }
+  spec approach_rule = Tolerance { hertz: drive.margin.share, speed: Fraction(0) }
+
+  // Any train that can turn is surveyed, with each of its parts on a ray of its exact rate.
+  claim if drive.train.turns() returns turns {
+    succeeds and identical(result.drive, drive) and drive.train.has_rays(result.rays, turns)
+  } else {
+    fails
+  }
+
+  // No crossing is missed, and nor is any speed at which a ray is within the margin of a mode.
+  claim if succeeds {
+    misses_nothing(result.crossings, drive, result.rays, crossing_rule)
+  }
+
+  claim if succeeds {
+    misses_nothing(result.approaches, drive, result.rays, approach_rule)
+  }
+
   // A recommended speed is in the range, and outside the margin of every listed crossing.
   claim if succeeds {
     every window in result.windows {
       drive.speeds.has(window.speed) and every crossing in result.crossings {
-        not is_in_margin(window.speed, crossing.speeds, drive.margin)
+        not is_in_margin(window.speed, crossing.speeds, drive.margin.share)
       }
     }
   }
 
   // At a recommended speed, no ray is within the margin of a natural frequency.
   claim if succeeds {
-    every window in result.windows {
-      not is_any_near(result.rays, result.curves, drive.margin, rpm(window.speed))
-    }
+    every window in result.windows { not is_any_near(result.rays, drive, rpm(window.speed)) }
   }
 
   // Every listed crossing is among the causes of a band.
@@ -57,14 +81,15 @@ pub fn survey(drive: Drive) -> SpeedMap {
   // No faster crossing has a margin that reaches the speed range.
   reach = rpm(drive.speeds.high).over(Fraction(1).minus(drive.margin.share))
   curves = drive.modes.map(mode => mode.curve(reach))
-  crossings = find_crossings(drive, rays, curves)
-  approaches = find_approaches(drive, rays, curves)
+  crossings = find_crossings(drive, rays, curves, proof_only(reach))
+
+  approaches = find_approaches(drive, rays, curves, proof_only(reach))
   shaded = bands.merge(crossings.map(each => each.hazard) + approaches.map(each => each.hazard))
   SpeedMap {
     drive,
     rays,
-    curves,
     crossings,
+    approaches,
     near_misses: without_crossings(approaches, crossings),
     bands: shaded,
     windows: recommend(shaded, drive.speeds),
@@ -78,44 +103,99 @@ spec fn are_complements(windows: [Window], shaded: [Band], whole: Range) -> Bool
   }
 }
 
-spec fn is_any_near(rays: [Ray], curves: [List<Piece>], margin: Margin, speed: Fraction) -> Bool {
-  any curve in curves {
-    any ray in rays {
-      any piece in curve { piece.is_near(ray.line(), margin.share, speed) }
+spec fn is_any_near(rays: [Ray], drive: Drive, speed: Fraction) -> Bool {
+  any mode in drive.modes {
+    any ray in rays { mode.is_near(ray.hertz_at(speed), drive.margin.share, speed) }
+  }
+}
+
+// Says that low * (1 - share) <= speed <= high * (1 + share), with the denominators multiplied out.
+spec fn is_in_margin(tenths: Int, crossing: Span, share: Fraction) -> Bool {
+  starts_by(tenths, crossing.low, share) and lasts_until(tenths, crossing.high, share)
+}
+
+spec fn starts_by(tenths: Int, speed: Fraction, share: Fraction) -> Bool {
+  speed.top() * (share.bottom() - share.top()) * 10 <= tenths * (speed.bottom() * share.bottom())
+}
+
+spec fn lasts_until(tenths: Int, speed: Fraction, share: Fraction) -> Bool {
+  tenths * (speed.bottom() * share.bottom()) <= speed.top() * (share.bottom() + share.top()) * 10
+}
+
+// Says that the margin around the speeds from `low` to `high` reaches the range.
+spec fn reaches(whole: Range, low: Fraction, high: Fraction, share: Fraction) -> Bool {
+  starts_by(whole.high, low, share) and lasts_until(whole.low, high, share)
+}
+
+// Says that each speed at which a ray and a mode are within the tolerance is in an encounter of
+// that pair, if its margin reaches the speed range.
+spec fn misses_nothing(
+  found: [Encounter],
+  drive: Drive,
+  rays: [Ray],
+  tolerance: Tolerance,
+) -> Bool {
+  every mode in 0..drive.modes.size {
+    every ray in 0..rays.size { misses_nothing_of(ray, mode, found, drive, rays, tolerance) }
+  }
+}
+
+spec fn misses_nothing_of(
+  ray: Int,
+  mode: Int,
+  found: [Encounter],
+  drive: Drive,
+  rays: [Ray],
+  tolerance: Tolerance,
+) -> Bool {
+  every speed: Fraction {
+    if are_near(ray, mode, speed, drive, rays, tolerance)
+        and reaches(drive.speeds, speed, speed, tolerance.speed) {
+      any each in found {
+        each.hazard.ray == ray and each.hazard.mode == mode and each.speeds.has(speed)
+      }
     }
   }
 }
 
-// Says that low * (1 - margin) <= speed <= high * (1 + margin), with the denominators multiplied
-// out.
-spec fn is_in_margin(tenths: Int, crossing: Span, margin: Margin) -> Bool {
-  Span { low, high } = crossing
-  whole = margin.share.bottom()
-  part = margin.share.top()
-  low.top() * (whole - part) * 10 <= tenths * (low.bottom() * whole)
-    and tenths * (high.bottom() * whole) <= high.top() * (whole + part) * 10
+spec fn are_near(
+  ray: Int,
+  mode: Int,
+  speed: Fraction,
+  drive: Drive,
+  rays: [Ray],
+  tolerance: Tolerance,
+) -> Bool {
+  0 <= ray < rays.size
+    and 0 <= mode < drive.modes.size
+    and drive.modes[mode].is_near(rays[ray].hertz_at(speed), tolerance.hertz, speed)
 }
 
-spec fn Encounter.shades_its_margin(self, drive: Drive) -> Bool {
-  every speed in drive.speeds.low..=drive.speeds.high {
-    if is_in_margin(speed, @speeds, drive.margin) { @hazard.range.has(speed) }
+spec fn shade_their_margins(found: [Encounter], whole: Range, share: Fraction) -> Bool {
+  every each in found { shades_margin(each.hazard.range, each.speeds, whole, share) }
+}
+
+spec fn shades_margin(range: Range, speeds: Span, whole: Range, share: Fraction) -> Bool {
+  every speed in whole.low..=whole.high {
+    if is_in_margin(speed, speeds, share) { range.has(speed) }
   }
 }
 
 // Returns each crossing whose margin reaches the speed range, even if it lies outside that range.
-fn find_crossings(drive: Drive, rays: [Ray], curves: [List<Piece>]) -> List<Encounter> {
-  claim every crossing in result { crossing.shades_its_margin(drive) }
+fn find_crossings(
+  drive: Drive,
+  rays: [Ray],
+  curves: [List<Piece>],
+  reach: ProofOnly<Fraction>,
+) -> List<Encounter> {
+  spec tolerance = Tolerance { hertz: Fraction(0), speed: drive.margin.share }
+  proved require trace_modes(curves, drive, reach)
+    and is_far_enough(reach, drive.speeds, tolerance.speed)
+  claim misses_nothing(result, drive, rays, tolerance)
+  claim shade_their_margins(result, drive.speeds, tolerance.speed)
 
-  var crossings = List<Encounter>()
-  for mode, curve in curves {
-    for ray, each in rays {
-      for speeds in modes.speeds_near(curve, each.line(), Fraction(0)) {
-        range = shade_margin(speeds, drive) else continue
-        crossings.push(Encounter { speeds, hazard: Hazard { range, ray, mode } })
-      }
-    }
-  }
-
+  var crossings =
+    find(drive, rays, curves, reach, Tolerance { hertz: Fraction(0), speed: drive.margin.share })
   crossings.sort_with(starts_before)
   crossings
 }
@@ -124,58 +204,26 @@ fn starts_before(a: Encounter, b: Encounter) -> Bool { a.speeds.low.is_below(b.s
 
 // Returns each stretch in which a ray's frequency is within the margin of a mode's. Around a mode
 // that rises with speed, this reaches further than the crossing's own margin.
-fn find_approaches(drive: Drive, rays: [Ray], curves: [List<Piece>]) -> List<Encounter> {
+fn find_approaches(
+  drive: Drive,
+  rays: [Ray],
+  curves: [List<Piece>],
+  reach: ProofOnly<Fraction>,
+) -> List<Encounter> {
+  spec tolerance = Tolerance { hertz: drive.margin.share, speed: Fraction(0) }
+  proved require trace_modes(curves, drive, reach)
+    and is_far_enough(reach, drive.speeds, tolerance.speed)
+  claim misses_nothing(result, drive, rays, tolerance)
   claim every speed in drive.speeds.low..=drive.speeds.high {
-    if is_any_near(rays, curves, drive.margin, rpm(speed)) { rule_out(result, speed) }
+    if is_any_near(rays, drive, rpm(speed)) { rule_out(result, speed) }
   }
 
-  var approaches = List<Encounter>()
-  for mode, curve in curves {
-    invariant every speed in drive.speeds.low..=drive.speeds.high {
-      if is_any_near(rays, curves[..mode], drive.margin, rpm(speed)) { rule_out(approaches, speed) }
-    }
-
-    approaches.append(approaches_to_mode(drive, rays, mode, curve))
-  }
-
-  approaches
-}
-
-fn approaches_to_mode(drive: Drive, rays: [Ray], mode: Size, curve: [Piece]) -> List<Encounter> {
-  claim every speed in drive.speeds.low..=drive.speeds.high {
-    if (any each in rays {
-      any piece in curve { piece.is_near(each.line(), drive.margin.share, rpm(speed)) }
-    }) {
-      rule_out(result, speed)
-    }
-  }
-
-  var approaches = List<Encounter>()
-  for ray, each in rays {
-    invariant every speed in drive.speeds.low..=drive.speeds.high {
-      if (any done in rays[..ray] {
-        any piece in curve { piece.is_near(done.line(), drive.margin.share, rpm(speed)) }
-      }) {
-        rule_out(approaches, speed)
-      }
-    }
-
-    near = modes.speeds_near(curve, each.line(), drive.margin.share)
-    approaches.append(shade_each(near, drive.speeds, ray, mode))
-  }
-
-  approaches
-}
-
-fn shade_each(near: [Span], whole: Range, ray: Size, mode: Size) -> List<Encounter> {
-  claim every speed in whole.low..=whole.high {
-    if spans.cover(near, rpm(speed)) { rule_out(result, speed) }
-  }
-
-  var approaches = List<Encounter>()
-  for speeds in near {
-    range = shade(speeds, whole) else continue
-    approaches.push(Encounter { speeds, hazard: Hazard { range, ray, mode } })
+  approaches =
+    find(drive, rays, curves, reach, Tolerance { hertz: drive.margin.share, speed: Fraction(0) })
+  prove every speed in drive.speeds.low..=drive.speeds.high {
+    if is_any_near(rays, drive, rpm(speed)) { rule_out(approaches, speed) }
+  } by {
+    near_speeds_are_shaded(speed, rpm(speed), approaches, drive, rays, tolerance)
   }
 
   approaches
@@ -183,6 +231,119 @@ fn shade_each(near: [Span], whole: Range, ray: Size, mode: Size) -> List<Encount
 
 spec fn rule_out(encounters: [Encounter], speed: Int) -> Bool {
   any encounter in encounters { encounter.hazard.range.has(speed) }
+}
+
+// `curves` has one curve for each of the drive's modes, up to the speed `reach`.
+fn find(
+  drive: Drive,
+  rays: [Ray],
+  curves: [List<Piece>],
+  reach: ProofOnly<Fraction>,
+  tolerance: Tolerance,
+) -> List<Encounter> {
+  proved require trace_modes(curves, drive, reach)
+    and is_far_enough(reach, drive.speeds, tolerance.speed)
+  claim misses_nothing(result, drive, rays, tolerance)
+  claim shade_their_margins(result, drive.speeds, tolerance.speed)
+
+  var found = List<Encounter>()
+  for mode, curve in curves {
+    invariant shade_their_margins(found, drive.speeds, tolerance.speed)
+    invariant every done in 0..mode {
+      every ray in 0..rays.size { misses_nothing_of(ray, done, found, drive, rays, tolerance) }
+    }
+
+    for ray in 0..rays.size {
+      invariant shade_their_margins(found, drive.speeds, tolerance.speed)
+      invariant every done in 0..mode {
+        every other in 0..rays.size {
+          misses_nothing_of(other, done, found, drive, rays, tolerance)
+        }
+      }
+
+      invariant every done in 0..ray {
+        misses_nothing_of(done, mode, found, drive, rays, tolerance)
+      }
+
+      found.append(find_for_pair(ray, mode, drive, rays, curve, reach, tolerance))
+    }
+  }
+
+  found
+}
+
+fn find_for_pair(
+  ray: Size,
+  mode: Size,
+  drive: Drive,
+  rays: [Ray],
+  curve: [Piece],
+  reach: ProofOnly<Fraction>,
+  tolerance: Tolerance,
+) -> List<Encounter> {
+  proved require mode < drive.modes.size and drive.modes[mode].is_traced_by(curve, reach)
+  proved require is_far_enough(reach, drive.speeds, tolerance.speed)
+  claim misses_nothing_of(ray, mode, result, drive, rays, tolerance)
+  claim shade_their_margins(result, drive.speeds, tolerance.speed)
+
+  line = rays[ray].line()
+  near = modes.speeds_near(curve, line, tolerance.hertz)
+  prove drive.modes[mode].agrees_with(curve, reach, line, tolerance.hertz)
+  prove every speed: Fraction {
+    if are_near(ray, mode, speed, drive, rays, tolerance)
+        and reaches(drive.speeds, speed, speed, tolerance.speed) {
+      spans.cover(near, speed)
+    }
+  } by {
+    is_within_reach(speed, reach, drive.speeds, tolerance.speed)
+  }
+
+  shade_each(near, drive.speeds, tolerance, ray, mode)
+}
+
+fn shade_each(
+  near: [Span],
+  whole: Range,
+  tolerance: Tolerance,
+  ray: Size,
+  mode: Size,
+) -> List<Encounter> {
+  claim every speed: Fraction {
+    if spans.cover(near, speed) and reaches(whole, speed, speed, tolerance.speed) {
+      any each in result {
+        each.hazard.ray == ray and each.hazard.mode == mode and each.speeds.has(speed)
+      }
+    }
+  }
+
+  claim shade_their_margins(result, whole, tolerance.speed)
+
+  var found = List<Encounter>()
+  for at, speeds in near {
+    invariant shade_their_margins(found, whole, tolerance.speed)
+    invariant every done in near[..at] {
+      if reaches(whole, done.low, done.high, tolerance.speed) {
+        any each in found {
+          each.hazard.ray == ray and each.hazard.mode == mode and each.speeds == done
+        }
+      }
+    }
+
+    range = shade_margin(speeds, whole, tolerance.speed) else continue
+    found.push(Encounter { speeds, hazard: Hazard { range, ray, mode } })
+  }
+
+  prove every speeds in near {
+    every speed: Fraction {
+      if speeds.has(speed) and reaches(whole, speed, speed, tolerance.speed) {
+        reaches(whole, speeds.low, speeds.high, tolerance.speed)
+      }
+    }
+  } by {
+    margin_grows_with_span(speeds, speed, whole.high, whole.low, tolerance)
+  }
+
+  found
 }
 
 // Returns the approaches that no listed crossing explains.
@@ -198,18 +359,28 @@ fn without_crossings(approaches: [Encounter], crossings: [Encounter]) -> List<En
   near_misses
 }
 
-fn shade_margin(crossing: Span, drive: Drive) -> Range? {
-  claim every speed in drive.speeds.low..=drive.speeds.high {
-    if is_in_margin(speed, crossing, drive.margin) { result is some(range) and range.has(speed) }
+fn shade_margin(speeds: Span, whole: Range, share: Fraction) -> Range? {
+  claim (result is not none) == reaches(whole, speeds.low, speeds.high, share)
+  claim if result is some(range) { shades_margin(range, speeds, whole, share) }
+
+  low = speeds.low.times(Fraction(1).minus(share))
+  high = speeds.high.times(Fraction(1).plus(share))
+  prove every tenths: Int {
+    starts_by(tenths, speeds.low, share) == (low.top() * 10 <= tenths * low.bottom())
   }
 
-  low = crossing.low.times(Fraction(1).minus(drive.margin.share))
-  high = crossing.high.times(Fraction(1).plus(drive.margin.share))
-  shade(Span { low, high }, drive.speeds)
+  prove every tenths: Int {
+    lasts_until(tenths, speeds.high, share) == (tenths * high.bottom() <= high.top() * 10)
+  }
+
+  shade(Span { low, high }, whole)
 }
 
 // Returns the part of `whole` that's in the span, rounded outward so that no risk is lost.
 fn shade(span: Span, whole: Range) -> Range? {
+  claim (result is not none)
+    == (span.low.top() * 10 <= whole.high * span.low.bottom()
+      and whole.low * span.high.bottom() <= span.high.top() * 10)
   claim every speed in whole.low..=whole.high {
     if has_tenths(span, speed) { result is some(range) and range.has(speed) }
   }
@@ -238,4 +409,8 @@ fn recommend(shaded: [Band], whole: Range) -> List<Window> {
   bands.clear_windows(shaded, whole).map(range => Window { range, speed: range.best_speed() })
 }
 
-pub fn rpm(speed: Tenths) -> Fraction { Fraction(speed, 10) }
+pub fn rpm(speed: Tenths) -> Fraction {
+  claim result.top() == speed and result.bottom() == 10
+
+  Fraction(speed, 10)
+}

@@ -1,6 +1,6 @@
 // The gear train: how fast each of its parts shakes, for each turn of the motor.
 import ./fraction { Fraction }
-import ./spans { Line }
+import ./spans { Hertz, Line }
 
 pub type Teeth = Int where it >= 1
 pub type WheelKind = gear | sprocket
@@ -225,12 +225,13 @@ pub data Ray { order: Fraction, parts: List<Part> }
 
 pub data Part { name: Text, teeth: Teeth? }  // A shaft has no teeth.
 
-// The ray's frequency in Hz, against the motor's speed in rpm.
+// The ray's frequency while the motor turns at `speed` rpm.
+pub spec fn Ray.hertz_at(self, speed: Fraction) -> Hertz {
+  Hertz { top: @order.top() * speed.top(), bottom: 60 * @order.bottom() * speed.bottom() }
+}
+
 pub fn Ray.line(self) -> Line {
-  claim every speed: Fraction {
-    result.top_at(speed) == @order.top() * speed.top()
-      and result.bottom_at(speed) == 60 * @order.bottom() * speed.bottom()
-  }
+  claim every speed: Fraction { result.hertz_at(speed) == @hertz_at(speed) }
 
   Line { slope: @order.over(Fraction(60)), intercept: Fraction(0) }
 }

@@ -9,8 +9,8 @@ spec fn Piece.joins(self, from: Measurement, to: Measurement) -> Bool {
   @span.low == from.speed
     and @span.high == to.speed
     and not to.speed.at_most(from.speed)
-    and value_at(@line, from.speed).equals(from.value())
-    and value_at(@line, to.speed).equals(to.value())
+    and @line.hertz_at(from.speed).equals(from.value())
+    and @line.hertz_at(to.speed).equals(to.value())
 }
 
 // Says that there's a level piece, then one from each measurement to the next, and then another
@@ -43,8 +43,8 @@ spec fn is_slope(slope: Fraction, from: Measurement, to: Measurement) -> Bool {
 }
 
 proof fn slope_leads_on(line: Line, from: Measurement, to: Measurement) {
-  require is_slope(line.slope, from, to) and value_at(line, from.speed).equals(from.value())
-  claim value_at(line, to.speed).equals(to.value())
+  require is_slope(line.slope, from, to) and line.hertz_at(from.speed).equals(from.value())
+  claim line.hertz_at(to.speed).equals(to.value())
 
   run = to.speed.top() * from.speed.bottom() - from.speed.top() * to.speed.bottom()
   prove line.top_at(to.speed) * from.speed.bottom()
@@ -72,7 +72,7 @@ proof fn slope_leads_on(line: Line, from: Measurement, to: Measurement) {
 
 proof fn equal_frequencies_agree(ray: Line, share: Fraction, speed: Fraction, a: Hertz, b: Hertz) {
   require a.bottom > 0 and b.bottom > 0 and a.equals(b)
-  claim is_within(ray, share, speed, a) == is_within(ray, share, speed, b)
+  claim is_within(ray.hertz_at(speed), share, a) == is_within(ray.hertz_at(speed), share, b)
 }
 
 proof fn level_piece_agrees(
@@ -83,10 +83,10 @@ proof fn level_piece_agrees(
   speed: Fraction,
 ) {
   require piece.is_level_at(measured)
-  claim is_within(ray, share, speed, value_at(piece.line, speed))
-    == is_within(ray, share, speed, measured.value())
+  claim is_within(ray.hertz_at(speed), share, piece.line.hertz_at(speed))
+    == is_within(ray.hertz_at(speed), share, measured.value())
 
-  equal_frequencies_agree(ray, share, speed, value_at(piece.line, speed), measured.value())
+  equal_frequencies_agree(ray, share, speed, piece.line.hertz_at(speed), measured.value())
 }
 
 proof fn sums_agree(
@@ -120,7 +120,7 @@ proof fn joining_piece_interpolates(
   speed: Fraction,
 ) {
   require piece.joins(from, to)
-  claim value_at(piece.line, speed).equals(interpolated(from, to, speed))
+  claim piece.line.hertz_at(speed).equals(interpolated(from, to, speed))
 
   line = piece.line
   past = speed.top() * from.speed.bottom() - from.speed.top() * speed.bottom()
@@ -148,7 +148,8 @@ proof fn joining_piece_agrees(
   speed: Fraction,
 ) {
   require piece.joins(from, to)
-  claim piece.is_near(ray, share, speed) == is_near_between(from, to, ray, share, speed)
+  claim piece.is_near(ray, share, speed)
+    == is_near_between(from, to, ray.hertz_at(speed), share, speed)
 
   mean_has_weight(from, to, speed)
   joining_piece_interpolates(piece, from, to, speed)
@@ -156,7 +157,7 @@ proof fn joining_piece_agrees(
     ray,
     share,
     speed,
-    value_at(piece.line, speed),
+    piece.line.hertz_at(speed),
     interpolated(from, to, speed),
   )
 }
@@ -171,13 +172,13 @@ proof fn joining_piece_ends(
   speed: Fraction,
 ) {
   require piece.joins(from, to) and speed.at_most(to.speed) and to.speed.at_most(speed)
-  claim piece.is_near(ray, share, speed) == is_within(ray, share, speed, to.value())
+  claim piece.is_near(ray, share, speed) == is_within(ray.hertz_at(speed), share, to.value())
 
   prove piece.span.has(speed)
   prove piece.line.top_at(speed) * to.speed.bottom() == piece.line.top_at(to.speed) * speed.bottom()
-  prove value_at(piece.line, speed).equals(to.value())
+  prove piece.line.hertz_at(speed).equals(to.value())
 
-  equal_frequencies_agree(ray, share, speed, value_at(piece.line, speed), to.value())
+  equal_frequencies_agree(ray, share, speed, piece.line.hertz_at(speed), to.value())
 }
 
 proof fn curve_agrees(
@@ -189,8 +190,11 @@ proof fn curve_agrees(
   speed: Fraction,
 ) {
   require mode.is_built_as(curve, top_speed)
-  claim if is_near_curve(curve, ray, share, speed) { mode.is_near(ray, share, speed) }
-  claim if speed.at_most(top_speed) and mode.is_near(ray, share, speed) {
+  claim if is_near_curve(curve, ray, share, speed) {
+    mode.is_near(ray.hertz_at(speed), share, speed)
+  }
+
+  claim if speed.at_most(top_speed) and mode.is_near(ray.hertz_at(speed), share, speed) {
     is_near_curve(curve, ray, share, speed)
   }
 
@@ -201,10 +205,10 @@ proof fn curve_agrees(
   prove curve[0].is_near(ray, share, speed)
     == (speed.top() >= 0
       and speed.at_most(points[0].speed)
-      and is_within(ray, share, speed, points[0].value()))
+      and is_within(ray.hertz_at(speed), share, points[0].value()))
   prove every at in 1..count {
     curve[at].is_near(ray, share, speed)
-      == is_near_between(points[at - 1], points[at], ray, share, speed)
+      == is_near_between(points[at - 1], points[at], ray.hertz_at(speed), share, speed)
   } by {
     joining_piece_agrees(curve[at], points[at - 1], points[at], ray, share, speed)
   }
@@ -214,14 +218,15 @@ proof fn curve_agrees(
     prove curve[count].is_near(ray, share, speed)
       == (last.speed.at_most(speed)
         and speed.at_most(top_speed)
-        and is_within(ray, share, speed, last.value()))
+        and is_within(ray.hertz_at(speed), share, last.value()))
   } else if last.speed.at_most(speed) and speed.at_most(top_speed) {
     order_is_transitive(speed, top_speed, last.speed)
     if count > 1 {
       joining_piece_ends(curve[count - 1], points[count - 2], last, ray, share, speed)
     }
 
-    prove curve[count - 1].is_near(ray, share, speed) == is_within(ray, share, speed, last.value())
+    prove curve[count - 1].is_near(ray, share, speed)
+      == is_within(ray.hertz_at(speed), share, last.value())
   }
 }
 
@@ -250,9 +255,9 @@ proof fn curve_is_right(mode: Mode, curve: [Piece], top_speed: Fraction) {
   } by {
     prove every speed: Fraction {
       if is_near_curve(curve, ray, share, speed) {
-        mode.is_near(ray, share, speed)
+        mode.is_near(ray.hertz_at(speed), share, speed)
       } else {
-        not (speed.at_most(top_speed) and mode.is_near(ray, share, speed))
+        not (speed.at_most(top_speed) and mode.is_near(ray.hertz_at(speed), share, speed))
       }
     } by {
       curve_agrees(mode, curve, top_speed, ray, share, speed)

@@ -1,0 +1,65 @@
+// Why the curves are long enough, and why a margin around a span holds those around its speeds.
+part of speed_map
+
+spec fn trace_modes(curves: [List<Piece>], drive: Drive, reach: Fraction) -> Bool {
+  curves.size == drive.modes.size
+    and every at, mode in drive.modes { mode.is_traced_by(curves[at], reach) }
+}
+
+// Says that reach * (1 - share) is at least the top of the range.
+spec fn is_far_enough(reach: Fraction, whole: Range, share: Fraction) -> Bool {
+  share.top() < share.bottom()
+    and whole.high * (reach.bottom() * share.bottom())
+      <= reach.top() * (share.bottom() - share.top()) * 10
+}
+
+proof fn is_within_reach(speed: Fraction, reach: Fraction, whole: Range, share: Fraction) {
+  require is_far_enough(reach, whole, share) and starts_by(whole.high, speed, share)
+  claim speed.at_most(reach)
+}
+
+proof fn margin_grows_with_span(
+  speeds: Span,
+  speed: Fraction,
+  high: Int,
+  low: Int,
+  tolerance: Tolerance,
+) {
+  require speeds.has(speed)
+  claim if starts_by(high, speed, tolerance.speed) { starts_by(high, speeds.low, tolerance.speed) }
+  claim if lasts_until(low, speed, tolerance.speed) {
+    lasts_until(low, speeds.high, tolerance.speed)
+  }
+}
+
+proof fn near_speeds_are_shaded(
+  tenths: Int,
+  speed: Fraction,
+  found: [Encounter],
+  drive: Drive,
+  rays: [Ray],
+  tolerance: Tolerance,
+) {
+  require drive.speeds.has(tenths) and speed.top() == tenths and speed.bottom() == 10
+  require tolerance.speed.top() == 0 and tolerance.speed.bottom() == 1
+  require tolerance.hertz == drive.margin.share
+  require misses_nothing(found, drive, rays, tolerance)
+  require shade_their_margins(found, drive.speeds, tolerance.speed)
+  claim if is_any_near(rays, drive, speed) { rule_out(found, tenths) }
+
+  prove reaches(drive.speeds, speed, speed, tolerance.speed)
+  prove every each in found {
+    if each.speeds.has(speed) { is_in_margin(tenths, each.speeds, tolerance.speed) }
+  }
+
+  prove every mode, each_mode in drive.modes {
+    every ray, each_ray in rays {
+      if each_mode.is_near(each_ray.hertz_at(speed), tolerance.hertz, speed) {
+        rule_out(found, tenths)
+      }
+    }
+  } by {
+    prove misses_nothing_of(ray, mode, found, drive, rays, tolerance)
+    prove are_near(ray, mode, speed, drive, rays, tolerance)
+  }
+}
