@@ -2,7 +2,7 @@
 part lemmas/modes
 
 import ./fraction { Fraction, order_is_transitive, scaling_keeps_order }
-import ./spans { Hertz, Line, Span, add_joined, cover }
+import ./spans { Hertz, Line, Span, add_joined, cover, none_is_empty }
 
 pub data Measurement { speed: Fraction, hertz: Fraction }
   where not speed.is_negative() and hertz.is_positive()
@@ -75,6 +75,10 @@ spec fn Mode.is_on(self, curve: [Piece]) -> Bool {
   }
 }
 
+pub spec fn has_no_empty_piece(curve: [Piece]) -> Bool {
+  every piece in curve { not piece.span.is_empty() }
+}
+
 spec fn covers(curve: [Piece], top_speed: Fraction) -> Bool {
   every speed: Fraction {
     if speed.top() >= 0 and speed.at_most(top_speed) {
@@ -112,6 +116,7 @@ pub fn Mode.curve(self, top_speed: Fraction) -> List<Piece> {
   claim @is_traced_by(result, top_speed)
   claim covers(result, top_speed)
   claim @is_on(result)
+  claim has_no_empty_piece(result)
 
   first = @measurements[0]
   last = @measurements[@measurements.size - 1]
@@ -160,6 +165,7 @@ fn line_through(point: Measurement, slope: Fraction) -> Line {
 // the ray runs along the curve.
 pub fn speeds_near(curve: [Piece], ray: Line, share: Fraction) -> List<Span> {
   claim every x: Fraction { cover(result, x) == is_near_curve(curve, ray, share, x) }
+  claim if has_no_empty_piece(curve) { none_is_empty(result) }
 
   var found = List<Span>()
   for piece in curve {
@@ -181,6 +187,8 @@ fn Piece.part_near(self, ray: Line, share: Fraction) -> Span? {
   claim every x: Fraction {
     (result is some(part) and part.has(x)) == @is_near(ray, share, x)
   }
+
+  claim if result is some(part) and part.is_empty() { @span.is_empty() }
 
   floor = @line.times(Fraction(1).minus(share))
   ceiling = @line.times(Fraction(1).plus(share))

@@ -6,6 +6,8 @@ pub data Span { low: Fraction, high: Fraction }
 
 pub spec fn Span.has(self, speed: Fraction) -> Bool { @low.at_most(speed) and speed.at_most(@high) }
 
+pub spec fn Span.is_empty(self) -> Bool { not @low.at_most(@high) }
+
 // Returns the part of this span that's at or above `limit`.
 fn Span.from(self, limit: Fraction) -> Span? {
   claim every x: Fraction {
@@ -79,6 +81,8 @@ pub fn Span.where_at_most(self, lower: Line, upper: Line) -> Span? {
     (result is some(part) and part.has(x)) == (@has(x) and lower.at_most(upper, x))
   }
 
+  claim if result is some(part) and part.is_empty() { @is_empty() }
+
   gap = Line {
     slope: upper.slope.minus(lower.slope),
     intercept: upper.intercept.minus(lower.intercept),
@@ -99,6 +103,8 @@ pub fn add_joined(edit spans: List<Span>, take next: Span) {
     cover(spans, x) == (cover(old spans, x) or (old next).has(x))
   }
 
+  claim if none_is_empty(old spans) and not (old next).is_empty() { none_is_empty(spans) }
+
   if spans.last() is some(last) and last.includes(next.low) {
     spans[spans.size - 1] = last.joined(next)
   } else {
@@ -111,6 +117,10 @@ fn Span.joined(self, next: Span) -> Span {
   claim every x: Fraction { result.has(x) == (@has(x) or next.has(x)) }
 
   Span { low: @low, high: if @high.is_below(next.high) { next.high } else { @high } }
+}
+
+pub spec fn none_is_empty(spans: [Span]) -> Bool {
+  every span in spans { not span.is_empty() }
 }
 
 pub spec fn cover(spans: [Span], speed: Fraction) -> Bool {

@@ -52,6 +52,16 @@ pub fn survey(drive: Drive) -> SpeedMap {
     misses_nothing(result.approaches, drive, result.rays, approach_rule)
   }
 
+  // Each one that's found is real, names the ray and the mode that it's between, and shades no more
+  // than it has to.
+  claim if succeeds {
+    are_real(result.crossings, drive, result.rays, crossing_rule)
+  }
+
+  claim if succeeds {
+    are_real(result.approaches, drive, result.rays, approach_rule)
+  }
+
   // A recommended speed is in the range, and outside the margin of every listed crossing.
   claim if succeeds {
     every window in result.windows {
@@ -65,6 +75,24 @@ pub fn survey(drive: Drive) -> SpeedMap {
   claim if succeeds {
     every window in result.windows { not is_any_near(result.rays, drive, rpm(window.speed)) }
   }
+
+  // A band has no cause but a crossing or an approach.
+  claim if succeeds {
+    every band in result.bands {
+      every hazard in band.hazards {
+        is_from(hazard, result.crossings) or is_from(hazard, result.approaches)
+      }
+    }
+  }
+
+  // Every approach is among the causes of a band, and so is every near miss.
+  claim if succeeds { are_in_bands(result.approaches, result.bands) }
+  claim if succeeds { are_in_bands(result.near_misses, result.bands) }
+  claim if succeeds {
+    every miss in result.near_misses { result.approaches.has(miss) }
+  }
+
+  claim if succeeds { bands.are_apart(result.bands) }
 
   // Every listed crossing is among the causes of a band.
   claim if succeeds {
@@ -93,6 +121,16 @@ pub fn survey(drive: Drive) -> SpeedMap {
     near_misses: without_crossings(approaches, crossings),
     bands: shaded,
     windows: recommend(shaded, drive.speeds),
+  }
+}
+
+spec fn is_from(hazard: Hazard, encounters: [Encounter]) -> Bool {
+  any encounter in encounters { encounter.hazard == hazard }
+}
+
+spec fn are_in_bands(encounters: [Encounter], shaded: [Band]) -> Bool {
+  every encounter in encounters {
+    any band in shaded { band.hazards.has(encounter.hazard) }
   }
 }
 
@@ -171,6 +209,31 @@ spec fn are_near(
     and drive.modes[mode].is_near(rays[ray].hertz_at(speed), tolerance.hertz, speed)
 }
 
+spec fn are_real(found: [Encounter], drive: Drive, rays: [Ray], tolerance: Tolerance) -> Bool {
+  every each in found { each.is_real(drive, rays, tolerance) }
+}
+
+spec fn Encounter.is_real(self, drive: Drive, rays: [Ray], tolerance: Tolerance) -> Bool {
+  not @speeds.is_empty()
+    and is_rounded_margin(@hazard.range, @speeds, drive.speeds, tolerance.speed)
+    and every speed: Fraction {
+      if @speeds.has(speed) {
+        are_near(@hazard.ray, @hazard.mode, speed, drive, rays, tolerance)
+      }
+    }
+}
+
+// Says that the range is the part of `whole` that's within `share` of the speeds, rounded outward
+// to the nearest tenths.
+spec fn is_rounded_margin(range: Range, speeds: Span, whole: Range, share: Fraction) -> Bool {
+  unit = share.bottom()
+  first = (speeds.low.top() * (unit - share.top()) * 10).floor_div(speeds.low.bottom() * unit)
+  last = (speeds.high.top() * (unit + share.top()) * 10).ceil_div(speeds.high.bottom() * unit)
+  reaches(whole, speeds.low, speeds.high, share)
+    and range.low == max(first, whole.low)
+    and range.high == min(last, whole.high)
+}
+
 spec fn shade_their_margins(found: [Encounter], whole: Range, share: Fraction) -> Bool {
   every each in found { shades_margin(each.hazard.range, each.speeds, whole, share) }
 }
@@ -192,6 +255,7 @@ fn find_crossings(
   proved require trace_modes(curves, drive, reach)
     and is_far_enough(reach, drive.speeds, tolerance.speed)
   claim misses_nothing(result, drive, rays, tolerance)
+  claim are_real(result, drive, rays, tolerance)
   claim shade_their_margins(result, drive.speeds, tolerance.speed)
 
   var crossings =
@@ -214,6 +278,7 @@ fn find_approaches(
   proved require trace_modes(curves, drive, reach)
     and is_far_enough(reach, drive.speeds, tolerance.speed)
   claim misses_nothing(result, drive, rays, tolerance)
+  claim are_real(result, drive, rays, tolerance)
   claim every speed in drive.speeds.low..=drive.speeds.high {
     if is_any_near(rays, drive, rpm(speed)) { rule_out(result, speed) }
   }
@@ -244,17 +309,20 @@ fn find(
   proved require trace_modes(curves, drive, reach)
     and is_far_enough(reach, drive.speeds, tolerance.speed)
   claim misses_nothing(result, drive, rays, tolerance)
+  claim are_real(result, drive, rays, tolerance)
   claim shade_their_margins(result, drive.speeds, tolerance.speed)
 
   var found = List<Encounter>()
   for mode, curve in curves {
     invariant shade_their_margins(found, drive.speeds, tolerance.speed)
+    invariant are_real(found, drive, rays, tolerance)
     invariant every done in 0..mode {
       every ray in 0..rays.size { misses_nothing_of(ray, done, found, drive, rays, tolerance) }
     }
 
     for ray in 0..rays.size {
       invariant shade_their_margins(found, drive.speeds, tolerance.speed)
+      invariant are_real(found, drive, rays, tolerance)
       invariant every done in 0..mode {
         every other in 0..rays.size {
           misses_nothing_of(other, done, found, drive, rays, tolerance)
@@ -281,9 +349,11 @@ fn find_for_pair(
   reach: ProofOnly<Fraction>,
   tolerance: Tolerance,
 ) -> List<Encounter> {
+  proved require modes.has_no_empty_piece(curve)
   proved require mode < drive.modes.size and drive.modes[mode].is_traced_by(curve, reach)
   proved require is_far_enough(reach, drive.speeds, tolerance.speed)
   claim misses_nothing_of(ray, mode, result, drive, rays, tolerance)
+  claim are_real(result, drive, rays, tolerance)
   claim shade_their_margins(result, drive.speeds, tolerance.speed)
 
   line = rays[ray].line()
@@ -317,6 +387,12 @@ fn shade_each(
   }
 
   claim shade_their_margins(result, whole, tolerance.speed)
+  claim every each in result {
+    each.hazard.ray == ray
+      and each.hazard.mode == mode
+      and near.has(each.speeds)
+      and is_rounded_margin(each.hazard.range, each.speeds, whole, tolerance.speed)
+  }
 
   var found = List<Encounter>()
   for at, speeds in near {
@@ -348,6 +424,8 @@ fn shade_each(
 
 // Returns the approaches that no listed crossing explains.
 fn without_crossings(approaches: [Encounter], crossings: [Encounter]) -> List<Encounter> {
+  claim every miss in result { approaches.has(miss) }
+
   by_cause = crossings.group_by(crossing => (crossing.hazard.ray, crossing.hazard.mode))
   var near_misses = approaches.filter(approach => {
     same_cause = by_cause.get((approach.hazard.ray, approach.hazard.mode)) else return true
@@ -362,6 +440,7 @@ fn without_crossings(approaches: [Encounter], crossings: [Encounter]) -> List<En
 fn shade_margin(speeds: Span, whole: Range, share: Fraction) -> Range? {
   claim (result is not none) == reaches(whole, speeds.low, speeds.high, share)
   claim if result is some(range) { shades_margin(range, speeds, whole, share) }
+  claim if result is some(range) { is_rounded_margin(range, speeds, whole, share) }
 
   low = speeds.low.times(Fraction(1).minus(share))
   high = speeds.high.times(Fraction(1).plus(share))
@@ -385,11 +464,18 @@ fn shade(span: Span, whole: Range) -> Range? {
     if has_tenths(span, speed) { result is some(range) and range.has(speed) }
   }
 
+  claim if result is some(range) {
+    range.low == max((span.low.top() * 10).floor_div(span.low.bottom()), whole.low)
+      and range.high == min((span.high.top() * 10).ceil_div(span.high.bottom()), whole.high)
+  }
+
   low = span.low.times(Fraction(10))
   high = span.high.times(Fraction(10))
   if high.is_below(Fraction(whole.low)) or Fraction(whole.high).is_below(low) { return none }
   first = if low.is_below(Fraction(whole.low)) { whole.low } else { low.floor() }
   last = if Fraction(whole.high).is_below(high) { whole.high } else { high.ceiling() }
+  proof rounds_down(span.low.top() * 10, span.low.bottom(), whole.low, first)
+  proof rounds_up(span.high.top() * 10, span.high.bottom(), whole.high, last)
 
   Range { low: first, high: last }
 }

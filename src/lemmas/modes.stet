@@ -249,6 +249,7 @@ proof fn curve_covers(mode: Mode, curve: [Piece], top_speed: Fraction, speed: Fr
 proof fn curve_is_right(mode: Mode, curve: [Piece], top_speed: Fraction) {
   require mode.is_built_as(curve, top_speed)
   claim mode.is_traced_by(curve, top_speed) and covers(curve, top_speed) and mode.is_on(curve)
+  claim has_no_empty_piece(curve)
 
   prove every ray: Line {
     every share: Fraction { mode.agrees_with(curve, top_speed, ray, share) }

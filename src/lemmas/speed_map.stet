@@ -2,8 +2,9 @@
 part of speed_map
 
 spec fn trace_modes(curves: [List<Piece>], drive: Drive, reach: Fraction) -> Bool {
-  curves.size == drive.modes.size
-    and every at, mode in drive.modes { mode.is_traced_by(curves[at], reach) }
+  curves.size == drive.modes.size and every at, mode in drive.modes {
+    mode.is_traced_by(curves[at], reach) and modes.has_no_empty_piece(curves[at])
+  }
 }
 
 // Says that reach * (1 - share) is at least the top of the range.
@@ -62,4 +63,26 @@ proof fn near_speeds_are_shaded(
     prove misses_nothing_of(ray, mode, found, drive, rays, tolerance)
     prove are_near(ray, mode, speed, drive, rays, tolerance)
   }
+}
+
+proof fn rounds_down(top: Int, bottom: Int, least: Int, rounded: Int) {
+  require bottom > 0
+  require if top < least * bottom {
+    rounded == least
+  } else {
+    rounded * bottom <= top < (rounded + 1) * bottom
+  }
+
+  claim rounded == max(top.floor_div(bottom), least)
+}
+
+proof fn rounds_up(top: Int, bottom: Int, most: Int, rounded: Int) {
+  require bottom > 0
+  require if most * bottom < top {
+    rounded == most
+  } else {
+    (rounded - 1) * bottom < top <= rounded * bottom
+  }
+
+  claim rounded == min(top.ceil_div(bottom), most)
 }
