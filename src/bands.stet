@@ -80,6 +80,17 @@ pub fn merge(hazards: [Hazard]) -> List<Band> {
   bands
 }
 
+// Returns the position of the band that this hazard was merged into.
+pub fn position_of(hazard: Hazard, bands: [Band]) -> Size {
+  claim if are_apart(bands) {
+    every at, band in bands {
+      if band.hazards.has(hazard) { result == at }
+    }
+  }
+
+  bands.partition_point(band => band.range.high < hazard.range.low)
+}
+
 // Returns the stretches of `whole` that no band shades.
 pub fn clear_windows(bands: [Band], whole: Range) -> List<Range> {
   proved require are_apart(bands)

@@ -118,7 +118,7 @@ pub fn span_text(span: Span, places: Size) -> Text {
 }
 
 fn band_of(map: SpeedMap, hazard: Hazard) -> Text {
-  band_label(map.bands.partition_point(band => band.range.high < hazard.range.low))
+  band_label(bands.position_of(hazard, map.bands))
 }
 
 fn caveats(map: SpeedMap, crossing: Encounter) -> Text {

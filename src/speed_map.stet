@@ -94,6 +94,13 @@ pub fn survey(drive: Drive) -> SpeedMap {
 
   claim if succeeds { bands.are_apart(result.bands) }
 
+  // An approach is listed as a near miss, unless a listed crossing explains it.
+  claim if succeeds {
+    every approach in result.approaches {
+      result.near_misses.has(approach) or approach.is_explained_by(result.crossings)
+    }
+  }
+
   // Every listed crossing is among the causes of a band.
   claim if succeeds {
     every crossing in result.crossings {
@@ -422,19 +429,43 @@ fn shade_each(
   found
 }
 
+spec fn Encounter.is_explained_by(self, crossings: [Encounter]) -> Bool {
+  any crossing in crossings {
+    crossing.hazard.ray == @hazard.ray
+      and crossing.hazard.mode == @hazard.mode
+      and @speeds.has(crossing.speeds.low)
+  }
+}
+
 // Returns the approaches that no listed crossing explains.
 fn without_crossings(approaches: [Encounter], crossings: [Encounter]) -> List<Encounter> {
   claim every miss in result { approaches.has(miss) }
+  claim every approach in approaches { result.has(approach) or approach.is_explained_by(crossings) }
 
   by_cause = crossings.group_by(crossing => (crossing.hazard.ray, crossing.hazard.mode))
-  var near_misses = approaches.filter(approach => {
-    same_cause = by_cause.get((approach.hazard.ray, approach.hazard.mode)) else return true
-    next = same_cause.partition_point(crossing => starts_before(crossing, approach))
-    not (same_cause.get(next) is some(crossing) and approach.speeds.includes(crossing.speeds.low))
-  })
+  var near_misses = List<Encounter>()
+  for at, approach in approaches {
+    invariant every done in approaches[..at] {
+      near_misses.has(done) or done.is_explained_by(crossings)
+    }
+
+    is_explained = by_cause.get((approach.hazard.ray, approach.hazard.mode)) is some(same_cause)
+      and any_starts_in(same_cause, approach)
+    if not is_explained { near_misses.push(approach) }
+  }
 
   near_misses.sort_with(starts_before)
   near_misses
+}
+
+// The crossings have to be in order of speed, or one may be overlooked.
+fn any_starts_in(crossings: [Encounter], approach: Encounter) -> Bool {
+  claim if result {
+    any crossing in crossings { approach.speeds.has(crossing.speeds.low) }
+  }
+
+  next = crossings.partition_point(crossing => starts_before(crossing, approach))
+  crossings.get(next) is some(crossing) and approach.speeds.includes(crossing.speeds.low)
 }
 
 fn shade_margin(speeds: Span, whole: Range, share: Fraction) -> Range? {
