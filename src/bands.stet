@@ -2,7 +2,15 @@
 //
 // Speeds here are whole tenths of an rpm, which is how they're printed. So what holds for these
 // numbers also holds for the ones that the user reads.
+import ./fraction { Fraction }
+
 pub type Tenths = Size
+
+pub fn rpm(speed: Tenths) -> Fraction {
+  claim result.top() == speed and result.bottom() == 10
+
+  Fraction(speed, 10)
+}
 
 // The speeds from `low` to `high`, with both ends.
 pub data Range { low: Tenths, high: Tenths } where low <= high

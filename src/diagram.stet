@@ -1,6 +1,7 @@
 // Draws a speed map as a Campbell diagram.
 import markup
-import ./bands { Range, rpm_text }
+import ./bands { Range, rpm, rpm_text }
+import ./encounters { Encounter }
 import ./key { Key }
 import ./lettering
 import ./modes { Mode }
@@ -8,7 +9,7 @@ import ./placement { Board }
 import ./plot { Plot, Segment, shown_pieces }
 import ./report
 import ./shapes { Point, Rect }
-import ./speed_map { Encounter, SpeedMap, rpm }
+import ./speed_map { SpeedMap }
 
 const page_width = 1180.0
 const page_margin = 32.0

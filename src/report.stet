@@ -1,8 +1,9 @@
 // Puts a speed map into words and tables.
 import unicode { Align }
-import ./bands { Hazard, rpm_text }
+import ./bands { Hazard, rpm, rpm_text }
+import ./encounters { Encounter }
 import ./spans { Span }
-import ./speed_map { Encounter, SpeedMap, rpm }
+import ./speed_map { SpeedMap }
 import ./train { Part }
 
 // Only the last column holds the user's names. `if_empty` is shown in place of a table with no

@@ -1,5 +1,5 @@
 // Why the curves are long enough, and why a margin around a span holds those around its speeds.
-part of speed_map
+part of encounters
 
 spec fn trace_modes(curves: [List<Piece>], drive: Drive, reach: Fraction) -> Bool {
   curves.size == drive.modes.size and every at, mode in drive.modes {

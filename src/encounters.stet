@@ -1,0 +1,397 @@
+// Searches each ray and mode for the speeds at which they cross or come near, and shades those.
+part lemmas/encounters
+
+import ./bands { Hazard, Range, rpm }
+import ./drive_file { Drive }
+import ./fraction { Fraction }
+import ./margin { Margin }
+import ./modes { Piece }
+import ./spans { Span }
+import ./train { Ray }
+
+// The speeds at which a ray crosses a mode, or at which its frequency is within the margin of the
+// mode's. The hazard says which ray and mode, and what that rules out in the speed range.
+pub data Encounter { speeds: Span, hazard: Hazard }
+
+// What a search looks for: the speeds at which a ray is within the share `hertz` of a mode's
+// frequency. Those are risky, and so is any speed within the share `speed` of one.
+pub type Tolerance { pub readonly hertz: Fraction, pub readonly speed: Fraction }
+  claim 0 <= @speed.top() < @speed.bottom()
+
+pub fn Tolerance.of_crossings(margin: Margin) -> Tolerance {
+  claim result.hertz.top() == 0 and result.speed == margin.share
+
+  Tolerance { hertz: Fraction(0), speed: margin.share }
+}
+
+pub fn Tolerance.of_approaches(margin: Margin) -> Tolerance {
+  claim result.hertz == margin.share and result.speed.top() == 0
+
+  Tolerance { hertz: margin.share, speed: Fraction(0) }
+}
+
+pub spec fn is_any_near(rays: [Ray], drive: Drive, speed: Fraction) -> Bool {
+  any mode in drive.modes {
+    any ray in rays { mode.is_near(ray.hertz_at(speed), drive.margin.share, speed) }
+  }
+}
+
+// Says that low * (1 - share) <= speed <= high * (1 + share), with the denominators multiplied out.
+pub spec fn is_in_margin(tenths: Int, crossing: Span, share: Fraction) -> Bool {
+  starts_by(tenths, crossing.low, share) and lasts_until(tenths, crossing.high, share)
+}
+
+spec fn starts_by(tenths: Int, speed: Fraction, share: Fraction) -> Bool {
+  speed.top() * (share.bottom() - share.top()) * 10 <= tenths * (speed.bottom() * share.bottom())
+}
+
+spec fn lasts_until(tenths: Int, speed: Fraction, share: Fraction) -> Bool {
+  tenths * (speed.bottom() * share.bottom()) <= speed.top() * (share.bottom() + share.top()) * 10
+}
+
+// Says that the margin around the speeds from `low` to `high` reaches the range.
+spec fn reaches(whole: Range, low: Fraction, high: Fraction, share: Fraction) -> Bool {
+  starts_by(whole.high, low, share) and lasts_until(whole.low, high, share)
+}
+
+// Says that each speed at which a ray and a mode are within the tolerance is in an encounter of
+// that pair, if its margin reaches the speed range.
+pub spec fn misses_nothing(
+  found: [Encounter],
+  drive: Drive,
+  rays: [Ray],
+  tolerance: Tolerance,
+) -> Bool {
+  every mode in 0..drive.modes.size {
+    every ray in 0..rays.size { misses_nothing_of(ray, mode, found, drive, rays, tolerance) }
+  }
+}
+
+spec fn misses_nothing_of(
+  ray: Int,
+  mode: Int,
+  found: [Encounter],
+  drive: Drive,
+  rays: [Ray],
+  tolerance: Tolerance,
+) -> Bool {
+  every speed: Fraction {
+    if are_near(ray, mode, speed, drive, rays, tolerance)
+        and reaches(drive.speeds, speed, speed, tolerance.speed) {
+      any each in found {
+        each.hazard.ray == ray and each.hazard.mode == mode and each.speeds.has(speed)
+      }
+    }
+  }
+}
+
+spec fn are_near(
+  ray: Int,
+  mode: Int,
+  speed: Fraction,
+  drive: Drive,
+  rays: [Ray],
+  tolerance: Tolerance,
+) -> Bool {
+  0 <= ray < rays.size
+    and 0 <= mode < drive.modes.size
+    and drive.modes[mode].is_near(rays[ray].hertz_at(speed), tolerance.hertz, speed)
+}
+
+pub spec fn are_real(found: [Encounter], drive: Drive, rays: [Ray], tolerance: Tolerance) -> Bool {
+  every each in found { each.is_real(drive, rays, tolerance) }
+}
+
+spec fn Encounter.is_real(self, drive: Drive, rays: [Ray], tolerance: Tolerance) -> Bool {
+  not @speeds.is_empty()
+    and is_rounded_margin(@hazard.range, @speeds, drive.speeds, tolerance.speed)
+    and every speed: Fraction {
+      if @speeds.has(speed) {
+        are_near(@hazard.ray, @hazard.mode, speed, drive, rays, tolerance)
+      }
+    }
+}
+
+// Says that the range is the part of `whole` that's within `share` of the speeds, rounded outward
+// to the nearest tenths.
+spec fn is_rounded_margin(range: Range, speeds: Span, whole: Range, share: Fraction) -> Bool {
+  unit = share.bottom()
+  first = (speeds.low.top() * (unit - share.top()) * 10).floor_div(speeds.low.bottom() * unit)
+  last = (speeds.high.top() * (unit + share.top()) * 10).ceil_div(speeds.high.bottom() * unit)
+  reaches(whole, speeds.low, speeds.high, share)
+    and range.low == max(first, whole.low)
+    and range.high == min(last, whole.high)
+}
+
+spec fn shade_their_margins(found: [Encounter], whole: Range, share: Fraction) -> Bool {
+  every each in found { shades_margin(each.hazard.range, each.speeds, whole, share) }
+}
+
+spec fn shades_margin(range: Range, speeds: Span, whole: Range, share: Fraction) -> Bool {
+  every speed in whole.low..=whole.high {
+    if is_in_margin(speed, speeds, share) { range.has(speed) }
+  }
+}
+
+// Returns each crossing whose margin reaches the speed range, even if it lies outside that range.
+pub fn find_crossings(
+  drive: Drive,
+  rays: [Ray],
+  curves: [List<Piece>],
+  reach: ProofOnly<Fraction>,
+) -> List<Encounter> {
+  spec tolerance = Tolerance.of_crossings(drive.margin)
+  proved require trace_modes(curves, drive, reach)
+    and is_far_enough(reach, drive.speeds, tolerance.speed)
+  claim misses_nothing(result, drive, rays, tolerance)
+  claim are_real(result, drive, rays, tolerance)
+  claim shade_their_margins(result, drive.speeds, tolerance.speed)
+
+  var crossings = find(drive, rays, curves, reach, Tolerance.of_crossings(drive.margin))
+  crossings.sort_with(starts_before)
+  crossings
+}
+
+fn starts_before(a: Encounter, b: Encounter) -> Bool { a.speeds.low.is_below(b.speeds.low) }
+
+// Returns each stretch in which a ray's frequency is within the margin of a mode's. Around a mode
+// that rises with speed, this reaches further than the crossing's own margin.
+pub fn find_approaches(
+  drive: Drive,
+  rays: [Ray],
+  curves: [List<Piece>],
+  reach: ProofOnly<Fraction>,
+) -> List<Encounter> {
+  spec tolerance = Tolerance.of_approaches(drive.margin)
+  proved require trace_modes(curves, drive, reach)
+    and is_far_enough(reach, drive.speeds, tolerance.speed)
+  claim misses_nothing(result, drive, rays, tolerance)
+  claim are_real(result, drive, rays, tolerance)
+  claim every speed in drive.speeds.low..=drive.speeds.high {
+    if is_any_near(rays, drive, rpm(speed)) { rule_out(result, speed) }
+  }
+
+  approaches = find(drive, rays, curves, reach, Tolerance.of_approaches(drive.margin))
+  prove every speed in drive.speeds.low..=drive.speeds.high {
+    if is_any_near(rays, drive, rpm(speed)) { rule_out(approaches, speed) }
+  } by {
+    near_speeds_are_shaded(speed, rpm(speed), approaches, drive, rays, tolerance)
+  }
+
+  approaches
+}
+
+spec fn rule_out(encounters: [Encounter], speed: Int) -> Bool {
+  any encounter in encounters { encounter.hazard.range.has(speed) }
+}
+
+// `curves` has one curve for each of the drive's modes, up to the speed `reach`.
+fn find(
+  drive: Drive,
+  rays: [Ray],
+  curves: [List<Piece>],
+  reach: ProofOnly<Fraction>,
+  tolerance: Tolerance,
+) -> List<Encounter> {
+  proved require trace_modes(curves, drive, reach)
+    and is_far_enough(reach, drive.speeds, tolerance.speed)
+  claim misses_nothing(result, drive, rays, tolerance)
+  claim are_real(result, drive, rays, tolerance)
+  claim shade_their_margins(result, drive.speeds, tolerance.speed)
+
+  var found = List<Encounter>()
+  for mode, curve in curves {
+    invariant shade_their_margins(found, drive.speeds, tolerance.speed)
+    invariant are_real(found, drive, rays, tolerance)
+    invariant every done in 0..mode {
+      every ray in 0..rays.size { misses_nothing_of(ray, done, found, drive, rays, tolerance) }
+    }
+
+    for ray in 0..rays.size {
+      invariant shade_their_margins(found, drive.speeds, tolerance.speed)
+      invariant are_real(found, drive, rays, tolerance)
+      invariant every done in 0..mode {
+        every other in 0..rays.size {
+          misses_nothing_of(other, done, found, drive, rays, tolerance)
+        }
+      }
+
+      invariant every done in 0..ray {
+        misses_nothing_of(done, mode, found, drive, rays, tolerance)
+      }
+
+      found.append(find_for_pair(ray, mode, drive, rays, curve, reach, tolerance))
+    }
+  }
+
+  found
+}
+
+fn find_for_pair(
+  ray: Size,
+  mode: Size,
+  drive: Drive,
+  rays: [Ray],
+  curve: [Piece],
+  reach: ProofOnly<Fraction>,
+  tolerance: Tolerance,
+) -> List<Encounter> {
+  proved require modes.has_no_empty_piece(curve)
+  proved require mode < drive.modes.size and drive.modes[mode].is_traced_by(curve, reach)
+  proved require is_far_enough(reach, drive.speeds, tolerance.speed)
+  claim misses_nothing_of(ray, mode, result, drive, rays, tolerance)
+  claim are_real(result, drive, rays, tolerance)
+  claim shade_their_margins(result, drive.speeds, tolerance.speed)
+
+  line = rays[ray].line()
+  near = modes.speeds_near(curve, line, tolerance.hertz)
+  prove drive.modes[mode].agrees_with(curve, reach, line, tolerance.hertz)
+  prove every speed: Fraction {
+    if are_near(ray, mode, speed, drive, rays, tolerance)
+        and reaches(drive.speeds, speed, speed, tolerance.speed) {
+      spans.cover(near, speed)
+    }
+  } by {
+    is_within_reach(speed, reach, drive.speeds, tolerance.speed)
+  }
+
+  shade_each(near, drive.speeds, tolerance, ray, mode)
+}
+
+fn shade_each(
+  near: [Span],
+  whole: Range,
+  tolerance: Tolerance,
+  ray: Size,
+  mode: Size,
+) -> List<Encounter> {
+  claim every speed: Fraction {
+    if spans.cover(near, speed) and reaches(whole, speed, speed, tolerance.speed) {
+      any each in result {
+        each.hazard.ray == ray and each.hazard.mode == mode and each.speeds.has(speed)
+      }
+    }
+  }
+
+  claim shade_their_margins(result, whole, tolerance.speed)
+  claim every each in result {
+    each.hazard.ray == ray
+      and each.hazard.mode == mode
+      and near.has(each.speeds)
+      and is_rounded_margin(each.hazard.range, each.speeds, whole, tolerance.speed)
+  }
+
+  var found = List<Encounter>()
+  for at, speeds in near {
+    invariant shade_their_margins(found, whole, tolerance.speed)
+    invariant every done in near[..at] {
+      if reaches(whole, done.low, done.high, tolerance.speed) {
+        any each in found {
+          each.hazard.ray == ray and each.hazard.mode == mode and each.speeds == done
+        }
+      }
+    }
+
+    range = shade_margin(speeds, whole, tolerance.speed) else continue
+    found.push(Encounter { speeds, hazard: Hazard { range, ray, mode } })
+  }
+
+  prove every speeds in near {
+    every speed: Fraction {
+      if speeds.has(speed) and reaches(whole, speed, speed, tolerance.speed) {
+        reaches(whole, speeds.low, speeds.high, tolerance.speed)
+      }
+    }
+  } by {
+    margin_grows_with_span(speeds, speed, whole.high, whole.low, tolerance)
+  }
+
+  found
+}
+
+pub spec fn Encounter.is_explained_by(self, crossings: [Encounter]) -> Bool {
+  any crossing in crossings {
+    crossing.hazard.ray == @hazard.ray
+      and crossing.hazard.mode == @hazard.mode
+      and @speeds.has(crossing.speeds.low)
+  }
+}
+
+// Returns the approaches that no listed crossing explains.
+pub fn without_crossings(approaches: [Encounter], crossings: [Encounter]) -> List<Encounter> {
+  claim every miss in result { approaches.has(miss) }
+  claim every approach in approaches { result.has(approach) or approach.is_explained_by(crossings) }
+
+  by_cause = crossings.group_by(crossing => (crossing.hazard.ray, crossing.hazard.mode))
+  var near_misses = List<Encounter>()
+  for at, approach in approaches {
+    invariant every done in approaches[..at] {
+      near_misses.has(done) or done.is_explained_by(crossings)
+    }
+
+    is_explained = by_cause.get((approach.hazard.ray, approach.hazard.mode)) is some(same_cause)
+      and any_starts_in(same_cause, approach)
+    if not is_explained { near_misses.push(approach) }
+  }
+
+  near_misses.sort_with(starts_before)
+  near_misses
+}
+
+// The crossings have to be in order of speed, or one may be overlooked.
+fn any_starts_in(crossings: [Encounter], approach: Encounter) -> Bool {
+  claim if result {
+    any crossing in crossings { approach.speeds.has(crossing.speeds.low) }
+  }
+
+  next = crossings.partition_point(crossing => starts_before(crossing, approach))
+  crossings.get(next) is some(crossing) and approach.speeds.includes(crossing.speeds.low)
+}
+
+fn shade_margin(speeds: Span, whole: Range, share: Fraction) -> Range? {
+  claim (result is not none) == reaches(whole, speeds.low, speeds.high, share)
+  claim if result is some(range) { shades_margin(range, speeds, whole, share) }
+  claim if result is some(range) { is_rounded_margin(range, speeds, whole, share) }
+
+  low = speeds.low.times(Fraction(1).minus(share))
+  high = speeds.high.times(Fraction(1).plus(share))
+  prove every tenths: Int {
+    starts_by(tenths, speeds.low, share) == (low.top() * 10 <= tenths * low.bottom())
+  }
+
+  prove every tenths: Int {
+    lasts_until(tenths, speeds.high, share) == (tenths * high.bottom() <= high.top() * 10)
+  }
+
+  shade(Span { low, high }, whole)
+}
+
+// Returns the part of `whole` that's in the span, rounded outward so that no risk is lost.
+fn shade(span: Span, whole: Range) -> Range? {
+  claim (result is not none)
+    == (span.low.top() * 10 <= whole.high * span.low.bottom()
+      and whole.low * span.high.bottom() <= span.high.top() * 10)
+  claim every speed in whole.low..=whole.high {
+    if has_tenths(span, speed) { result is some(range) and range.has(speed) }
+  }
+
+  claim if result is some(range) {
+    range.low == max((span.low.top() * 10).floor_div(span.low.bottom()), whole.low)
+      and range.high == min((span.high.top() * 10).ceil_div(span.high.bottom()), whole.high)
+  }
+
+  low = span.low.times(Fraction(10))
+  high = span.high.times(Fraction(10))
+  if high.is_below(Fraction(whole.low)) or Fraction(whole.high).is_below(low) { return none }
+  first = if low.is_below(Fraction(whole.low)) { whole.low } else { low.floor() }
+  last = if Fraction(whole.high).is_below(high) { whole.high } else { high.ceiling() }
+  proof rounds_down(span.low.top() * 10, span.low.bottom(), whole.low, first)
+  proof rounds_up(span.high.top() * 10, span.high.bottom(), whole.high, last)
+
+  Range { low: first, high: last }
+}
+
+spec fn has_tenths(span: Span, speed: Int) -> Bool {
+  Span { low, high } = span
+  low.top() * 10 <= speed * low.bottom() and speed * high.bottom() <= high.top() * 10
+}
