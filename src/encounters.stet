@@ -201,14 +201,7 @@ fn find(
 
   var found = List<Encounter>()
   for mode, curve in curves {
-    invariant shade_their_margins(found, drive.speeds, tolerance.speed)
-    invariant are_real(found, drive, rays, tolerance)
-    invariant every done in 0..mode {
-      every ray in 0..rays.size { misses_nothing_of(ray, done, found, drive, rays, tolerance) }
-    }
-
     for ray in 0..rays.size {
-      invariant shade_their_margins(found, drive.speeds, tolerance.speed)
       invariant are_real(found, drive, rays, tolerance)
       invariant every done in 0..mode {
         every other in 0..rays.size {
@@ -252,6 +245,7 @@ fn find_for_pair(
       spans.cover(near, speed)
     }
   } by {
+    // The curve stops at `reach`, but so do the speeds whose margins reach the range.
     is_within_reach(speed, reach, drive.speeds, tolerance.speed)
   }
 
@@ -283,7 +277,6 @@ fn shade_each(
 
   var found = List<Encounter>()
   for at, speeds in near {
-    invariant shade_their_margins(found, whole, tolerance.speed)
     invariant every done in near[..at] {
       if reaches(whole, done.low, done.high, tolerance.speed) {
         any each in found {
@@ -294,16 +287,6 @@ fn shade_each(
 
     range = shade_margin(speeds, whole, tolerance.speed) else continue
     found.push(Encounter { speeds, hazard: Hazard { range, ray, mode } })
-  }
-
-  prove every speeds in near {
-    every speed: Fraction {
-      if speeds.has(speed) and reaches(whole, speed, speed, tolerance.speed) {
-        reaches(whole, speeds.low, speeds.high, tolerance.speed)
-      }
-    }
-  } by {
-    margin_grows_with_span(speeds, speed, whole.high, whole.low, tolerance)
   }
 
   found

@@ -135,7 +135,6 @@ pub fn Mode.curve(self, top_speed: Fraction) -> List<Piece> {
     pieces.push(level(last.hertz, Span { low: last.speed, high: top_speed }))
   }
 
-  prove @is_built_as(pieces, top_speed)
   proof curve_is_right(self, pieces, top_speed)
   pieces
 }
@@ -200,7 +199,6 @@ fn Piece.part_near(self, ray: Line, share: Fraction) -> Span? {
     spec unit = share.bottom()
     prove floor.top_at(x) * ray.bottom_at(x) == natural * (unit - share.top()) * unit
     prove ceiling.top_at(x) * ray.bottom_at(x) == natural * (unit + share.top()) * unit
-    prove ray.top_at(x) * floor.bottom_at(x) == shaking * unit * unit
     scaling_keeps_order(natural * (unit - share.top()), shaking * unit, unit)
     scaling_keeps_order(shaking * unit, natural * (unit + share.top()), unit)
   }

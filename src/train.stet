@@ -173,7 +173,6 @@ fn Train.spread_from_motor(self) -> List<Fraction?> {
   turns[@motor] = Fraction(1)
   var waiting: List<(Size, Fraction)> = [(@motor, Fraction(1))]
   while waiting.pop() is some((shaft, driver)) {
-    invariant turns.size == @shafts.size
     invariant every next in waiting { next.0 < turns.size and turns[next.0] == next.1 }
     invariant every rates: List<Fraction> {
       if @can_turn_at(rates) { agree(turns, rates) }

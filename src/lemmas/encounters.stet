@@ -1,4 +1,4 @@
-// Why the curves are long enough, and why a margin around a span holds those around its speeds.
+// Why the curves are long enough, and why what's found along them is shaded.
 part of encounters
 
 spec fn trace_modes(curves: [List<Piece>], drive: Drive, reach: Fraction) -> Bool {
@@ -17,20 +17,6 @@ spec fn is_far_enough(reach: Fraction, whole: Range, share: Fraction) -> Bool {
 proof fn is_within_reach(speed: Fraction, reach: Fraction, whole: Range, share: Fraction) {
   require is_far_enough(reach, whole, share) and starts_by(whole.high, speed, share)
   claim speed.at_most(reach)
-}
-
-proof fn margin_grows_with_span(
-  speeds: Span,
-  speed: Fraction,
-  high: Int,
-  low: Int,
-  tolerance: Tolerance,
-) {
-  require speeds.has(speed)
-  claim if starts_by(high, speed, tolerance.speed) { starts_by(high, speeds.low, tolerance.speed) }
-  claim if lasts_until(low, speed, tolerance.speed) {
-    lasts_until(low, speeds.high, tolerance.speed)
-  }
 }
 
 proof fn near_speeds_are_shaded(

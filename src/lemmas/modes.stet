@@ -47,9 +47,6 @@ proof fn slope_leads_on(line: Line, from: Measurement, to: Measurement) {
   claim line.hertz_at(to.speed).equals(to.value())
 
   run = to.speed.top() * from.speed.bottom() - from.speed.top() * to.speed.bottom()
-  prove line.top_at(to.speed) * from.speed.bottom()
-    == line.top_at(from.speed) * to.speed.bottom()
-      + line.slope.top() * run * line.intercept.bottom()
   unit = line.slope.bottom() * line.intercept.bottom()
   rise = to.hertz.top() * from.hertz.bottom() - from.hertz.top() * to.hertz.bottom()
   both = to.hertz.bottom() * from.hertz.bottom()
@@ -57,11 +54,6 @@ proof fn slope_leads_on(line: Line, from: Measurement, to: Measurement) {
     line.slope.top() * run * both,
     rise * to.speed.bottom() * from.speed.bottom() * line.slope.bottom(),
     line.intercept.bottom(),
-  )
-  scaling_keeps_equality(
-    line.top_at(from.speed) * from.hertz.bottom(),
-    from.hertz.top() * unit * from.speed.bottom(),
-    to.speed.bottom() * to.hertz.bottom(),
   )
   scaling_keeps_equality(
     line.top_at(to.speed) * to.hertz.bottom(),
@@ -110,7 +102,6 @@ proof fn mean_has_weight(from: Measurement, to: Measurement, speed: Fraction) {
   width = to.speed.top() * from.speed.bottom() - from.speed.top() * to.speed.bottom()
   scale = speed.bottom() * from.hertz.bottom() * to.hertz.bottom()
   prove interpolated(from, to, speed).bottom == width * scale
-  scaling_keeps_order(width, 0, scale)
 }
 
 proof fn joining_piece_interpolates(
@@ -129,12 +120,12 @@ proof fn joining_piece_interpolates(
   unit = line.slope.bottom() * line.intercept.bottom()
   both = from.hertz.bottom() * to.hertz.bottom()
   mean = interpolated(from, to, speed)
-  prove mean.bottom == width * speed.bottom() * both
+
+  // Any straight line's value is the weighted mean of its values at the two ends.
   prove left * line.top_at(from.speed) + past * line.top_at(to.speed) == width * line.top_at(speed)
   at_from = Hertz { top: line.top_at(from.speed), bottom: unit * from.speed.bottom() }
   at_to = Hertz { top: line.top_at(to.speed), bottom: unit * to.speed.bottom() }
   sums_agree(at_from, from.value(), left, at_to, to.value(), past)
-  prove mean.top * unit == (left * line.top_at(from.speed) + past * line.top_at(to.speed)) * both
   scaling_keeps_equality(mean.top * unit, width * line.top_at(speed) * both, speed.bottom())
   scaling_keeps_equality(mean.bottom, width * speed.bottom() * both, line.top_at(speed))
 }
@@ -175,10 +166,7 @@ proof fn joining_piece_ends(
   claim piece.is_near(ray, share, speed) == is_within(ray.hertz_at(speed), share, to.value())
 
   prove piece.span.has(speed)
-  prove piece.line.top_at(speed) * to.speed.bottom() == piece.line.top_at(to.speed) * speed.bottom()
   prove piece.line.hertz_at(speed).equals(to.value())
-
-  equal_frequencies_agree(ray, share, speed, piece.line.hertz_at(speed), to.value())
 }
 
 proof fn curve_agrees(
@@ -215,10 +203,6 @@ proof fn curve_agrees(
 
   if curve.size > count {
     level_piece_agrees(curve[count], last, ray, share, speed)
-    prove curve[count].is_near(ray, share, speed)
-      == (last.speed.at_most(speed)
-        and speed.at_most(top_speed)
-        and is_within(ray.hertz_at(speed), share, last.value()))
   } else if last.speed.at_most(speed) and speed.at_most(top_speed) {
     order_is_transitive(speed, top_speed, last.speed)
     if count > 1 {
@@ -234,15 +218,8 @@ proof fn curve_covers(mode: Mode, curve: [Piece], top_speed: Fraction, speed: Fr
   require mode.is_built_as(curve, top_speed) and speed.top() >= 0 and speed.at_most(top_speed)
   claim any piece in curve { piece.span.has(speed) }
 
-  count = mode.measurements.size
   if mode.measurements.find_where(each => speed.at_most(each.speed)) is some(at) {
-    if at > 0 { prove not speed.at_most(mode.measurements[at - 1].speed) }
     prove curve[at].span.has(speed)
-  } else {
-    last = mode.measurements[count - 1]
-    prove not speed.at_most(last.speed)
-    if top_speed.at_most(last.speed) { order_is_transitive(speed, top_speed, last.speed) }
-    prove curve[count].span.has(speed)
   }
 }
 
