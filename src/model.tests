@@ -385,7 +385,15 @@ test "they match where the motor's ray runs along a mode" {
     Sample { gap: 1, level: 12 },
   ]
   joints: Joints = [:stage(:gear, 0, 2, 5), :stage(:gear, 1, 2, 5)]
-  check(Case { low: 2, width: 12, percent: each(0, 7), joints, modes: [along, along] })
+
+  // They're together from 18 to 30 rpm. The range holds all, some or none of that.
+  check(Case {
+    low: each(2, 5, 7, 8),
+    width: each(3, 12),
+    percent: each(0, 7, 20),
+    joints,
+    modes: [along, along],
+  })
 }
 
 test "they match where it runs along the mode until far beyond the range" {
@@ -479,6 +487,13 @@ test "the diagram's bands, recommended speeds and crossings are where the model 
   expect marks.size == windows.size
   for at, window in windows {
     expect speeds.shows(in_rpm(window.recommended()), attribute("x1", marks[at]))
+  }
+
+  // A label with no room is left out, but any that's there has to give its speed exactly.
+  recommended = windows.map(window => tenths(window.recommended()))
+  for label in tags.filter(tag => tag.contains(`fill="#1b6e20">`)) {
+    speed = label.cut('>').1?.cut('<').0.trim_suffix(" rpm") else panic("a label has text")
+    expect recommended.has("{speed}") or recommended.has("{speed}.0")
   }
 
   dots = tags.filter(tag => tag.starts_with(`<circle class="crossing" `))
