@@ -54,19 +54,42 @@ uses it. Indentation doesn't matter.
 
 ## What's proved, and what's tested
 
-Proved, for the rays and natural frequency curves that the program has built:
+The proofs start from the drive as it was read: its shafts, teeth, links, measurements, range and
+margin. They end at the map that the report and the diagram are made from. They cover every run that
+finishes, and don't rule out a crash. Proved:
 
-- A recommended speed is in the speed range, and outside the margin of every listed crossing.
-- At a recommended speed, no ray is within the margin of a natural frequency.
-- The search along a ray and a curve finds exactly the speeds at which they meet.
-- Merging bands loses no cause and adds none, and every listed crossing is a cause of some band.
-- The clear windows are exactly the speeds in the range that no band shades.
+- **Ratios are exact.** Linked wheels pass exactly the same number of teeth, and no other rates
+  would do that. A train is refused only if a shaft is cut off from the motor, or if no rates would
+  do.
+- **Every shaft and wheel is on a ray of its exact rate,** and a ray has no other parts.
+- **A mode's curve passes through its measurements,** runs straight between them, is level beyond
+  them, and covers every speed whose margin reaches the range.
+- **No crossing is missed.** Any speed at which a ray meets a mode is in a listed crossing of that
+  pair, if its margin reaches the range. Each listed crossing is real, and its margin does reach.
+- **A recommended speed is in the range, and outside the margin of every listed crossing.** No ray
+  is within the margin of a natural frequency there.
+- **A band has all of its causes, and no others.** Its causes are crossings, and stretches in which
+  a ray is within the margin of a mode. None that reaches the range is missed, and each has the ray
+  and the mode that it's really between. Such a stretch with no listed crossing is listed as a near
+  miss.
+- **A band is no wider than its causes,** rounded outward to a tenth of an rpm.
+- **The clear windows are exactly the speeds in the range that no band shades,** counted in tenths.
 - Adding, multiplying, dividing and comparing fractions never rounds or overflows.
 
-Checked on every run: linked wheels pass exactly the same number of teeth. A train in which they
-can't is refused.
+Checked on every run: the ratios around a loop agree, or else the train is refused; a mode's
+measurements are in order of speed; and reducing a fraction leaves no remainder.
 
-Only tested: reading the drive file, building the rays and the curves, choosing which crossings to
-list, that bands are no wider than they need be, turning causes into names, and the printed report
-and diagram. The report's crossings, bands, causes and windows are compared with a slow, separate
-model on generated drives.
+Only tested:
+
+- Reading the drive file and the options.
+- That parts with the same rate share one ray, that a crossing is listed once and whole, and that
+  the lists are in order.
+- That a stretch with a listed crossing isn't also called a near miss.
+- That the recommended speed is the middle of its window, and the notes on speeds that weren't
+  measured or are outside the range.
+- Turning the map into the report and the diagram, which includes turning causes into names.
+
+A slow, separate model (src/model.tests) checks those on small generated drives, with gears, idlers,
+chains, branches and loops. It's compared with every row of the report, and with where the diagram
+draws each band, recommended speed and crossing. The options, the messages about mistakes, and the
+rest of the diagram have smaller tests of their own.
