@@ -94,6 +94,14 @@ test "the drive file is never overwritten, and a bad one leaves the old diagram"
   })
 }
 
+test "a drive file that's given on standard input isn't overwritten" with scenarios {
+  with_tool(() => {
+    expect run_command("- --svg hoist", input: hoist)
+      == refusal(3, "the diagram would overwrite the drive file")
+    expect scenarios.read_file("hoist") == hoist
+  })
+}
+
 test "each kind of failure has its message and exit code" with scenarios {
   with_tool(() => {
     expect run_command("-", input: "motor") == refusal(1, "line 1: expected motor NAME")
