@@ -102,6 +102,24 @@ test "a drive file that's given on standard input isn't overwritten" with scenar
   })
 }
 
+test "however the drive is given, the diagram replaces any file but that one" with scenarios {
+  drive = each("drive", "./drive", "-")
+  target = each("drive", "./drive", "other", "./other")
+  source = each(hoist, "\u{feff}{hoist.replace("\n", "\r\n")}\r\n")
+  other = each("", "old", "x".repeat(source.size))
+  with_tool(() => {
+    scenarios.write_file("drive", source)
+    scenarios.write_file("other", other)
+    drawn = run_command("drive --svg -").stdout
+    exit_code = run_command("{drive} --svg {target}", input: source).exit_code
+
+    is_allowed = target.ends_with("other")
+    expect scenarios.read_file("drive") == source
+    expect scenarios.read_file("other") == if is_allowed { drawn } else { other }
+    expect exit_code == if is_allowed { 0 } else { 3 }
+  })
+}
+
 test "each kind of failure has its message and exit code" with scenarios {
   with_tool(() => {
     expect run_command("-", input: "motor") == refusal(1, "line 1: expected motor NAME")

@@ -23,10 +23,20 @@ grep -qF 'no such file or folder' errors
 grep -qF '>C1: 200.0 rpm</text>' map.svg
 "$PROGRAM" - --svg - < drive | diff map.svg -
 
-# A link to the drive file is no way to overwrite it.
+# No way of giving the drive file, and no link to it, lets the diagram overwrite it.
 cp drive original
 ln -s drive link.svg
-code=0
-"$PROGRAM" drive --svg link.svg 2> errors || code=$?
-[ "$code" = 3 ]
-diff original drive
+ln drive hard.svg
+by_name() { "$PROGRAM" drive "$@"; }
+by_link() { "$PROGRAM" link.svg "$@"; }
+by_redirect() { "$PROGRAM" - "$@" < drive; }
+by_pipe() { cat drive | "$PROGRAM" - "$@"; }
+by_named_pipe() { cat drive | "$PROGRAM" /dev/stdin "$@"; }
+for given in by_name by_link by_redirect by_pipe by_named_pipe; do
+  for target in drive link.svg hard.svg; do
+    code=0
+    "$given" --svg "$target" > printed 2> errors || code=$?
+    cmp original "$target"
+    [ "$code" = 3 ]
+  done
+done
