@@ -37,7 +37,8 @@
   `chain` has to spell one as it was declared.
 - Measurements may come in any order, but a mode can't have two at one speed.
 - The margin is at least 0% and below 100%. The file needs one even if `--margin` replaces it.
-- The diagram never overwrites the drive file.
+- The diagram never overwrites the drive file, or a file with exactly the text that was read. A drive
+  that's changed on its way through a pipe can't be traced to its file.
 - The speed axis starts at 0, unless the speeds shown start at a third of the highest or more. The
   frequency axis stops a little above the highest mode, and a note names any ray that's above it.
 - A label with no room is shortened or left out, and a note counts those left out. The tables under

@@ -28,11 +28,11 @@ fn read_text(file: cli.FileOrDash) -> Text {
 
 fn run(options: Options) {
   source = read_text(options.drive)
-  refuse_to_overwrite_drive(options)
   var drive = drive_file.parse(source) catch e { fail Failure.bad_drive("{e}") }
   if options.margin is some(margin) { drive.margin = margin }
   map = speed_map.survey(drive) catch e { fail Failure.bad_drive("{e}") }
   if options.svg is some(svg) {
+    refuse_to_overwrite_drive(options, source)
     write(svg.path(), diagram.svg(map))
     if svg.path() is none { return }
   }
@@ -45,13 +45,19 @@ fn write(path: Path?, text: Str) {
   io.save_or_print(path, add => add(text)) catch e { fail Failure.write_failed("{e}") }
 }
 
-fn refuse_to_overwrite_drive(options: Options) {
-  drive = options.drive.path() else return
+fn refuse_to_overwrite_drive(options: Options, source: Str) {
   svg = options.svg?.path() else return
-  is_same = io.is_same_file(drive, svg) catch e { fail Failure.write_failed("{e}") }
-  if is_same {
+  is_drive = is_drive_file(svg, options.drive, source) catch e { fail Failure.write_failed("{e}") }
+  if is_drive {
     fail Failure.write_failed("the diagram would overwrite the drive file")
   }
+}
+
+// A drive that's piped in has no path to compare, so its file is also known by the text it holds.
+fn is_drive_file(path: Path, drive: cli.FileOrDash, source: Str) -> Bool {
+  if drive.path() is some(named) and io.is_same_file(named, path) { return true }
+  stat = io.stat(path) else return false
+  stat.kind is :file and stat.size == source.size and io.read(path) == source.bytes
 }
 
 fn complain(exit_code: u8, message: Str) -> u8 {
