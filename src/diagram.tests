@@ -71,3 +71,9 @@ test "a mode keeps its label when rays fill the room beside the plot" {
   for teeth in 2..60 { gears.add("gear g{teeth} {teeth} teeth\n") }
   expect diagram_of("0 to 10", "{gears}mode hum\nat 5 rpm 10 Hz").contains(">hum</text>")
 }
+
+test "a band of a single speed is drawn" {
+  drawn = diagram_of("100 to 513", hum)
+  expect drawn.contains("<title>Avoid 513.0 to 513.0 rpm")
+  expect not drawn.contains(`width="0.0"`)  // A viewer skips such a rectangle, outline and all.
+}
