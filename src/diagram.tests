@@ -1,4 +1,5 @@
 import ./drive_file
+import ./svg_tags { attribute, tags_of }
 
 // The diagram of a bare motor, whose one ray is at 1 Hz for each 60 rpm.
 fn diagram_of(speeds: Str, more: Str) -> Text {
@@ -76,4 +77,14 @@ test "a band of a single speed is drawn" {
   drawn = diagram_of("100 to 513", hum)
   expect drawn.contains("<title>Avoid 513.0 to 513.0 rpm")
   expect not drawn.contains(`width="0.0"`)  // A viewer skips such a rectangle, outline and all.
+}
+
+type Digits = Int where 0 <= it <= 9
+
+test "each band can be seen, however small it is beside the range" (zeros: Digits, hertz: u8) {
+  speeds = "speeds 0 to 1{"0".repeat(zeros)} rpm\nmargin {each("0", "0.01", "5")}%"
+  source = "{speeds}\nmotor rotor\ngear g 7 teeth\nmode hum\nat 0 rpm {hertz}.1 Hz"
+  map = speed_map.survey(drive_file.parse(source))
+  shaded = tags_of(each("band", "band-strip"), svg(map))
+  expect shaded.count(tag => attribute("width", tag) > 0.0) == map.bands.size
 }

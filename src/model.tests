@@ -5,6 +5,7 @@ import ./drive_file
 import ./model_train { Joints, Kind, Pick, Ratio, Shaker, Train, in_order }
 import ./report
 import ./speed_map
+import ./svg_tags { attribute, number_after }
 
 type Step = Int where 1 <= it <= 12
 type Digit = Int where 0 <= it <= 9
@@ -436,13 +437,6 @@ test "one tooth too many locks any loop" (case: Case, kind: Kind, from: Pick, to
   expect speed_map.survey(drive) fails :locked(_, _)
 }
 
-fn number_after(start: Str, tag: Str) -> F64 {
-  rest = tag.cut_text(start).1 else panic("{tag} has {start}")
-  rest.cut('"').0.cut('<').0.to_float() else panic("a number follows {start}")
-}
-
-fn attribute(name: Str, tag: Str) -> F64 { number_after(" {name}=\"", tag) }
-
 // What the labels at the two ends of an axis say, and where on the page those ends are.
 type Scale { low: F64, high: F64, start: F64, end: F64 }
 
@@ -471,11 +465,17 @@ test "the diagram's bands, recommended speeds and crossings are where the model 
 
   bands = case.bands()
   shaded = tags.filter(tag => tag.starts_with(`<rect class="band" `))
-  expect shaded.size == bands.size
+  strips = tags.filter(tag => tag.starts_with(`<rect class="band-strip" `))
+  expect shaded.size == bands.size and strips.size == bands.size
   for at, Run { range, causes } in bands {
     left = attribute("x", shaded[at])
     expect speeds.shows(in_rpm(range.low), left)
     expect speeds.shows(in_rpm(range.high), left + attribute("width", shaded[at]))
+    expect attribute("width", shaded[at]) > 0.0
+    for name in ["x", "width"] {
+      expect attribute(name, strips[at]) == attribute(name, shaded[at])
+    }
+
     expect drawn.contains(">{range.written()}</text>")
 
     tip = drawn.cut_text("<title>Avoid {range.written()} rpm: ").1 else panic("a band has a tip")
