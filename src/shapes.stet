@@ -39,11 +39,15 @@ pub fn line(class: Str, from: Point, to: Point, color: Str = ink) -> Html {
     """
 }
 
+// A viewer skips a rectangle whose width is written as 0, outline and all.
+const least_width = 0.1
+
 pub fn rect(class: Str, area: Rect) -> Html {
-  width = area.right - area.left
+  width = max(area.right - area.left, least_width)
+  left = (area.left + area.right - width) / 2.0
   height = area.bottom - area.top
   """
-    <rect class="{class}" x="{px(area.left)}" y="{px(area.top)}" width="{px(width)}" height="{px(height)}"/>
+    <rect class="{class}" x="{px(left)}" y="{px(area.top)}" width="{px(width)}" height="{px(height)}"/>
 
     """
 }
