@@ -1,4 +1,5 @@
 import ./drive_file
+import ./margin { Margin }
 import ./svg_tags { attribute, tags_of }
 
 // The diagram of a bare motor, whose one ray is at 1 Hz for each 60 rpm.
@@ -6,6 +7,8 @@ fn diagram_of(speeds: Str, more: Str) -> Text {
   source = "speeds {speeds} rpm\nmargin 5%\nmotor rotor\n{more}"
   svg(speed_map.survey(drive_file.parse(source)))
 }
+
+const escalator: Str = embed "../examples/escalator.drive"
 
 // From 0 to 1000 rpm, this is drawn at 0.85 pixels to the rpm, and 0 to 10 Hz at 56 to the Hz.
 const hum = "mode hum\nat 200 rpm 9 Hz\nat 800 rpm 9 Hz"
@@ -87,4 +90,34 @@ test "each band can be seen, however small it is beside the range" (zeros: Digit
   map = speed_map.survey(drive_file.parse(source))
   shaded = tags_of(each("band", "band-strip"), svg(map))
   expect shaded.count(tag => attribute("width", tag) > 0.0) == map.bands.size
+}
+
+fn point_in(tag: Str, x: Str, y: Str) -> Point {
+  Point { x: attribute(x, tag), y: attribute(y, tag) }
+}
+
+fn dots_in(drawn: Str) -> List<Point> {
+  tags_of("crossing", drawn).map(tag => point_in(tag, "cx", "cy"))
+}
+
+// Returns the leaders that pass over a crossing's dot, other than one that overlaps their start.
+fn misleading_leaders(drawn: Str) -> List<Str> {
+  dots = dots_in(drawn)
+  tags_of("leader", drawn).filter(tag => {
+    from = point_in(tag, "x1", "y1")
+    to = point_in(tag, "x2", "y2")
+    (dx, dy) = (to.x - from.x, to.y - from.y)
+    dots.any(dot => {
+      share =
+        (((dot.x - from.x) * dx + (dot.y - from.y) * dy) / (dx * dx + dy * dy)).clamp(0.0, 1.0)
+      closest = Point { x: from.x + share * dx, y: from.y + share * dy }
+      placement.distance(dot, from) > 10.0 and placement.distance(dot, closest) < 4.0
+    })
+  })
+}
+
+test "a label doesn't seem to belong to the next crossing" {
+  var drive = drive_file.parse(escalator)
+  drive.margin = Margin.read("0%") else panic("a margin")
+  expect misleading_leaders(svg(speed_map.survey(drive))) == []
 }
