@@ -121,3 +121,29 @@ test "a label doesn't seem to belong to the next crossing" {
   drive.margin = Margin.read("0%") else panic("a margin")
   expect misleading_leaders(svg(speed_map.survey(drive))) == []
 }
+
+type Teeth = Int where 2 <= it <= 40
+type Gears = List<Teeth> where it.size <= 8
+type Level = Int where 5 <= it <= 120
+type Levels = List<Level> where 1 <= it.size <= 4
+
+// The map of a motor with these gears on its shaft, and a mode at each of these frequencies.
+fn crowded_map(gears: Gears, levels: Levels) -> SpeedMap {
+  var source = "speeds 100 to 1500 rpm\nmargin 2%\nmotor rotor\n"
+  for at, teeth in gears { source.add("gear g{at} {teeth} teeth\n") }
+  for at, hertz in levels { source.add("mode m{at}\nat 0 rpm {hertz} Hz\n") }
+  speed_map.survey(drive_file.parse(source))
+}
+
+test "each crossing's label leads to its own dot, past no other" (gears: Gears, levels: Levels) {
+  drawn = svg(crowded_map(gears, levels))
+  expect misleading_leaders(drawn) == []
+
+  dots = dots_in(drawn)
+  tags = drawn.lines()
+  for at, tag in tags {
+    (_, some(wording)) = tag.cut_text(`fill="#b71c1c">C`) else continue
+    number = wording.cut('<').0.cut(':').0.to_int() else panic("a crossing has a number")
+    expect point_in(tags[at - 1], "x1", "y1") == dots[number - 1]
+  }
+}
