@@ -208,7 +208,7 @@ fn Drawing.add_crossing(edit self, map: SpeedMap, position: Size, crossing: Enco
     @plot.segment(map.rays[hazard.ray].line(), speeds) else panic("the plot shows every crossing")
   var marks = List<Html>()
   if from != to { marks.push(shapes.line("along", from, to, risky_color)) }
-  marks.push(shapes.dot("crossing", from, 5.0, risky_color))
+  marks.push(shapes.dot("crossing", from, placement.marker_radius, risky_color))
   @board.mark_dot(from)
 
   brief = report.crossing_label(position)

@@ -1,14 +1,16 @@
-// Finds room for labels, so that none covers another label or a marker, and few cover a line.
+// Finds room for labels, so that none covers another label or a marker, or seems to point at the
+// wrong marker, and few cover a line.
 import ./shapes { Point, Rect }
 
 const label_height = 14.0
 const cell_size = 2.0
+pub const marker_radius = 5.0
 
 // A label would rather be this many pixels further from its target than cover one busy cell.
 const busy_penalty = 1.5
 
 // A busy cell has a line through it, or is close to a marker.
-type Cell = free | busy | taken
+type Cell = free | busy | label | marker
 
 // What has been drawn so far in each small square of the page, by row and then column.
 pub type Board { bounds: Rect, rows: List<List<Cell>> }
@@ -23,12 +25,18 @@ fn cell_of(pixels: F64) -> Size {
   (pixels / cell_size).to_int(0, Size.max_items()) else panic("only the page is drawn on")
 }
 
-pub fn Board.mark_line(edit self, from: Point, to: Point) {
+// Returns points along a line, no more than a cell apart.
+fn points_along(from: Point, to: Point) -> List<Point> {
   steps = cell_of(distance(from, to)) + 1
-  for step in 0..=steps {
+  List.filled_by(steps + 1, step => {
     share = F64(step) / F64(steps)
-    row = cell_of(from.y + share * (to.y - from.y))
-    edit cell = @rows[row][cell_of(from.x + share * (to.x - from.x))]
+    Point { x: from.x + share * (to.x - from.x), y: from.y + share * (to.y - from.y) }
+  })
+}
+
+pub fn Board.mark_line(edit self, from: Point, to: Point) {
+  for point in points_along(from, to) {
+    edit cell = @rows[cell_of(point.y)][cell_of(point.x)]
     if cell is :free { cell = :busy }
   }
 }
@@ -42,24 +50,40 @@ pub fn Board.mark_dot(edit self, at: Point) {
     }
   }
 
-  @reserve(Rect { left: at.x - 5.0, top: at.y - 5.0, right: at.x + 5.0, bottom: at.y + 5.0 })
+  half = marker_radius
+  @reserve(
+    Rect { left: at.x - half, top: at.y - half, right: at.x + half, bottom: at.y + half },
+    :marker,
+  )
 }
 
-fn Board.reserve(edit self, area: Rect) {
+fn Board.reserve(edit self, area: Rect, content: Cell) {
   for row in cell_of(area.top)..=cell_of(area.bottom) {
-    for column in cell_of(area.left)..=cell_of(area.right) { @rows[row][column] = :taken }
+    for column in cell_of(area.left)..=cell_of(area.right) { @rows[row][column] = content }
   }
 }
 
-// Reserves the best of the spots for a label of `target`, or returns none if they're all taken.
+// Reserves the best of the spots for a label of `target`, or returns none if none will do.
 pub fn Board.place(edit self, target: Point, spots: [Rect]) -> Rect? {
   priced = spots.filter_map(spot => {
-    (try @cost_of_covering(spot) + distance(target, spot.nearest_to(target)), spot)
+    cost = try @cost_of_covering(spot)
+    nearest = spot.nearest_to(target)
+    if @passes_other_marker(target, nearest) { return none }
+    (cost + distance(target, nearest), spot)
   })
 
   (_, best) = try priced.min_by(((cost, _)) => cost)
-  @reserve(best)
+  @reserve(best, :label)
   best
+}
+
+// A line to a label that passed over another marker would seem to start there. Its first stretch
+// doesn't count, since that's on the target's own marker, or on one that overlaps it.
+fn Board.passes_other_marker(self, target: Point, end: Point) -> Bool {
+  points_along(target, end).any(point => {
+    @rows[cell_of(point.y)][cell_of(point.x)] is :marker
+      and distance(target, point) > 2.0 * marker_radius
+  })
 }
 
 fn Board.cost_of_covering(self, spot: Rect) -> F64? {
@@ -70,7 +94,7 @@ fn Board.cost_of_covering(self, spot: Rect) -> F64? {
       match cell {
         :free => {}
         :busy => cost += busy_penalty
-        :taken => return none
+        :label | :marker => return none
       }
     }
   }
