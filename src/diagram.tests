@@ -123,7 +123,7 @@ test "a label doesn't seem to belong to the next crossing" {
 }
 
 type Teeth = Int where 2 <= it <= 40
-type Gears = List<Teeth> where it.size <= 8
+type Gears = List<Teeth> where it.size <= 12
 type Level = Int where 5 <= it <= 120
 type Levels = List<Level> where 1 <= it.size <= 4
 
@@ -146,4 +146,9 @@ test "each crossing's label leads to its own dot, past no other" (gears: Gears, 
     number = wording.cut('<').0.cut(':').0.to_int() else panic("a crossing has a number")
     expect point_in(tags[at - 1], "x1", "y1") == dots[number - 1]
   }
+}
+
+test "a dozen crossings that are close together all have labels" {
+  drawn = svg(crowded_map([26, 28, 4, 18, 34, 33, 27, 21, 32, 24, 39, 15], [69]))
+  expect dots_in(drawn).size == 12 and drawn.count(`fill="#b71c1c">C`) == 12
 }
