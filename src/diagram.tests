@@ -128,7 +128,7 @@ type Level = Int where 5 <= it <= 120
 type Levels = List<Level> where 1 <= it.size <= 4
 
 // The map of a motor with these gears on its shaft, and a mode at each of these frequencies.
-fn crowded_map(gears: Gears, levels: Levels) -> SpeedMap {
+fn crowded_map(gears: [Int], levels: [Int]) -> SpeedMap {
   var source = "speeds 100 to 1500 rpm\nmargin 2%\nmotor rotor\n"
   for at, teeth in gears { source.add("gear g{at} {teeth} teeth\n") }
   for at, hertz in levels { source.add("mode m{at}\nat 0 rpm {hertz} Hz\n") }
@@ -151,4 +151,9 @@ test "each crossing's label leads to its own dot, past no other" (gears: Gears, 
 test "a dozen crossings that are close together all have labels" {
   drawn = svg(crowded_map([26, 28, 4, 18, 34, 33, 27, 21, 32, 24, 39, 15], [69]))
   expect dots_in(drawn).size == 12 and drawn.count(`fill="#b71c1c">C`) == 12
+}
+
+test "any dozen crossings in a row on one mode have labels" (fewest: Teeth, level: Level) {
+  drawn = svg(crowded_map(List.filled_by(12, at => fewest + at), [level]))
+  expect drawn.count(`fill="#b71c1c">C`) == dots_in(drawn).size
 }
