@@ -42,5 +42,6 @@
 - The speed axis starts at 0, unless the speeds shown start at a third of the highest or more. The
   frequency axis stops a little above the highest mode, and a note names any ray that's above it.
 - A band that's too narrow for the diagram's scale is drawn as a hairline.
-- A label with no room is shortened or left out, and a note counts those left out. The tables under
+- A label with no room is shortened, moved further off or left out, and a note counts those left out.
+  Its line never passes over another crossing's dot, unless the two dots overlap. The tables under
   the plot are always complete.

@@ -37,7 +37,7 @@ type Drawing { plot: Plot, board: Board, shapes: List<Html> = [], labels: List<L
 
 // `brief` is used if there's no room for `text`.
 type Label { target: Point, side: Side, color: Text, text: Text, brief: Text }
-type Side = around | beside | over(rows: Size)
+type Side = around | further | beside | over(rows: Size)
 
 pub fn svg(map: SpeedMap) -> Text {
   var drawing = Drawing { plot: Plot(map, plot_area), board: Board(label_area) }
@@ -226,6 +226,7 @@ fn Drawing.add_labels(edit self) -> Int {
     is_placed = @add_label(label, label.text)
       or @add_label(label, label.brief)
       or (label.side is :beside and @add_label(Label { ..label, side: :around }, label.brief))
+      or (label.side is :around and @add_label(Label { ..label, side: :further }, label.brief))
     if not is_placed { left_out += 1 }
   }
 
@@ -239,6 +240,7 @@ fn Drawing.add_label(edit self, label: Label, wording: Str) -> Bool {
   width = lettering.width(text)
   spots = match side {
     :around => placement.around(target, width).filter(spot => plot_area.surrounds(spot))
+    :further => placement.further(target, width).filter(spot => plot_area.surrounds(spot))
     :beside => placement.beside(target, width)
     :over(rows) => placement.over(target, width, rows)
   }
@@ -259,7 +261,7 @@ fn Drawing.add_label(edit self, label: Label, wording: Str) -> Bool {
   }
 
   x = if anchor is :middle { (spot.left + spot.right) / 2.0 } else { nearest.x }
-  class = if side is :around { "label haloed" } else { "label" }
+  class = if side is :around | :further { "label haloed" } else { "label" }
   @add(shapes.text(class, Point { x, y: spot.bottom - 3.0 }, text, anchor, color))
   true
 }

@@ -121,6 +121,20 @@ pub fn around(target: Point, width: F64) -> List<Rect> {
   spots
 }
 
+// Spots in rings around a point, for when those next to it are taken.
+pub fn further(target: Point, width: F64) -> List<Rect> {
+  var spots = List<Rect>()
+  for radius in [40.0, 70.0, 100.0, 130.0, 160.0] {
+    for degrees in 0..360 by 15 {
+      angle = F64(degrees).to_radians()
+      middle = Point { x: target.x + radius * angle.cos(), y: target.y + radius * angle.sin() }
+      spots.push(spot_at(middle.x - width / 2.0, middle.y, width))
+    }
+  }
+
+  spots
+}
+
 // Spots in a column to the right of a point.
 pub fn beside(target: Point, width: F64) -> List<Rect> {
   var spots = List<Rect>()
