@@ -30,3 +30,9 @@ test "a near miss is listed with its band" {
   expect report_on("100 to 2000", "at 600 rpm 10.1 Hz\nat 1200 rpm 20.2 Hz\nat 1300 rpm 90 Hz")
     .contains("575.7 to 1201.3  B1    rotor (R1) against hum\n")
 }
+
+test "a near miss that rests on an assumed frequency is marked" {
+  // Below 590 rpm, the mode is only assumed to stay at 10 Hz.
+  expect report_on("100 to 1000", "at 590 rpm 10 Hz\nat 600 rpm 90 Hz")
+    .contains("570.0 to 590.1  B1    rotor (R1) against hum; reaches beyond the measurements\n")
+}
