@@ -306,9 +306,15 @@ fn Case.crossing_rows(self) -> List<Text> {
 fn Case.near_miss_rows(self) -> List<Text> {
   bands = @bands()
   @pairs().flat_map(pair => {
-    @approaches(pair)
-      .filter(approach => not approach.has_crossing)
-      .map(miss => "{miss.shaded.written()} {band_holding(bands, miss.shaded)} {pair.cause}")
+    @approaches(pair).filter(approach => not approach.has_crossing).map(miss => {
+      shaded = miss.shaded
+      var note = ""
+      for speed in shaded.low..=shaded.high {
+        if not is_measured(pair.points, speed, 1) { note = "; reaches beyond the measurements" }
+      }
+
+      "{shaded.written()} {band_holding(bands, shaded)} {pair.cause}{note}"
+    })
   })
 }
 
@@ -428,6 +434,18 @@ test "they match where a ray crosses a mode, skims it, and crosses it again" {
   case = Case { low: 1, width: 12, percent: 15, joints: [], modes: [skimmed, level] }
   expect case.crossing_rows().size == 3 and case.near_miss_rows().size == 1
   check(case)
+}
+
+test "they match where a ray skims a mode at its first or its last measurement" {
+  first: Samples = [Sample { gap: 6, level: each(6, 7, 8) }, Sample { gap: 1, level: 12 }]
+  last: Samples = [Sample { gap: 2, level: 1 }, Sample { gap: 6, level: each(6, 7, 8) }]
+  check(Case {
+    low: each(1, 8, 9),
+    width: each(2, 12),
+    percent: 20,
+    joints: [],
+    modes: [first, last],
+  })
 }
 
 test "one tooth too many locks any loop" (case: Case, kind: Kind, from: Pick, to: Pick) {
