@@ -7,8 +7,8 @@
   between the two frequencies. The program keeps both, since the first alone would recommend a speed
   at which a ray all but touches a natural frequency without crossing it.
 - **What is a natural frequency where it wasn't measured?** Between measurements it follows a
-  straight line. Below the first and above the last it's held level, and whatever rests on that is
-  marked as assumed.
+  straight line. Below the first and above the last it's held level. A crossing, a near miss or
+  a recommended speed that rests on that is marked, but the edge of a band or a window isn't.
 - **Do harmonics count?** The spec names only turning rates and tooth-strike rates, so their
   multiples aren't drawn or avoided.
 

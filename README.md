@@ -50,7 +50,7 @@ uses it. Indentation doesn't matter.
 - Risky speeds merge into **bands** (B1, …), each listed with all of its causes. The middle of each
   clear window is **recommended**.
 - A natural frequency runs straight between its measurements, and is assumed to stay level beyond
-  them. That part is dashed, and a crossing or a recommended speed there is marked.
+  them. That part is dashed, and a crossing, a near miss or a recommended speed there is marked.
 
 ## What's proved, and what's tested
 

@@ -139,11 +139,10 @@ fn caveats(map: SpeedMap, crossing: Encounter) -> Text {
 fn near_miss_table(map: SpeedMap) -> Table {
   var rows = List<List<Text>>()
   for Encounter { hazard, .. } in map.near_misses {
-    rows.push([
-      hazard.range.rpm_text(),
-      band_of(map, hazard),
-      cause_text(map, hazard.mode, hazard.ray),
-    ])
+    Hazard { range, ray, mode } = hazard
+    is_measured = [range.low, range.high].all(end => map.drive.modes[mode].is_measured_at(rpm(end)))
+    caveat = if is_measured { "" } else { "; reaches beyond the measurements" }
+    rows.push([range.rpm_text(), band_of(map, hazard), cause_text(map, mode, ray) + caveat])
   }
 
   Table {

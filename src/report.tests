@@ -28,7 +28,7 @@ test "a ray that runs along a mode is listed from end to end" {
 
 test "a near miss is listed with its band" {
   expect report_on("100 to 2000", "at 600 rpm 10.1 Hz\nat 1200 rpm 20.2 Hz\nat 1300 rpm 90 Hz")
-    .contains("575.7 to 1201.3  B1    rotor (R1) against hum\n")
+    .contains("575.7 to 1201.3  B1    rotor (R1) against hum; reaches beyond the measurements\n")
 }
 
 test "a near miss that rests on an assumed frequency is marked" {
