@@ -66,8 +66,8 @@ finishes, and don't rule out a crash. Proved:
   them, and covers every speed whose margin reaches the range.
 - **No crossing is missed.** Any speed at which a ray meets a mode is in a listed crossing of that
   pair, if its margin reaches the range. Each listed crossing is real, and its margin does reach.
-- **A recommended speed is in the range, and outside the margin of every listed crossing.** No ray
-  is within the margin of a natural frequency there.
+- **A recommended speed is in its own clear window, and outside the margin of every listed
+  crossing.** No ray is within the margin of a natural frequency there.
 - **A band has all of its causes, and no others.** Its causes are crossings, and stretches in which
   a ray is within the margin of a mode. None that reaches the range is missed, and each has the ray
   and the mode that it's really between. Such a stretch with no listed crossing is listed as a near

@@ -59,6 +59,11 @@ pub fn survey(drive: Drive) -> SpeedMap {
     }
   }
 
+  // Each window's recommended speed is one of its own.
+  claim if succeeds {
+    every window in result.windows { window.range.has(window.speed) }
+  }
+
   // At a recommended speed, no ray is within the margin of a natural frequency.
   claim if succeeds {
     every window in result.windows { not is_any_near(result.rays, drive, rpm(window.speed)) }
@@ -131,6 +136,7 @@ spec fn are_complements(windows: [Window], shaded: [Band], whole: Range) -> Bool
 fn recommend(shaded: [Band], whole: Range) -> List<Window> {
   proved require bands.are_apart(shaded)
   claim are_complements(result, shaded, whole)
+  claim every window in result { window.range.has(window.speed) }
   claim every window in result {
     whole.has(window.speed) and not any band in shaded { band.range.has(window.speed) }
   }
