@@ -11,6 +11,15 @@
   a recommended speed that rests on that is marked, but the edge of a band or a window isn't.
 - **Do harmonics count?** The spec names only turning rates and tooth-strike rates, so their
   multiples aren't drawn or avoided.
+- **Should a ring of three gears be refused?** It's accepted if its ratios agree. Three external gears
+  would jam, but a ring with an internal gear turns, and the file can't say which it is. Refusing it
+  would need a way to declare an internal gear.
+- **Does every band and recommended speed need a label in the picture?** Where they're a few pixels
+  apart, as at the slow end of a wide range, some are only in the tables. The alternative is more
+  rows of labels above the plot.
+- **How different do two names have to be?** Names that differ only in their inner spaces or in
+  invisible characters are accepted, as is one with a comma, though a band's causes are then hard to
+  tell apart. They could be refused.
 
 ## Rules that must always hold
 

@@ -81,7 +81,7 @@ measurements are in order of speed; and reducing a fraction leaves no remainder.
 
 Only tested:
 
-- Reading the drive file and the options.
+- Reading the drive file and the options, and that the diagram isn't saved over the drive file.
 - That parts with the same rate share one ray, that a crossing is listed once and whole, and that
   the lists are in order.
 - That a stretch with a listed crossing isn't also called a near miss.

@@ -133,7 +133,7 @@ fn set_once<T>(edit setting: T?, take value: T, keyword: Keyword) {
   setting = some(value)
 }
 
-// A band names its causes, so no two names may look alike.
+// A band names its causes, so two names have to differ by more than their case or outer spaces.
 fn Draft.reserve_name(edit self, name: Str) {
   if unicode.trim(name).is_empty() { fail Mistake { message: "a name can't be blank" } }
   key = unicode.name_key(name)
