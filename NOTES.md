@@ -11,9 +11,9 @@
   a recommended speed that rests on that is marked, but the edge of a band or a window isn't.
 - **Do harmonics count?** The spec names only turning rates and tooth-strike rates, so their
   multiples aren't drawn or avoided.
-- **Should a ring of three gears be refused?** It's accepted if its ratios agree. Three external gears
-  would jam, but a ring with an internal gear turns, and the file can't say which it is. Refusing it
-  would need a way to declare an internal gear.
+- **Should a ring of three gears be refused?** It's accepted if its ratios agree. Three external
+  gears would jam, but a ring with an internal gear turns, and the file can't say which it is.
+  Refusing it would need a way to declare an internal gear.
 - **Does every band and recommended speed need a label in the picture?** Where they're a few pixels
   apart, as at the slow end of a wide range, some are only in the tables. The alternative is more
   rows of labels above the plot.
@@ -39,18 +39,19 @@
   window gets one, however narrow, and the widest in rpm is marked.
 - A range with no clear speed isn't an error: the report says so, and the exit code is 0.
 - Where a ray runs along a natural frequency, that whole stretch is one crossing.
-- A gear or a sprocket with no `mesh` or `chain` still strikes, as a step sprocket does on its chain.
-- Every shaft has to be connected to the motor, and a loop's ratios have to agree exactly. Directions
-  of turning aren't tracked, and axes are fixed, so there are no planetary stages.
+- A gear or a sprocket with no `mesh` or `chain` still strikes, as a step sprocket does on its
+  chain.
+- Every shaft has to be connected to the motor, and a loop's ratios have to agree exactly.
+  Directions of turning aren't tracked, and axes are fixed, so there are no planetary stages.
 - Names that differ only in case count as the same name when they're declared, and a `mesh` or a
   `chain` has to spell one as it was declared.
 - Measurements may come in any order, but a mode can't have two at one speed.
 - The margin is at least 0% and below 100%. The file needs one even if `--margin` replaces it.
-- The diagram never overwrites the drive file, or a file with exactly the text that was read. A drive
-  that's changed on its way through a pipe can't be traced to its file.
+- The diagram never overwrites the drive file, or a file with exactly the text that was read. A
+  drive that's changed on its way through a pipe can't be traced to its file.
 - The speed axis starts at 0, unless the speeds shown start at a third of the highest or more. The
   frequency axis stops a little above the highest mode, and a note names any ray that's above it.
 - A band that's too narrow for the diagram's scale is drawn as a hairline.
-- A label with no room is shortened, moved further off or left out, and a note counts those left out.
-  Its line never passes over another crossing's dot, unless the two dots overlap. The tables under
-  the plot are always complete.
+- A label with no room is shortened, moved further off or left out, and a note counts those left
+  out. Its line never passes over another crossing's dot, unless the two dots overlap. The tables
+  under the plot are always complete.
