@@ -2,24 +2,7 @@
 
 ## Open questions about the spec
 
-- **What is the margin a share of?** The spec says "the chosen margin of every listed crossing",
-  which is taken as a percentage of the crossing's speed. Engineers also use it for the distance
-  between the two frequencies. The program keeps both, since the first alone would recommend a speed
-  at which a ray all but touches a natural frequency without crossing it.
-- **What is a natural frequency where it wasn't measured?** Between measurements it follows a
-  straight line. Below the first and above the last it's held level. A crossing, a near miss or
-  a recommended speed that rests on that is marked, but the edge of a band or a window isn't.
-- **Do harmonics count?** The spec names only turning rates and tooth-strike rates, so their
-  multiples aren't drawn or avoided.
-- **Should a ring of three gears be refused?** It's accepted if its ratios agree. Three external
-  gears would jam, but a ring with an internal gear turns, and the file can't say which it is.
-  Refusing it would need a way to declare an internal gear.
-- **Does every band and recommended speed need a label in the picture?** Where they're a few pixels
-  apart, as at the slow end of a wide range, some are only in the tables. The alternative is more
-  rows of labels above the plot.
-- **How different do two names have to be?** Names that differ only in their inner spaces or in
-  invisible characters are accepted, as is one with a comma, though a band's causes are then hard to
-  tell apart. They could be refused.
+None.
 
 ## Rules that must always hold
 
@@ -30,9 +13,21 @@
 4. At a recommended speed, nothing shakes within the margin of a natural frequency.
 5. Each shaded band names all the parts that cause it, even when several bands merge, and no others.
 6. Every speed in the range is either shaded or offered as clear, and never both.
+7. A run's set speed, as it's printed in rpm, is in a clear window, and is either its wanted speed or
+   within its leeway.
+8. No clear tenth is nearer a run's exact speed than the set one, and a run is blocked only if no
+   speed qualifies.
+9. A run names everything that shades its wanted speed, and nothing else.
 
 ## Other rules
 
+- The margin is a share both of a crossing's speed and of a natural frequency, and a speed has to
+  keep both distances.
+- A natural frequency follows a straight line between measurements, and is held level beyond them.
+  A crossing, a near miss, a recommended speed or a set speed that rests on that is marked, but the
+  edge of a band or a window isn't.
+- Only turning rates and tooth-strike rates count. Their multiples aren't drawn or avoided.
+- A ring of gears is accepted if its ratios agree, whether or not it would jam.
 - Bands are rounded outward to a tenth of an rpm, and merge unless a tenth lies between them. A
   speed exactly on the margin is risky.
 - A recommended speed is a whole rpm, unless that would be at or past its window's edge. Every
@@ -43,10 +38,18 @@
   chain.
 - Every shaft has to be connected to the motor, and a loop's ratios have to agree exactly.
   Directions of turning aren't tracked, and axes are fixed, so there are no planetary stages.
-- Names that differ only in case count as the same name when they're declared, and a `mesh` or a
-  `chain` has to spell one as it was declared.
+- Names that differ only in case count as the same name when they're declared, and a `mesh`, a
+  `chain` or a `pitch` has to spell one as it was declared.
+- Names that differ only in their inner spaces or in invisible characters are accepted, as is one
+  with a comma.
 - Measurements may come in any order, but a mode can't have two at one speed.
 - The margin is at least 0% and below 100%. The file needs one even if `--margin` replaces it.
+- A run's leeway is a share of its exact speed. Like a margin, it's at least 0% and below 100%, and
+  `--margin` doesn't replace it.
+- A run's speed has no upper limit. Nothing is shaded outside the speed range, so a run that's
+  wanted there names no cause, even on a crossing.
+- If there's no `pitch`, the mistake is reported at the first run in m/s.
+- A `pitch` with no runs leaves the report as it is, and still gives the diagram its scale in m/s.
 - The diagram never overwrites the drive file, or a file with exactly the text that was read. A
   drive that's changed on its way through a pipe can't be traced to its file.
 - The speed axis starts at 0, unless the speeds shown start at a third of the highest or more. The
@@ -54,4 +57,5 @@
 - A band that's too narrow for the diagram's scale is drawn as a hairline.
 - A label with no room is shortened, moved further off or left out, and a note counts those left
   out. Its line never passes over another crossing's dot, unless the two dots overlap. The tables
-  under the plot are always complete.
+  under the plot are always complete. A band or a recommended speed may be named only there.
+- Runs get their labels last, from the room that the other labels leave.
