@@ -52,6 +52,9 @@ uses it. Indentation doesn't matter.
 - A natural frequency runs straight between its measurements, and is assumed to stay level beyond
   them. That part is dashed, and a crossing, a near miss or a recommended speed there is marked.
 
+Multiples of a rate (harmonics) aren't drawn or avoided. A ring of gears isn't checked for jamming:
+it's accepted if its ratios agree.
+
 ## What's proved, and what's tested
 
 The proofs start from the drive as it was read: its shafts, teeth, links, measurements, range and
