@@ -6,9 +6,17 @@ import ./bands { Range, Tenths }
 import ./fraction { Fraction }
 import ./margin { Margin }
 import ./modes { Measurement, Mode }
+import ./runs { Run }
 import ./train { Link, Teeth, Train, Wheel, WheelKind }
 
-pub data Drive { title: Text, speeds: Range, margin: Margin, train: Train, modes: List<Mode> }
+pub data Drive {
+  title: Text,
+  speeds: Range,
+  margin: Margin,
+  train: Train,
+  modes: List<Mode>,
+  runs: List<Run>,
+}
 
 // `line` is none for something that's missing from the whole file.
 pub data Error { line: Int?, message: Text }
@@ -34,6 +42,7 @@ table Keyword | form: Str {
   chain       | "chain SPROCKET SPROCKET ..."
   mode        | "mode NAME"
   at          | "at 900 rpm 12.5 Hz"
+  run         | "run NAME 900 rpm within 5%"
 }
 
 // What the lines so far have said.
@@ -46,6 +55,7 @@ type Draft {
   wheels: Map<Text, Wheel> = Map(),
   links: List<Link> = [],
   modes: List<DraftMode> = [],
+  runs: List<Run> = [],
   name_keys: Set<Text> = Set(),
 }
 
@@ -66,6 +76,7 @@ pub fn parse(text: Str) -> Drive {
     margin: draft.margin else fail missing(:margin),
     modes: draft.modes.map(mode => mode.finish()),
     train: Train { shafts: draft.shafts, motor, wheels: draft.wheels.values(), links: draft.links },
+    runs: draft.runs,
   }
 }
 
@@ -96,6 +107,8 @@ fn Draft.read_line(edit self, line: Str) {
     (:chain, [_, _, ..]) => @link(:sprocket, words[1..])
     (:mode, [name]) => @add_mode(name)
     (:at, [speed, "rpm", hertz, "Hz" | "hz"]) => @add_measurement(speed, hertz)
+    (:run, [name, speed, "rpm"]) => @add_run(name, speed, "0%")
+    (:run, [name, speed, "rpm", "within", leeway]) => @add_run(name, speed, leeway)
     else => fail Mistake { message: "expected {keyword.form}" }
   }
 }
@@ -203,6 +216,12 @@ fn read_number(word: Str) -> Fraction {
   Fraction.parse(word) else fail Mistake { message: "\"{word}\" isn't a number, such as 12.5" }
 }
 
+fn read_positive(word: Str, what: Str) -> Fraction {
+  number = read_number(word)
+  if not number.is_positive() { fail Mistake { message: "{what} has to be above 0" } }
+  number
+}
+
 fn Draft.add_mode(edit self, name: Str) {
   @reserve_name(name)
   @modes.push(DraftMode { name })
@@ -211,16 +230,19 @@ fn Draft.add_mode(edit self, name: Str) {
 fn Draft.add_measurement(edit self, speed_word: Str, hertz_word: Str) {
   edit mode = @modes.last() else fail Mistake { message: "a measurement has to follow its mode" }
   speed = read_number(speed_word).lowest_terms()
-  hertz = read_number(hertz_word)
-  if not hertz.is_positive() {
-    fail Mistake { message: "a natural frequency has to be above 0" }
-  }
-
+  hertz = read_positive(hertz_word, "a natural frequency")
   if mode.hertz_by_speed.has(speed) {
     fail Mistake { message: "\"{mode.name}\" was already measured at {speed_word} rpm" }
   }
 
   mode.hertz_by_speed[speed] = hertz
+}
+
+fn Draft.add_run(edit self, name: Str, speed_word: Str, leeway_word: Str) {
+  @reserve_name(name)
+  speed = read_positive(speed_word, "a run's speed")
+  leeway = Margin.read(leeway_word) else fail Mistake { message: "the leeway {Margin.misfit}" }
+  @runs.push(Run { name, speed, leeway })
 }
 
 fn DraftMode.finish(self) -> Mode {

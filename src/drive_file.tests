@@ -83,3 +83,22 @@ test "a mode needs measurements that make sense" {
   expect complaint("mode hum\nat 9 rpm 5 Hz\nat 9.0 rpm 6 Hz")
     == "line 3: \"hum\" was already measured at 9.0 rpm"
 }
+
+test "runs are kept in order, and have no leeway unless it's given" {
+  drive = parse_train("run z 660.05 rpm\nmotor m\nrun \"a b\" 7 rpm within {each("2.5%", "2.5")}")
+  runs = drive.runs.map(run => (run.name, run.speed.ratio_text(), run.leeway.share.ratio_text()))
+  expect "{runs}" == `[("z", "13201/20", "0"), ("a b", "7", "1/40")]`
+}
+
+test "a run needs a name of its own, a speed above 0 and a leeway like a margin" {
+  expect complaint("{each("motor a", "mode a", "run a 9 rpm")}\nrun A 5 rpm")
+    == "line 2: the name \"A\" is already taken"
+  expect complaint("run a 9 rpm\nshaft A") == "line 2: the name \"A\" is already taken"
+  expect complaint("run \"\" 9 rpm") == "line 1: a name can't be blank"
+  expect complaint("run a 0.0 rpm") == "line 1: a run's speed has to be above 0"
+  expect complaint("run a -9 rpm") == "line 1: \"-9\" isn't a number, such as 12.5"
+  expect complaint("run a 9 rpm within {each("100%", "-1%", "some")}")
+    == "line 1: the leeway must be a percentage below 100, such as 5%"
+  expect complaint("run {each("9 rpm", "a 9", "a 9 Hz", "a 9 rpm 5%", "a 9 rpm within")}")
+    .starts_with("line 1: expected run NAME ")
+}
