@@ -17,6 +17,8 @@ pub data Range { low: Tenths, high: Tenths } where low <= high
 
 pub spec fn Range.has(self, speed: Int) -> Bool { @low <= speed <= @high }
 
+pub fn Range.includes(self, speed: Tenths) -> Bool { @low <= speed <= @high }
+
 // The speeds that are risky because of one ray and one mode, which are given by their positions.
 pub data Hazard { range: Range, ray: Size, mode: Size }
 

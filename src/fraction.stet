@@ -60,6 +60,11 @@ pub fn Fraction.minus(self, other: Fraction) -> Fraction {
   @plus(other.negated())
 }
 
+pub fn Fraction.distance_to(self, other: Fraction) -> Fraction {
+  difference = @minus(other)
+  if difference.is_negative() { difference.negated() } else { difference }
+}
+
 pub fn Fraction.times(self, other: Fraction) -> Fraction {
   claim result.top() == @top() * other.top()
   claim result.bottom() == @bottom() * other.bottom()

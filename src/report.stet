@@ -2,12 +2,12 @@
 import unicode { Align }
 import ./bands { Hazard, rpm, rpm_text }
 import ./encounters { Encounter }
+import ./outcomes { Outcome, Verdict }
 import ./spans { Span }
 import ./speed_map { SpeedMap }
 import ./train { Part }
 
-// Only the last column holds the user's names. `if_empty` is shown in place of a table with no
-// rows.
+// `if_empty` is shown in place of a table with no rows.
 pub data Table {
   heading: Text,
   columns: List<Column>,
@@ -41,7 +41,9 @@ pub fn subtitle(map: SpeedMap) -> Text {
 }
 
 pub fn tables(map: SpeedMap) -> List<Table> {
-  var all: List<Table> = [speed_table(map), band_table(map), crossing_table(map)]
+  var all = List<Table>()
+  if not map.outcomes.is_empty() { all.push(run_table(map)) }
+  all.append([speed_table(map), band_table(map), crossing_table(map)])
   if not map.near_misses.is_empty() { all.push(near_miss_table(map)) }
   all.push(ray_table(map))
   all
@@ -50,6 +52,35 @@ pub fn tables(map: SpeedMap) -> List<Table> {
 pub fn band_label(position: Size) -> Text { "B{position + 1}" }
 pub fn crossing_label(position: Size) -> Text { "C{position + 1}" }
 pub fn ray_label(position: Size) -> Text { "R{position + 1}" }
+
+fn run_table(map: SpeedMap) -> Table {
+  columns = [left("Run"), right("Wanted rpm"), right("Set rpm"), left("Result")]
+  var rows = List<List<Text>>()
+  for outcome in map.outcomes {
+    set_rpm = outcome.verdict.set_speed().map(speed => rpm_text(speed)) else "-"
+    rows.push([outcome.name, outcome.exact.to_fixed(1), set_rpm, verdict_text(outcome.verdict)])
+    for note in run_notes(outcome) { rows.push(List.filled(columns.size - 1, "") + [note]) }
+  }
+
+  Table { heading: "Running speeds", columns, rows }
+}
+
+table verdict_text(verdict: Verdict) -> Str {
+  :clear(_)   => "clear"
+  :moved(_)   => "moved"
+  :blocked(_) => "blocked"
+}
+
+// Returns the lines that go under a run's verdict.
+fn run_notes(outcome: Outcome) -> List<Text> {
+  var notes = List<Text>()
+  if outcome.wanted is none { notes.push("outside the speed range") }
+  if outcome.verdict is :blocked(some(nearest)) {
+    notes.push("nearest clear: {rpm_text(nearest)} rpm")
+  }
+
+  notes
+}
 
 fn speed_table(map: SpeedMap) -> Table {
   widest = map.windows.find_max_by(window => window.range.high - window.range.low)

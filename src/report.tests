@@ -36,3 +36,20 @@ test "a near miss that rests on an assumed frequency is marked" {
   expect report_on("100 to 1000", "at 590 rpm 10 Hz\nat 600 rpm 90 Hz")
     .contains("570.0 to 590.1  B1    rotor (R1) against hum; reaches beyond the measurements\n")
 }
+
+test "runs come first, in the file's order, and change nothing else" {
+  hum = "at 0 rpm 10 Hz\nat 1000 rpm 10 Hz"
+  (heading, tables) = report_on("300 to 900", hum).cut_text("\n\n")
+  runs = """
+    Running speeds
+      Run   Wanted rpm  Set rpm  Result
+      fast      1000.0        -  blocked
+                                 outside the speed range
+                                 nearest clear: 900.0 rpm
+      低速       250.1        -  blocked
+                                 outside the speed range
+                                 nearest clear: 300.0 rpm
+    """
+  expect report_on("300 to 900", "{hum}\nrun fast 1000 rpm\nrun 低速 250.05 rpm")
+    == "{heading}\n\n{runs}\n\n{tables else ""}"
+}

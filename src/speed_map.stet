@@ -3,6 +3,7 @@ import ./bands { Band, Hazard, Range, Tenths, rpm }
 import ./drive_file { Drive }
 import ./encounters { Encounter, Tolerance, are_real, is_any_near, is_in_margin, misses_nothing }
 import ./fraction { Fraction }
+import ./outcomes { Outcome }
 import ./train { Ray }
 
 // A stretch of clear speeds, and the one that's recommended in it.
@@ -10,6 +11,7 @@ pub data Window { range: Range, speed: Tenths }
 
 // An approach is a stretch in which a ray is within the margin of a mode, and it's a near miss if
 // no crossing explains it. The crossings, near misses, bands and windows are in order of speed.
+// There's an outcome for each of the drive's runs.
 pub data SpeedMap {
   drive: Drive,
   rays: List<Ray>,
@@ -18,6 +20,7 @@ pub data SpeedMap {
   near_misses: List<Encounter>,
   bands: List<Band>,
   windows: List<Window>,
+  outcomes: List<Outcome>,
 }
 
 pub fn survey(drive: Drive) -> SpeedMap {
@@ -105,6 +108,7 @@ pub fn survey(drive: Drive) -> SpeedMap {
   crossings = encounters.find_crossings(drive, rays, curves, proof_only(reach))
   approaches = encounters.find_approaches(drive, rays, curves, proof_only(reach))
   shaded = bands.merge(crossings.map(each => each.hazard) + approaches.map(each => each.hazard))
+  windows = recommend(shaded, drive.speeds)
   SpeedMap {
     drive,
     rays,
@@ -112,7 +116,8 @@ pub fn survey(drive: Drive) -> SpeedMap {
     approaches,
     near_misses: encounters.without_crossings(approaches, crossings),
     bands: shaded,
-    windows: recommend(shaded, drive.speeds),
+    windows,
+    outcomes: outcomes.of_runs(drive, windows),
   }
 }
 
