@@ -51,6 +51,13 @@ pub fn Band.causes(self) -> List<(Size, Size)> {
   Set.of(@hazards.map(hazard => (hazard.mode, hazard.ray))).keys()
 }
 
+// Returns those of the band's causes that would shade this speed by themselves, in the same order.
+pub fn Band.causes_at(self, speed: Tenths) -> List<(Size, Size)> {
+  here = @hazards.filter(hazard => hazard.range.includes(speed))
+  shading = Set.of(here.map(hazard => (hazard.mode, hazard.ray)))
+  @causes().filter(cause => shading.has(cause))
+}
+
 // Says that the bands are in order, with a clear speed between each and the next.
 pub spec fn are_apart(bands: [Band]) -> Bool {
   every j in 0..bands.size {

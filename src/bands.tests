@@ -32,3 +32,15 @@ test "the best speed is a whole rpm, unless that's at or past the window's edge"
   expect Range { low: 6000, high: 6006 }.best_speed() == 6003
   expect Range { low: 6001, high: 6001 }.best_speed() == 6001
 }
+
+test "a speed's causes are those that reach it, once each and in the band's order" {
+  band = merge([
+    Hazard { range: Range { low: 10, high: 20 }, ray: 0, mode: 1 },
+    Hazard { range: Range { low: 15, high: 50 }, ray: 0, mode: 0 },
+    Hazard { range: Range { low: 30, high: 60 }, ray: 0, mode: 1 },
+    Hazard { range: Range { low: 35, high: 45 }, ray: 0, mode: 1 },
+  ])[0]
+  expect band.causes_at(each(14, 51)) == [(1, 0)]
+  expect band.causes_at(each(21, 29)) == [(0, 0)]
+  expect band.causes_at(each(15, 20, 30, 40, 50)) == [(1, 0), (0, 0)]
+}

@@ -1,5 +1,5 @@
 // Decides where each run is set, or that it's blocked.
-import ./bands { Range, Tenths, rpm }
+import ./bands { Band, Range, Tenths, rpm }
 import ./drive_file { Drive }
 import ./fraction { Fraction }
 import ./margin { Margin }
@@ -15,15 +15,30 @@ pub fn Verdict.set_speed(self) -> Tenths? {
   }
 }
 
+// A ray and a mode that shade a run's wanted speed, and the band that they do it in, by position.
+pub data Obstacle { band: Size, mode: Size, ray: Size }
+
 // `exact` is in rpm, and can be of any size. `wanted` is that rounded to a tenth, or none if that's
 // outside the speed range.
-pub data Outcome { name: Text, exact: Fraction, wanted: Tenths?, verdict: Verdict }
+pub data Outcome {
+  name: Text,
+  exact: Fraction,
+  wanted: Tenths?,
+  verdict: Verdict,
+  obstacles: List<Obstacle>,
+}
 
-pub fn of_runs(drive: Drive, windows: [Window]) -> List<Outcome> {
+pub fn of_runs(drive: Drive, shaded: [Band], windows: [Window]) -> List<Outcome> {
   drive.runs.map(run => {
     exact = run.speed
     wanted = rounded_within(exact, drive.speeds)
-    Outcome { name: run.name, exact, wanted, verdict: decide(exact, wanted, run.leeway, windows) }
+    Outcome {
+      name: run.name,
+      exact,
+      wanted,
+      verdict: decide(exact, wanted, run.leeway, windows),
+      obstacles: obstacles_at(wanted, shaded),
+    }
   })
 }
 
@@ -35,6 +50,12 @@ fn decide(exact: Fraction, wanted: Tenths?, leeway: Margin, windows: [Window]) -
   nearest = nearest_clear(exact, windows) else return :blocked(none)
   is_too_far = exact.times(leeway.share).is_below(exact.distance_to(rpm(nearest)))
   if is_too_far { :blocked(nearest) } else { :moved(nearest) }
+}
+
+fn obstacles_at(wanted: Tenths?, shaded: [Band]) -> List<Obstacle> {
+  speed = wanted else return []
+  band = shaded.find_where(each => each.range.includes(speed)) else return []
+  shaded[band].causes_at(speed).map(((mode, ray)) => Obstacle { band, mode, ray })
 }
 
 // Rounds a speed to a tenth, with halves going up. Returns none if that isn't in the range.

@@ -2,7 +2,7 @@
 import unicode { Align }
 import ./bands { Hazard, rpm, rpm_text }
 import ./encounters { Encounter }
-import ./outcomes { Outcome, Verdict }
+import ./outcomes { Obstacle, Outcome, Verdict }
 import ./spans { Span }
 import ./speed_map { SpeedMap }
 import ./train { Part }
@@ -59,7 +59,7 @@ fn run_table(map: SpeedMap) -> Table {
   for outcome in map.outcomes {
     set_rpm = outcome.verdict.set_speed().map(speed => rpm_text(speed)) else "-"
     rows.push([outcome.name, outcome.exact.to_fixed(1), set_rpm, verdict_text(outcome.verdict)])
-    for note in run_notes(outcome) { rows.push(List.filled(columns.size - 1, "") + [note]) }
+    for note in run_notes(map, outcome) { rows.push(List.filled(columns.size - 1, "") + [note]) }
   }
 
   Table { heading: "Running speeds", columns, rows }
@@ -72,9 +72,13 @@ table verdict_text(verdict: Verdict) -> Str {
 }
 
 // Returns the lines that go under a run's verdict.
-fn run_notes(outcome: Outcome) -> List<Text> {
+fn run_notes(map: SpeedMap, outcome: Outcome) -> List<Text> {
   var notes = List<Text>()
   if outcome.wanted is none { notes.push("outside the speed range") }
+  for Obstacle { band, mode, ray } in outcome.obstacles {
+    notes.push("in {band_label(band)}: {cause_text(map, mode, ray)}")
+  }
+
   if outcome.verdict is :blocked(some(nearest)) {
     notes.push("nearest clear: {rpm_text(nearest)} rpm")
   }

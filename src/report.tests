@@ -53,3 +53,14 @@ test "runs come first, in the file's order, and change nothing else" {
   expect report_on("300 to 900", "{hum}\nrun fast 1000 rpm\nrun 低速 250.05 rpm")
     == "{heading}\n\n{runs}\n\n{tables else ""}"
 }
+
+test "a run names just the causes that shade its own speed" {
+  // One band is 570.0 to 630.0 rpm for hum, and 627.0 to 693.0 for buzz.
+  printed = report_on("300 to 900", "at 0 rpm 10 Hz\nmode buzz\nat 0 rpm 11 Hz\nrun r 630.05 rpm")
+  expect printed.contains("in B1: rotor (R1) against buzz\n") and printed.count("in B") == 1
+}
+
+test "a run that's outside the range names no cause, even on a crossing" {
+  printed = report_on("300 to 590", "at 0 rpm 10 Hz\nrun r 600 rpm")
+  expect printed.contains("  outside the speed range\n") and not printed.contains("in B")
+}

@@ -117,7 +117,7 @@ pub fn survey(drive: Drive) -> SpeedMap {
     near_misses: encounters.without_crossings(approaches, crossings),
     bands: shaded,
     windows,
-    outcomes: outcomes.of_runs(drive, windows),
+    outcomes: outcomes.of_runs(drive, shaded, windows),
   }
 }
 
