@@ -159,12 +159,12 @@ pub fn Fraction.ratio_text(self) -> Text {
   if denominator.to_int() == 1 { "{numerator}" } else { "{numerator}/{denominator}" }
 }
 
-// Writes the nearest decimal with this many places. A half is rounded up.
-pub fn Fraction.to_fixed(self, places: Size) -> Text {
+// Writes a decimal with this many places. By default it's the nearest, and a half is rounded up.
+pub fn Fraction.to_fixed(self, places: Size, rounding: Round = :half_up) -> Text {
   require not @is_negative()
 
   scaled = @numerator.mul(power_of_ten(places))
-  units = scaled.div_rounded(@denominator, :half_up) else panic("a denominator isn't zero")
+  units = scaled.div_rounded(@denominator, rounding) else panic("a denominator isn't zero")
   digits = units.decimal().pad_start(places + 1, '0')
   point = digits.size - places
   if places == 0 { digits } else { "{digits[..point]}.{digits[point..]}" }

@@ -158,3 +158,75 @@ test "a reader that goes away ends the tool with 141" with scenarios {
     expect process.wait_for_exit(1m) == 141
   })
 }
+
+fn swaying(speeds: Str) -> Text {
+  "speeds {speeds} rpm\nmargin 10%\nmotor rotor\nmode sway\nat 0 rpm 10 Hz\nat 1000 rpm 10 Hz\n"
+}
+
+// Checks that the lines `runs` put this table first in the drive's report, and change nothing else.
+fn expect_run_table(drive: Str, runs: Str, expected: Str, command: Str = "-") {
+  with_tool(() => {
+    (heading, some(tables)) =
+      run_command(command, input: drive).stdout.cut_text("\n\n") else panic("a report has tables")
+    expect run_command(command, input: drive + runs)
+      == CommandResult { stdout: "{heading}\n\n{expected}\n\n{tables}" }
+  })
+}
+
+test "runs on a tie, on a band's edge and outside the range" with scenarios {
+  runs = """
+    run tie 600 rpm within 20%
+    run tight 600 rpm within 10%
+    run fixed 660 rpm
+    run half 660.05 rpm
+    run over 1000 rpm within 10%
+    run under 250 rpm within 10%
+    """
+  expected = """
+    Running speeds
+      Run    Wanted rpm  Set rpm  Result
+      tie         600.0    539.9  moved
+                                  in B1: rotor (R1) against sway
+                                  closest: rotor (R1) against sway, 10.0% apart
+      tight       600.0        -  blocked
+                                  in B1: rotor (R1) against sway
+                                  nearest clear: 539.9 rpm
+      fixed       660.0        -  blocked
+                                  in B1: rotor (R1) against sway
+                                  nearest clear: 660.1 rpm
+      half        660.1    660.1  clear
+                                  closest: rotor (R1) against sway, 10.0% apart
+      over       1000.0    900.0  moved
+                                  outside the speed range
+                                  closest: rotor (R1) against sway, 50.0% apart
+      under       250.0        -  blocked
+                                  outside the speed range
+                                  nearest clear: 300.0 rpm
+    """
+  expect_run_table(swaying("300.0 to 900.0"), runs, expected)
+}
+
+test "a run in a range with no clear speed" with scenarios {
+  expected = """
+    Running speeds
+      Run    Wanted rpm  Set rpm  Result
+      rated       600.0        -  blocked
+                                  in B1: rotor (R1) against sway
+    """
+  expect_run_table(swaying("550.0 to 650.0"), "run rated 600 rpm within 50%", expected)
+}
+
+test "--margin decides whether a run is clear" with scenarios {
+  expected = """
+    Running speeds
+      Run    Wanted rpm  Set rpm  Result
+      rated       560.0    560.0  clear
+                                  closest: rotor (R1) against sway, 6.6% apart
+    """
+  expect_run_table(
+    swaying("300.0 to 900.0"),
+    "run rated 560 rpm within 2%",
+    expected,
+    "- --margin 5%",
+  )
+}

@@ -62,6 +62,14 @@ pub fn Mode.is_measured_at(self, speed: Fraction) -> Bool {
   )
 }
 
+// Returns the natural frequency at a speed, in Hz.
+pub fn Mode.frequency_at(self, speed: Fraction) -> Fraction {
+  next = @measurements.partition_point(measured => measured.speed.is_below(speed))
+  if next == 0 { return @measurements[0].hertz }
+  if next == @measurements.size { return @measurements[next - 1].hertz }
+  between(@measurements[next - 1], @measurements[next]).line.at(speed)
+}
+
 // A straight part of a natural frequency's curve.
 pub data Piece { span: Span, line: Line, is_assumed: Bool }
 

@@ -1,7 +1,9 @@
 // Puts a speed map into words and tables.
 import unicode { Align }
-import ./bands { Hazard, rpm, rpm_text }
+import ./bands { Hazard, Tenths, rpm, rpm_text }
 import ./encounters { Encounter }
+import ./fraction { Fraction }
+import ./gaps { Gap }
 import ./outcomes { Obstacle, Outcome, Verdict }
 import ./spans { Span }
 import ./speed_map { SpeedMap }
@@ -83,7 +85,20 @@ fn run_notes(map: SpeedMap, outcome: Outcome) -> List<Text> {
     notes.push("nearest clear: {rpm_text(nearest)} rpm")
   }
 
+  speed = outcome.verdict.set_speed() else return notes
+  Gap { mode, ray, share } = gaps.smallest(map.drive.modes, map.rays, rpm(speed))
+  percent = share.times(Fraction(100)).to_fixed(1, :floor)
+  notes.push("closest: {cause_text(map, mode, ray)}, {percent}% apart")
+  if unmeasured_note(map, speed) is some(note) { notes.push(note) }
   notes
+}
+
+fn unmeasured_note(map: SpeedMap, speed: Tenths) -> Text? {
+  unmeasured = map.drive.modes.filter_map(mode => {
+    if mode.is_measured_at(rpm(speed)) { none } else { mode.name }
+  })
+
+  if unmeasured.is_empty() { none } else { "not measured at this speed: {unmeasured.join(", ")}" }
 }
 
 fn speed_table(map: SpeedMap) -> Table {
@@ -92,14 +107,7 @@ fn speed_table(map: SpeedMap) -> Table {
   for at, window in map.windows {
     var notes = List<Text>()
     if widest == at { notes.push("widest window") }
-    unmeasured = map.drive.modes.filter_map(mode => {
-      if mode.is_measured_at(rpm(window.speed)) { none } else { mode.name }
-    })
-
-    if not unmeasured.is_empty() {
-      notes.push("not measured at this speed: {unmeasured.join(", ")}")
-    }
-
+    if unmeasured_note(map, window.speed) is some(note) { notes.push(note) }
     rows.push([rpm_text(window.speed), window.range.rpm_text(), notes.join("; ")])
   }
 

@@ -64,3 +64,22 @@ test "a run that's outside the range names no cause, even on a crossing" {
   printed = report_on("300 to 590", "at 0 rpm 10 Hz\nrun r 600 rpm")
   expect printed.contains("  outside the speed range\n") and not printed.contains("in B")
 }
+
+test "a set run's closest gap is a share of the natural frequency, rounded down" {
+  rising = "at 100 rpm 8 Hz\nat 700 rpm 11 Hz"
+  closest = "closest: rotor (R1) against hum"
+  expect report_on("0 to 2000", "{rising}\nrun r 300 rpm").contains("{closest}, 44.4% apart\n\n")
+  expect report_on("0 to 2000", "{rising}\nrun r 60 rpm").contains("{closest}, 87.5% apart\n ")
+  expect report_on("0 to 2000", "{rising}\nrun r 1319.9 rpm").contains("{closest}, 99.9% apart\n ")
+  expect report_on("0 to 2000", "at 0 rpm 0.{"0".repeat(29)}1 Hz\nrun r 60 rpm")
+    .contains("{closest}, {"9".repeat(30)}00.0% apart\n")
+}
+
+test "in a tie for the closest, it's the first mode and then the first ray" {
+  // At 60 rpm the rays are at 1, 3 and 9 Hz, and at a standstill they're all at 0.
+  more = "gear g 3 teeth\ngear h 9 teeth\nmode buzz\nat 0 rpm 2 Hz"
+  expect report_on("0 to 90", "at 0 rpm 6 Hz\n{more}\nrun r 60 rpm")
+    .contains("closest: g (R2) against hum, 50.0% apart\n")
+  expect report_on("0 to 90", "at 0 rpm 6 Hz\n{more}\nrun r 0.01 rpm")
+    .contains("closest: rotor (R1) against hum, 100.0% apart\n")
+}
