@@ -6,7 +6,7 @@ import ./bands { Range, Tenths }
 import ./fraction { Fraction }
 import ./margin { Margin }
 import ./modes { Measurement, Mode }
-import ./runs { Run }
+import ./runs { Pitch, Run, Unit }
 import ./train { Link, Teeth, Train, Wheel, WheelKind }
 
 pub data Drive {
@@ -15,6 +15,7 @@ pub data Drive {
   margin: Margin,
   train: Train,
   modes: List<Mode>,
+  pitch: Pitch?,
   runs: List<Run>,
 }
 
@@ -42,7 +43,8 @@ table Keyword | form: Str {
   chain       | "chain SPROCKET SPROCKET ..."
   mode        | "mode NAME"
   at          | "at 900 rpm 12.5 Hz"
-  run         | "run NAME 900 rpm within 5%"
+  pitch       | "pitch WHEEL 135.5 mm"
+  run         | "run NAME 900 rpm, or run NAME 0.5 m/s within 5%"
 }
 
 // What the lines so far have said.
@@ -55,6 +57,7 @@ type Draft {
   wheels: Map<Text, Wheel> = Map(),
   links: List<Link> = [],
   modes: List<DraftMode> = [],
+  pitch: Pitch? = none,
   runs: List<Run> = [],
   name_keys: Set<Text> = Set(),
 }
@@ -63,9 +66,16 @@ type Draft {
 type DraftMode { name: Text, hertz_by_speed: Map<Fraction, Fraction> = Map() }
 
 pub fn parse(text: Str) -> Drive {
-  var draft = Draft {}
+  var draft = Draft {}, first_line_needing_pitch: Int? = none
   for index, line in text.trim_prefix("\u{feff}").lines() {
     draft.read_line(line) catch mistake { fail Error { line: index + 1, message: mistake.message } }
+    if first_line_needing_pitch is none and draft.runs.last()?.unit == :meters_per_second {
+      first_line_needing_pitch = index + 1
+    }
+  }
+
+  if draft.pitch is none and first_line_needing_pitch is some(line) {
+    fail Error { line, message: "a run in m/s needs a pitch line, as in: {Keyword.pitch.form}" }
   }
 
   motor = draft.motor else fail missing(:motor)
@@ -76,6 +86,7 @@ pub fn parse(text: Str) -> Drive {
     margin: draft.margin else fail missing(:margin),
     modes: draft.modes.map(mode => mode.finish()),
     train: Train { shafts: draft.shafts, motor, wheels: draft.wheels.values(), links: draft.links },
+    pitch: draft.pitch,
     runs: draft.runs,
   }
 }
@@ -107,11 +118,14 @@ fn Draft.read_line(edit self, line: Str) {
     (:chain, [_, _, ..]) => @link(:sprocket, words[1..])
     (:mode, [name]) => @add_mode(name)
     (:at, [speed, "rpm", hertz, "Hz" | "hz"]) => @add_measurement(speed, hertz)
-    (:run, [name, speed, "rpm"]) => @add_run(name, speed, "0%")
-    (:run, [name, speed, "rpm", "within", leeway]) => @add_run(name, speed, leeway)
-    else => fail Mistake { message: "expected {keyword.form}" }
+    (:pitch, [wheel, length, "mm"]) => set_once(edit @pitch, @read_pitch(wheel, length), keyword)
+    (:run, [name, speed, unit]) => @add_run(name, speed, unit, "0%")
+    (:run, [name, speed, unit, "within", leeway]) => @add_run(name, speed, unit, leeway)
+    else => fail malformed(keyword)
   }
 }
+
+fn malformed(keyword: Keyword) -> Mistake { Mistake { message: "expected {keyword.form}" } }
 
 const word_ends = ascii_set(" \t#\"")
 const blanks = ascii_set(" \t")
@@ -238,11 +252,23 @@ fn Draft.add_measurement(edit self, speed_word: Str, hertz_word: Str) {
   mode.hertz_by_speed[speed] = hertz
 }
 
-fn Draft.add_run(edit self, name: Str, speed_word: Str, leeway_word: Str) {
+fn Draft.read_pitch(self, name: Str, length: Str) -> Pitch {
+  wheel = @wheels.get(name)
+    else fail Mistake { message: "no gear or sprocket above this line is called \"{name}\"" }
+  Pitch { wheel, millimeters: read_positive(length, "the pitch") }
+}
+
+fn Draft.add_run(edit self, name: Str, speed_word: Str, unit_word: Str, leeway_word: Str) {
+  unit: Unit = match unit_word {
+    "rpm" => :rpm
+    "m/s" => :meters_per_second
+    else => fail malformed(:run)
+  }
+
   @reserve_name(name)
   speed = read_positive(speed_word, "a run's speed")
   leeway = Margin.read(leeway_word) else fail Mistake { message: "the leeway {Margin.misfit}" }
-  @runs.push(Run { name, speed, leeway })
+  @runs.push(Run { name, speed, unit, leeway })
 }
 
 fn DraftMode.finish(self) -> Mode {

@@ -102,3 +102,26 @@ test "a run needs a name of its own, a speed above 0 and a leeway like a margin"
   expect complaint("run {each("9 rpm", "a 9", "a 9 Hz", "a 9 rpm 5%", "a 9 rpm within")}")
     .starts_with("line 1: expected run NAME ")
 }
+
+test "a pitch is of a gear or a sprocket, and may follow the runs that need it" {
+  wheel = each("a", "p")
+  drive = parse_train("run r 0.5 m/s within 5%\n{two_shafts}pitch {wheel} 135.47 mm")
+  expect drive.pitch?.wheel.name == wheel and drive.pitch?.millimeters.ratio_text() == "13547/100"
+  expect drive.runs[0].unit is :meters_per_second
+}
+
+test "there's at most one pitch, above 0, of a wheel that's above it" {
+  name = each("m", "A", "later")
+  expect complaint(two_shafts + "pitch {name} 5 mm\ngear later 5 teeth")
+    == "line 6: no gear or sprocket above this line is called \"{name}\""
+  expect complaint(two_shafts + "pitch a 5 mm\npitch p 5 mm")
+    == "line 7: there's already a pitch line"
+  expect complaint(two_shafts + "pitch a 0 mm") == "line 6: the pitch has to be above 0"
+  expect complaint(two_shafts + "pitch a 5 m") == "line 6: expected pitch WHEEL 135.5 mm"
+}
+
+test "a missing pitch is reported at the first run in m/s" {
+  expect complaint(
+    "motor m\nrun a 9 rpm\nrun b 1 m/s\nrun c 2 m/s\nrun d 9 rpm{settings}{one_mode}"
+  ) == "line 3: a run in m/s needs a pitch line, as in: pitch WHEEL 135.5 mm"
+}

@@ -230,3 +230,48 @@ test "--margin decides whether a run is clear" with scenarios {
     "- --margin 5%",
   )
 }
+
+test "runs in m/s, at a speed that wasn't measured and on two crossings" with scenarios {
+  drive = """
+    speeds 300.0 to 900.0 rpm
+    margin 10%
+    motor rotor
+      sprocket step 2 teeth
+    mode sway
+      at 450 rpm 10 Hz
+      at 800 rpm 10 Hz
+    mode hum
+      at 0 rpm 20 Hz
+      at 1000 rpm 20 Hz
+
+    """
+  runs = """
+    pitch step 25 mm
+    run slow 0.35 m/s
+    run rated 0.48 m/s within 10%
+    """
+  expected = """
+    Running speeds
+      Run    Wanted rpm  Set rpm    m/s  Result
+      slow        420.0    420.0  0.350  clear
+                                         closest: rotor (R1) against sway, 30.0% apart
+                                         not measured at this speed: sway
+      rated       576.0    539.9  0.450  moved
+                                         in B2: rotor (R1) against sway
+                                         in B2: step (R2) against hum
+                                         closest: rotor (R1) against sway, 10.0% apart
+    """
+  expect_run_table(drive, runs, expected)
+}
+
+test "a mistake in a pitch or a run is reported with its line" with scenarios {
+  drive = swaying("300.0 to 900.0") + "sprocket step 2 teeth\n"
+  with_tool(() => {
+    expect run_command("-", input: drive + "run rated 0.5 m/s within 5%")
+      == refusal(1, "line 8: a run in m/s needs a pitch line, as in: pitch WHEEL 135.5 mm")
+    expect run_command("-", input: drive + "pitch rotor 25 mm\nrun rated 0.5 m/s")
+      == refusal(1, "line 8: no gear or sprocket above this line is called \"rotor\"")
+    expect run_command("-", input: drive + "run rated 500 rpm\nrun Sway 700 rpm")
+      == refusal(1, "line 9: the name \"Sway\" is already taken")
+  })
+}

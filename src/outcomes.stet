@@ -28,9 +28,14 @@ pub data Outcome {
   obstacles: List<Obstacle>,
 }
 
-pub fn of_runs(drive: Drive, shaded: [Band], windows: [Window]) -> List<Outcome> {
+pub fn of_runs(
+  drive: Drive,
+  step_speed_per_rpm: Fraction?,
+  shaded: [Band],
+  windows: [Window],
+) -> List<Outcome> {
   drive.runs.map(run => {
-    exact = run.speed
+    exact = run.exact_speed(step_speed_per_rpm)
     wanted = rounded_within(exact, drive.speeds)
     Outcome {
       name: run.name,

@@ -56,11 +56,20 @@ pub fn crossing_label(position: Size) -> Text { "C{position + 1}" }
 pub fn ray_label(position: Size) -> Text { "R{position + 1}" }
 
 fn run_table(map: SpeedMap) -> Table {
-  columns = [left("Run"), right("Wanted rpm"), right("Set rpm"), left("Result")]
+  var columns: List<Column> = [left("Run"), right("Wanted rpm"), right("Set rpm")]
+  if map.step_speed_per_rpm is not none { columns.push(right("m/s")) }
+  columns.push(left("Result"))
+
   var rows = List<List<Text>>()
   for outcome in map.outcomes {
-    set_rpm = outcome.verdict.set_speed().map(speed => rpm_text(speed)) else "-"
-    rows.push([outcome.name, outcome.exact.to_fixed(1), set_rpm, verdict_text(outcome.verdict)])
+    set_rpm = outcome.verdict.set_speed().map(speed => rpm(speed))
+    var row: List<Text> = [outcome.name, outcome.exact.to_fixed(1), set_rpm?.to_fixed(1) else "-"]
+    if map.step_speed_per_rpm is some(factor) {
+      row.push(set_rpm?.times(factor).to_fixed(3) else "-")
+    }
+
+    row.push(verdict_text(outcome.verdict))
+    rows.push(row)
     for note in run_notes(map, outcome) { rows.push(List.filled(columns.size - 1, "") + [note]) }
   }
 

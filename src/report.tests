@@ -83,3 +83,15 @@ test "in a tie for the closest, it's the first mode and then the first ray" {
   expect report_on("0 to 90", "at 0 rpm 6 Hz\n{more}\nrun r 0.01 rpm")
     .contains("closest: rotor (R1) against hum, 100.0% apart\n")
 }
+
+test "a set speed in m/s is rounded with halves going up" {
+  // A pitch of 60 mm on one tooth makes 1 rpm 0.001 m/s.
+  printed =
+    report_on("0 to 500", "at 0 rpm 10 Hz\ngear g 1 tooth\npitch g 60 mm\nrun r 0.20245 m/s")
+  expect printed.contains("\n  r         202.5    202.5  0.203  clear\n")
+}
+
+test "a pitch with no runs changes nothing" {
+  drive = "at 0 rpm 10 Hz\ngear g 2 teeth"
+  expect report_on("0 to 500", "{drive}\npitch g 60 mm") == report_on("0 to 500", drive)
+}

@@ -20,6 +20,7 @@ pub data SpeedMap {
   near_misses: List<Encounter>,
   bands: List<Band>,
   windows: List<Window>,
+  step_speed_per_rpm: Fraction?,  // in m/s, if the drive has a pitch
   outcomes: List<Outcome>,
 }
 
@@ -109,6 +110,7 @@ pub fn survey(drive: Drive) -> SpeedMap {
   approaches = encounters.find_approaches(drive, rays, curves, proof_only(reach))
   shaded = bands.merge(crossings.map(each => each.hazard) + approaches.map(each => each.hazard))
   windows = recommend(shaded, drive.speeds)
+  step_speed_per_rpm = drive.pitch.map(pitch => pitch.step_speed_per_rpm(drive.train.turns()))
   SpeedMap {
     drive,
     rays,
@@ -117,7 +119,8 @@ pub fn survey(drive: Drive) -> SpeedMap {
     near_misses: encounters.without_crossings(approaches, crossings),
     bands: shaded,
     windows,
-    outcomes: outcomes.of_runs(drive, shaded, windows),
+    step_speed_per_rpm,
+    outcomes: outcomes.of_runs(drive, step_speed_per_rpm, shaded, windows),
   }
 }
 

@@ -27,7 +27,7 @@ pub Error is Shown {
 }
 
 // How often a wheel's teeth strike, given how often each shaft turns.
-fn Wheel.strikes(self, turns: [Fraction]) -> Fraction { turns[@shaft].times(Fraction(@teeth)) }
+pub fn Wheel.strikes(self, turns: [Fraction]) -> Fraction { turns[@shaft].times(Fraction(@teeth)) }
 
 // Says that the shafts can turn at these rates, while the motor turns once.
 spec fn Train.can_turn_at(self, rates: [Fraction]) -> Bool {
