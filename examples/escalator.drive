@@ -38,3 +38,11 @@ mode "landing plate hum"
   at 400 rpm 27.5 Hz
   at 900 rpm 26.8 Hz
   at 1400 rpm 25.9 Hz
+
+pitch "step sprocket" 135.47 mm
+
+run standby 0.2 m/s within 20%
+run rated 0.5 m/s within 5%
+run "rush hour" 0.65 m/s within 5%
+run metro 0.75 m/s within 3%
+run inspection 320 rpm within 10%
