@@ -197,7 +197,8 @@ fn Case.approaches(self, pair: Pair) -> List<Approach> {
 // A run of speeds. A clear one has no causes.
 type Run { range: Stretch, causes: List<Text> }
 
-fn Case.runs(self) -> List<Run> {
+// Returns the causes that shade each tenth.
+fn Case.causes_by_speed(self) -> List<List<Text>> {
   var causes = List.filled(@last() + 1, List<Text>())
   for pair in @pairs() {
     risky = @crossings(pair).map(crossing => @margin_around(crossing))
@@ -207,6 +208,11 @@ fn Case.runs(self) -> List<Run> {
     }
   }
 
+  causes
+}
+
+fn Case.runs(self) -> List<Run> {
+  causes = @causes_by_speed()
   var runs = List<Run>(), start = @first()
   for speed in @first()..=@last() {
     if speed < @last() and causes[speed + 1].is_empty() == causes[speed].is_empty() { continue }
@@ -255,6 +261,13 @@ fn band_holding(bands: [Run], held: Stretch) -> Text {
   "B{at + 1}"
 }
 
+fn Case.unmeasured_at(self, speed: Int) -> List<Text> {
+  List
+    .filled_by(@modes.size, mode => mode)
+    .filter(mode => not is_measured(@points(mode), speed, 1))
+    .map(mode => "m{mode}")
+}
+
 fn Case.window_rows(self) -> List<Text> {
   windows = @windows()
   widest = windows.find_where(window => {
@@ -263,10 +276,7 @@ fn Case.window_rows(self) -> List<Text> {
 
   List.filled_by(windows.size, at => {
     speed = windows[at].recommended()
-    unmeasured = List
-      .filled_by(@modes.size, mode => mode)
-      .filter(mode => not is_measured(@points(mode), speed, 1))
-      .map(mode => "m{mode}")
+    unmeasured = @unmeasured_at(speed)
     var notes = List<Text>()
     if widest == at { notes.push(" widest window") }
     if unmeasured.size > 0 {
@@ -338,7 +348,7 @@ fn rows_under(heading: Str, printed: Str) -> List<Text> {
   rest.cut_text("\n\n").0.lines()[2..].map(line => line.words().list().join(" "))
 }
 
-// Returns each band's speeds, and its causes in sorted order.
+// Returns each band's speeds, and its causes in the order that they're printed.
 fn printed_bands(printed: Str) -> List<(Text, List<Text>)> {
   var bands = List<(Text, List<Text>)>()
   for row in rows_under("Speeds to avoid", printed) {
@@ -350,7 +360,6 @@ fn printed_bands(printed: Str) -> List<(Text, List<Text>)> {
     }
   }
 
-  for edit band in bands { band.1.sort() }
   bands
 }
 
@@ -368,7 +377,8 @@ fn are_in_order_of_speed(rows: [Text]) -> Bool {
 fn check(case: Case) {
   printed = report.text(speed_map.survey(drive_file.parse(case.source())))
   expect rows_under("Rays", printed) == case.ray_rows()
-  expect printed_bands(printed) == case.bands().map(band => (band.range.written(), band.causes))
+  expect printed_bands(printed).map(((speeds, causes)) => (speeds, causes.sorted()))
+    == case.bands().map(band => (band.range.written(), band.causes))
   expect rows_under("Recommended speeds", printed) == case.window_rows()
 
   crossings = printed_crossings(printed)
@@ -453,6 +463,121 @@ test "one tooth too many locks any loop" (case: Case, kind: Kind, from: Pick, to
   if not train.close_loop(kind, from, to, extra_teeth: 1) { return }
   drive = drive_file.parse(train.source(case.is_backward) + case.source_without_train())
   expect speed_map.survey(drive) fails :locked(_, _)
+}
+
+// A `run` line. Its speed is in hundredths of an rpm, or in mm/s.
+type Request { speed: Amount, leeway: Leeway, is_in_meters: Bool = false }
+type Amount = Int where 1 <= it <= 13_000
+type Leeway = Int where 0 <= it <= 99
+type Requests = List<Request> where it.size <= 6
+
+// A `pitch` line, for one of the wheels if there are any. Its length is in tenths of a mm.
+type Stride { wheel: Pick, length: Amount }
+
+// Returns the pitch line, and the steps' speed in m/s at 1 rpm.
+fn Case.pitch(self, stride: Stride) -> (Text, Ratio)? {
+  wheels = Train(@joints).shakers(@is_backward).filter(part => part.teeth is not none)
+  if wheels.is_empty() { return none }
+  Shaker { name, rate, .. } = wheels[stride.wheel % wheels.size]
+  ("pitch {name} {tenths(stride.length)} mm\n", rate.times(stride.length, 10 * 1000 * 60))
+}
+
+// Runs on both sides of each window's edges, and midway between each window and the next.
+fn Case.awkward_requests(self) -> List<Request> {
+  var speeds = List<Int>(), previous = 0
+  for Stretch { low, high } in @windows() {
+    speeds.append([10 * low - 6, 10 * low - 5, 10 * high + 4, 10 * high + 5, 5 * (previous + low)])
+    previous = high
+  }
+
+  speeds
+    .filter(speed => speed > 0)
+    .flat_map(speed => { [0, 50].map(leeway => Request { speed, leeway }) })
+}
+
+// Returns the smallest gap's note. The pairs are in order of mode, and then of ray.
+fn Case.closest_at(self, speed: Int) -> Text {
+  var gaps = @pairs().map(pair => {
+    difference = pair.excess(speed, 1000)
+    natural = pair.excess(speed, 0) - difference
+    (pair.cause, Ratio(difference.abs(), natural))
+  })
+
+  gaps.sort_with((a, b) => a.1.top * b.1.bottom < b.1.top * a.1.bottom)
+  (cause, share) = gaps[0]
+  "closest: {cause}, {tenths(1000 * share.top / share.bottom)}% apart"
+}
+
+// `shading` has the causes of each tenth, and `bands` has each band's causes in their order.
+type Survey { case: Case, shading: List<List<Text>>, bands: List<(Stretch, List<Text>)> }
+
+// Returns a run's rows, without its name. `exact` is in tenths of an rpm.
+fn Survey.run_rows(self, exact: Ratio, leeway: Int, per_rpm: Ratio?) -> List<Text> {
+  Ratio { top, bottom } = exact
+  wanted = (2 * top + bottom) / (2 * bottom)
+  var clear = List<Int>()
+  for speed in @case.first()..=@case.last() {
+    if @shading[speed].is_empty() { clear.push(speed) }
+  }
+
+  clear.sort_by(speed => ((speed * bottom - top).abs(), speed))
+  allowed = clear.first_where(speed => (speed * bottom - top).abs() * 100 <= leeway * top)
+  set: Int? = if clear.has(wanted) { wanted } else { allowed }
+
+  var notes = List<Text>()
+  if not (@case.first() <= wanted <= @case.last()) { notes.push("outside the speed range") }
+  for at, (range, causes) in @bands {
+    for cause in causes {
+      if range.low <= wanted <= range.high and @shading[wanted].has(cause) {
+        notes.push("in B{at + 1}: {cause}")
+      }
+    }
+  }
+
+  speed = set else {
+    if clear.size > 0 { notes.push("nearest clear: {tenths(clear[0])} rpm") }
+    return ["{tenths(wanted)} {if per_rpm is none { "-" } else { "- -" }} blocked"] + notes
+  }
+
+  notes.push(@case.closest_at(speed))
+  unmeasured = @case.unmeasured_at(speed)
+  if unmeasured.size > 0 {
+    notes.push("not measured at this speed: {unmeasured.join(", ")}")
+  }
+
+  meters = per_rpm.map(factor => " {fixed(factor.times(speed, 10), places: 3)}") else ""
+  verdict = if speed == wanted { "clear" } else { "moved" }
+  ["{tenths(wanted)} {tenths(speed)}{meters} {verdict}"] + notes
+}
+
+test "each run's rows match the model" (case: Case, stride: Stride?, requests: Requests) {
+  set_time_limit(120s)
+  pitch = if stride is some(given) { case.pitch(given) } else { none }
+  per_rpm = pitch.map(each => each.1)
+  plain = report.text(speed_map.survey(drive_file.parse(case.source())))
+  ranges = case.bands().map(band => band.range)
+  bands = List.filled_by(ranges.size, at => (ranges[at], printed_bands(plain)[at].1))
+  model = Survey { case, shading: case.causes_by_speed(), bands }
+
+  var lines = "", expected = List<Text>()
+  first = Request { speed: 5 * (case.first() + case.last()), leeway: 5 }
+  for at, Request { speed, leeway, is_in_meters } in [first] + requests + case.awkward_requests() {
+    (written, exact) = if is_in_meters and per_rpm is some(factor) {
+      ("{fixed(Ratio(speed, 1000), places: 3)} m/s", Ratio(speed * factor.bottom, 100 * factor.top))
+    } else {
+      ("{fixed(Ratio(speed, 100), places: 2)} rpm", Ratio(speed, 10))
+    }
+
+    lines.add("run r{at} {written} within {leeway}%\n")
+    rows = model.run_rows(exact, leeway, per_rpm)
+    expected.push("r{at} {rows[0]}")
+    expected.extend(rows[1..])
+  }
+
+  if pitch is some((line, _)) { lines.add(line) }
+  printed = report.text(speed_map.survey(drive_file.parse(case.source() + lines)))
+  expect rows_under("Running speeds", printed) == expected
+  expect printed.cut_text("\nRecommended speeds").1 == plain.cut_text("\nRecommended speeds").1
 }
 
 // What the labels at the two ends of an axis say, and where on the page those ends are.
