@@ -1,10 +1,11 @@
 // Draws a speed map as a Campbell diagram.
 import markup
-import ./bands { Range, rpm, rpm_text }
+import ./bands { Range, Tenths, rpm, rpm_text }
 import ./encounters { Encounter }
 import ./key { Key }
 import ./lettering
 import ./modes { Mode }
+import ./outcomes { Outcome }
 import ./placement { Board }
 import ./plot { Plot, Segment, shown_pieces }
 import ./report
@@ -19,6 +20,9 @@ const plot_area = Rect { left: 80.0, top: 130.0, right: 930.0, bottom: 690.0 }
 const strip_top = 104.0
 const strip_bottom = 124.0
 
+// Runs are marked in the plot's headroom, where there's no mode and so no crossing.
+const run_mark_y = plot_area.top + 26.0
+
 // Labels can also be in the strip and above it, and to the right of the plot.
 const label_area = Rect { left: 40.0, top: 70.0, right: page_width - 8.0, bottom: 710.0 }
 const longest_label = 220.0
@@ -26,6 +30,7 @@ const longest_label = 220.0
 // Red and green are kept for risky and clear speeds.
 const risky_color = "#b71c1c"
 const clear_color = "#1b6e20"
+const set_color = "#000000"
 const ray_color = "#3e4c59"
 const mode_colors = ["#1565c0", "#8e24aa", "#a35f00", "#00838f", "#5d4037", "#3949ab"]
 
@@ -47,7 +52,12 @@ pub fn svg(map: SpeedMap) -> Text {
   drawing.add_recommendations(map)
   for position, mode in map.drive.modes { drawing.add_mode(mode, mode_color(position)) }
   drawing.add_rays(map)
+  if not map.outcomes.is_empty() { drawing.add(shapes.run_style) }
+  run_labels = map.outcomes.filter_map(outcome => drawing.add_run(outcome))
   for position, crossing in map.crossings { drawing.add_crossing(map, position, crossing) }
+
+  // Runs get their labels last, so that they take no other label's room.
+  drawing.labels.append(run_labels)
   left_out = drawing.add_labels()
 
   var key = Key(left: page_margin, right: page_width - page_margin, top: plot_area.bottom + 60.0)
@@ -68,6 +78,13 @@ fn notes(map: SpeedMap, plot: Plot, labels_left_out: Int) -> List<Text> {
       + "dot at each measurement, and dashed where they're only assumed.",
     "Red speeds are risky, green ones are clear, and gray ones are outside the speed range.",
   ]
+
+  if not map.outcomes.is_empty() {
+    all.push(
+      "A black line with a diamond is a run's set speed. A dashed red line with a cross is the "
+        + "wanted speed of a run that's blocked."
+    )
+  }
 
   var too_high = List<Text>()
   for position, ray in map.rays {
@@ -144,6 +161,33 @@ fn Drawing.add_recommendations(edit self, map: SpeedMap) {
       brief: speed,
     })
   }
+}
+
+// Returns the run's label, or none if it's blocked outside the speed range and so isn't drawn.
+fn Drawing.add_run(edit self, outcome: Outcome) -> Label? {
+  name = outcome.name
+  if outcome.verdict.set_speed() is some(speed) {
+    target = @add_run_line("set", speed, set_color)
+    mark = shapes.diamond("set-mark", target, placement.marker_radius + 1.0, set_color)
+    @add(shapes.with_tooltip("{name}: set to {rpm_text(speed)} rpm", [mark]))
+    return Label { target, side: :around, color: set_color, text: name, brief: name }
+  }
+
+  wanted = try outcome.wanted
+  target = @add_run_line("blocked", wanted, risky_color)
+  mark = shapes.cross("blocked-mark", target, placement.marker_radius, risky_color)
+  @add(shapes.with_tooltip("{name}: blocked at {rpm_text(wanted)} rpm", [mark]))
+  Label { target, side: :around, color: risky_color, text: "{name} (blocked)", brief: name }
+}
+
+// Returns the place that it has kept for the line's mark.
+fn Drawing.add_run_line(edit self, class: Str, speed: Tenths, color: Str) -> Point {
+  x = @plot.x(rpm(speed))
+  line = Segment { from: Point { x, y: plot_area.top }, to: Point { x, y: plot_area.bottom } }
+  @add_line(class, line, color)
+  mark = Point { x, y: run_mark_y }
+  @board.mark_dot(mark)
+  mark
 }
 
 fn Drawing.add_axes(edit self) {

@@ -157,3 +157,37 @@ test "any dozen crossings in a row on one mode have labels" (fewest: Teeth, leve
   drawn = svg(crowded_map(List.filled_by(12, at => fewest + at), [level]))
   expect drawn.count(`fill="#b71c1c">C`) == dots_in(drawn).size
 }
+
+test "a set speed has its line and label, and a blocked run has another kind at its wanted speed" {
+  runs = "run slow 200 rpm\nrun shifted 560 rpm within 5%\nrun stuck 540 rpm\nrun fast 2000 rpm"
+  drawn = diagram_of("100 to 1000", "{hum}\n{runs}")
+  expect tags_of("set", drawn).map(tag => attribute("x1", tag)) == [250.0, 562.0]  // 567.1 rpm
+  expect tags_of("blocked", drawn).map(tag => attribute("x1", tag)) == [539.0]
+  expect tags_of("set-mark", drawn).size == 2 and drawn.contains(".set \{")
+
+  (plot, some(tables)) = drawn.cut_text(">Running speeds</text>") else panic("it has the table")
+  for label in ["slow", "shifted", "stuck (blocked)"] { expect plot.contains(">{label}</text>") }
+  expect not plot.contains("fast") and not plot.contains("no room")
+  for cell in ["fast", "2000.0", "nearest clear: 1000.0 rpm", "Recommended speeds"] {
+    expect tables.contains(">{cell}</text>")
+  }
+}
+
+test "a run that's moved into the range is drawn where it's set, even on the plot's edge" {
+  drawn = diagram_of("0 to 1000", "{hum}\nrun fast 1050 rpm within 5%\nrun still 0.01 rpm")
+  expect tags_of("set", drawn).map(tag => attribute("x1", tag)) == [930.0, 80.0]
+  expect not drawn.contains("no room")
+}
+
+test "a crowd of runs is all drawn and listed, and leaves the crossing its label" {
+  var runs = ""
+  for at in 0..200 { runs.add("run <{at}> {400 + at} rpm within 20%\n") }
+  drawn = diagram_of("100 to 1000", "{hum}\n{runs}")
+  expect tags_of("set", drawn).size == 200 and drawn.contains("There was no room for ")
+  expect tags_of("cell", drawn).count(tag => tag.contains(">&lt;")) == 200
+  expect drawn.contains(">C1: 540.0 rpm</text>") and misleading_leaders(drawn) == []
+}
+
+test "every label on the example escalator has room" {
+  expect not svg(speed_map.survey(drive_file.parse(escalator))).contains("no room")
+}

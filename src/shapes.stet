@@ -19,6 +19,9 @@ pub const ink = "#1f2933"
 
 const style: Html = embed "style.html"
 
+// Only a diagram with runs has these.
+pub const run_style: Html = embed "run_style.html"
+
 fn px(length: F64) -> Text { length.to_fixed(1) }
 
 pub fn document(width: F64, height: F64, title: Str, body: [Html]) -> Text {
@@ -57,6 +60,23 @@ pub fn dot(class: Str, at: Point, radius: F64, color: Str) -> Html {
     <circle class="{class}" cx="{px(at.x)}" cy="{px(at.y)}" r="{px(radius)}" fill="{color}"/>
 
     """
+}
+
+pub fn diamond(class: Str, at: Point, radius: F64, color: Str) -> Html {
+  Point { x, y } = at
+  corners = [(x, y - radius), (x + radius, y), (x, y + radius), (x - radius, y)]
+  points = corners.map(corner => "{px(corner.0)},{px(corner.1)}").join(" ")
+  """
+    <polygon class="{class}" points="{points}" fill="{color}"/>
+
+    """
+}
+
+pub fn cross(class: Str, at: Point, radius: F64, color: Str) -> Html {
+  Html.join([radius, -radius].map(rise => {
+    from = Point { x: at.x - radius, y: at.y + rise }
+    line(class, from, Point { x: at.x + radius, y: at.y - rise }, color)
+  }))
 }
 
 // `at` is on the text's baseline.
