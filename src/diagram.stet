@@ -1,7 +1,9 @@
 // Draws a speed map as a Campbell diagram.
 import markup
+import ./axis { Axis }
 import ./bands { Range, Tenths, rpm, rpm_text }
 import ./encounters { Encounter }
+import ./fraction { Fraction }
 import ./key { Key }
 import ./lettering
 import ./modes { Mode }
@@ -10,6 +12,7 @@ import ./placement { Board }
 import ./plot { Plot, Segment, shown_pieces }
 import ./report
 import ./shapes { Point, Rect }
+import ./spans { Span }
 import ./speed_map { SpeedMap }
 
 const page_width = 1180.0
@@ -19,6 +22,9 @@ const plot_area = Rect { left: 80.0, top: 130.0, right: 930.0, bottom: 690.0 }
 // The strip above the plot is red over each band, and green over each clear window.
 const strip_top = 104.0
 const strip_bottom = 124.0
+
+// The room under the plot for each scale of speeds, with its title.
+const scale_height = 60.0
 
 // Runs are marked in the plot's headroom, where there's no mode and so no crossing.
 const run_mark_y = plot_area.top + 26.0
@@ -49,6 +55,12 @@ pub fn svg(map: SpeedMap) -> Text {
   drawing.add_heading(map)
   drawing.add_shading(map)
   drawing.add_axes()
+  var key_top = plot_area.bottom + scale_height
+  if map.step_speed_per_rpm is some(factor) {
+    drawing.add_step_scale(factor, top: key_top)
+    key_top += scale_height
+  }
+
   drawing.add_recommendations(map)
   for position, mode in map.drive.modes { drawing.add_mode(mode, mode_color(position)) }
   drawing.add_rays(map)
@@ -60,7 +72,7 @@ pub fn svg(map: SpeedMap) -> Text {
   drawing.labels.append(run_labels)
   left_out = drawing.add_labels()
 
-  var key = Key(left: page_margin, right: page_width - page_margin, top: plot_area.bottom + 60.0)
+  var key = Key(left: page_margin, right: page_width - page_margin, top: key_top)
   for note in notes(map, drawing.plot, left_out) { key.add_note(note) }
   for table in report.tables(map) { key.add_table(table) }
   shapes.document(
@@ -209,6 +221,24 @@ fn Drawing.add_axes(edit self) {
   @add(shapes.text("subtitle", below, "Motor speed (rpm)", :middle))
   beside = Point { x: page_margin, y: (top + bottom) / 2.0 }
   @add(shapes.upright(beside, shapes.text("subtitle", beside, "Frequency (Hz)", :middle)))
+}
+
+// Adds a scale with round ticks of its own. `factor` turns the motor's rpm into the steps' m/s.
+fn Drawing.add_step_scale(edit self, factor: Fraction, top: F64) {
+  Rect { left, right, .. } = plot_area
+  @add(shapes.line("step-axis", Point { x: left, y: top }, Point { x: right, y: top }))
+
+  Span { low, high } = @plot.speeds.span()
+  shown = Span { low: low.times(factor), high: high.times(factor) }
+  for tick in Axis.covering(shown).ticks() {
+    if not shown.includes(tick.value) { continue }
+    x = @plot.x(tick.value.over(factor))
+    @add(shapes.line("step-tick", Point { x, y: top - 5.0 }, Point { x, y: top }))
+    @add(shapes.text("quiet step-speed", Point { x, y: top + 18.0 }, tick.label, :middle))
+  }
+
+  below = Point { x: (left + right) / 2.0, y: top + 42.0 }
+  @add(shapes.text("subtitle", below, "Step speed (m/s)", :middle))
 }
 
 fn Drawing.add_rays(edit self, map: SpeedMap) {

@@ -1,6 +1,6 @@
 import ./drive_file
 import ./margin { Margin }
-import ./svg_tags { attribute, tags_of }
+import ./svg_tags { attribute, number_after, tags_of }
 
 // The diagram of a bare motor, whose one ray is at 1 Hz for each 60 rpm.
 fn diagram_of(speeds: Str, more: Str) -> Text {
@@ -190,4 +190,29 @@ test "a crowd of runs is all drawn and listed, and leaves the crossing its label
 
 test "every label on the example escalator has room" {
   expect not svg(speed_map.survey(drive_file.parse(escalator))).contains("no room")
+}
+
+fn step_ticks(drawn: Str) -> List<(F64, F64)> {
+  tags_of("quiet step-speed", drawn).map(tag => (number_after(">", tag), attribute("x", tag)))
+}
+
+test "a pitch adds a scale in m/s, even with no runs" {
+  // 1000 rpm is 0.25 m/s.
+  steps = "{hum}\nsprocket step 3 teeth"
+  drawn = diagram_of("100 to 1000", "{steps}\npitch step 5 mm")
+  expect step_ticks(drawn)
+    == [(0.0, 80.0), (0.05, 250.0), (0.1, 420.0), (0.15, 590.0), (0.2, 760.0), (0.25, 930.0)]
+  expect drawn.contains(">Step speed (m/s)</text>") and not drawn.contains("Running speeds")
+  expect not diagram_of("100 to 1000", "{steps}\nrun r 200 rpm").contains("m/s")
+}
+
+test "the scale in m/s agrees with the one in rpm, wherever that starts" (pitch: Level) {
+  (low, high) = each((0, 400), (900, 1000))
+  drawn = diagram_of("{low} to {high}", "{hum}\ngear step 1 tooth\npitch step {pitch} mm")
+  ticks = step_ticks(drawn)
+  expect ticks.size >= 3
+  for (speed, x) in ticks {
+    share = (speed * 60_000.0 / F64(pitch) - F64(low)) / F64(high - low)
+    expect 80.0 <= x <= 930.0 and (80.0 + 850.0 * share - x).abs() < 0.051
+  }
 }
