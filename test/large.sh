@@ -1,5 +1,6 @@
 #!/bin/sh
-# Runs a drive that's far larger than a real one: 300 stages, and 20 modes of 100 measurements.
+# Runs a drive that's far larger than a real one: 300 stages, 20 modes of 100 measurements and
+# 200 runs.
 set -eu
 
 # The first 150 stages slow down by 17/19 and the rest undo that, through ratios of 190 digits.
@@ -13,6 +14,10 @@ awk 'BEGIN {
     print "mode m" m
     for (p = 0; p < 100; p++) printf "at %d rpm %d.%02d Hz\n", 100 + 30 * p, 10 + 17 * m, p * 37 % 100
   }
+  print "pitch b149 100000000 mm"
+  for (r = 0; r < 100; r++) {
+    printf "run r%d %d rpm within 50%%\nrun v%d 0.%03d m/s within 50%%\n", r, 200 + 28 * r, r, 150 + r
+  }
 }' > drive
 
 "$PROGRAM" drive --svg map.svg > report
@@ -23,4 +28,9 @@ grep -qE ' 1 +50\.000  s0 \(turning\), s300 \(turning\)$' report
 listed=$(grep -cE '^  C[0-9]+ ' report)
 [ "$listed" -gt 100 ]
 [ "$(grep -c '<circle class="crossing"' map.svg)" = "$listed" ]
+
+[ "$(grep -cE '^  [rv][0-9]+ .* (clear|moved|blocked)$' report)" = 200 ]
+placed=$(grep -cE ' (clear|moved)$' report)
+[ "$placed" -gt 100 ]
+[ "$(grep -c '<line class="set"' map.svg)" = "$placed" ]
 [ "$(tail -n 1 map.svg)" = '</svg>' ]
