@@ -53,6 +53,16 @@ pub fn Band.causes(self) -> List<(Size, Size)> {
 
 // Returns those of the band's causes that would shade this speed by themselves, in the same order.
 pub fn Band.causes_at(self, speed: Tenths) -> List<(Size, Size)> {
+  claim every hazard in @hazards {
+    if hazard.range.has(speed) { result.has((hazard.mode, hazard.ray)) }
+  }
+
+  claim every cause in result {
+    any hazard in @hazards {
+      hazard.range.has(speed) and cause == (hazard.mode, hazard.ray)
+    }
+  }
+
   here = @hazards.filter(hazard => hazard.range.includes(speed))
   shading = Set.of(here.map(hazard => (hazard.mode, hazard.ray)))
   @causes().filter(cause => shading.has(cause))

@@ -61,6 +61,9 @@ pub fn Fraction.minus(self, other: Fraction) -> Fraction {
 }
 
 pub fn Fraction.distance_to(self, other: Fraction) -> Fraction {
+  claim result.top() == (@top() * other.bottom() - other.top() * @bottom()).abs()
+  claim result.bottom() == @bottom() * other.bottom()
+
   difference = @minus(other)
   if difference.is_negative() { difference.negated() } else { difference }
 }

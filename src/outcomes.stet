@@ -1,8 +1,9 @@
 // Decides where each run is set, or that it's blocked.
 import ./bands { Band, Range, Tenths, rpm }
 import ./drive_file { Drive }
-import ./fraction { Fraction }
+import ./fraction { Fraction, scaling_keeps_order }
 import ./margin { Margin }
+import ./runs { Run }
 import ./speed_map { Window }
 
 // A blocked run has the speed that unlimited leeway would move it to, if any speed is clear.
@@ -28,12 +29,117 @@ pub data Outcome {
   obstacles: List<Obstacle>,
 }
 
+// Says that the exact speed rounds to this tenth, with halves going up.
+spec fn rounds_to(exact: Fraction, speed: Int) -> Bool {
+  (2 * speed - 1) * exact.bottom() <= 20 * exact.top() < (2 * speed + 1) * exact.bottom()
+}
+
+spec fn is_wanted(wanted: Tenths?, exact: Fraction, whole: Range) -> Bool {
+  match wanted {
+    some(speed) => whole.has(speed) and rounds_to(exact, speed)
+    none => every speed in whole.low..=whole.high { not rounds_to(exact, speed) }
+  }
+}
+
+// How far a tenth is from the exact speed, in tenths, with the denominator multiplied out.
+spec fn distance(speed: Int, exact: Fraction) -> Int {
+  (speed * exact.bottom() - 10 * exact.top()).abs()
+}
+
+spec fn is_in_leeway(speed: Int, exact: Fraction, leeway: Margin) -> Bool {
+  distance(speed, exact) * leeway.share.bottom() <= 10 * exact.top() * leeway.share.top()
+}
+
+// Says that `speed` is nearer the exact speed than `other` is, or is as near and no faster.
+spec fn is_no_worse(speed: Int, other: Int, exact: Fraction) -> Bool {
+  distance(speed, exact) < distance(other, exact)
+    or (distance(speed, exact) == distance(other, exact) and speed <= other)
+}
+
+pub spec fn is_clear(speed: Int, windows: [Window]) -> Bool {
+  any window in windows { window.range.has(speed) }
+}
+
+spec fn is_nearest_clear(nearest: Tenths?, exact: Fraction, windows: [Window]) -> Bool {
+  speed = nearest else return windows.is_empty()
+  is_clear(speed, windows) and every other: Int {
+    if is_clear(other, windows) { is_no_worse(speed, other, exact) }
+  }
+}
+
+spec fn Verdict.is_right(self, exact: Fraction, leeway: Margin, windows: [Window]) -> Bool {
+  match self {
+    :clear(speed) => rounds_to(exact, speed)
+      and is_clear(speed, windows)
+      and every other: Int { distance(speed, exact) <= distance(other, exact) }
+    :moved(speed) => is_in_leeway(speed, exact, leeway)
+      and is_nearest_clear(speed, exact, windows)
+      and every other: Int {
+        if is_clear(other, windows) { not rounds_to(exact, other) }
+      }
+    :blocked(nearest) => is_nearest_clear(nearest, exact, windows) and every other: Int {
+      if is_clear(other, windows) {
+        not rounds_to(exact, other) and not is_in_leeway(other, exact, leeway)
+      }
+    }
+  }
+}
+
+// Says that the obstacles are all that shades the wanted speed, and nothing else.
+spec fn are_obstacles(obstacles: [Obstacle], wanted: Tenths?, shaded: [Band]) -> Bool {
+  speed = wanted else return obstacles.is_empty()
+  (every at, band in shaded {
+    every hazard in band.hazards {
+      if hazard.range.has(speed) {
+        any each in obstacles {
+          each.band == at and each.mode == hazard.mode and each.ray == hazard.ray
+        }
+      }
+    }
+  })
+    and every each in obstacles {
+      each.band < shaded.size and any hazard in shaded[each.band].hazards {
+        hazard.range.has(speed) and each.mode == hazard.mode and each.ray == hazard.ray
+      }
+    }
+}
+
+pub spec fn Outcome.is_right(
+  self,
+  run: Run,
+  whole: Range,
+  shaded: [Band],
+  windows: [Window],
+) -> Bool {
+  @name == run.name
+    and is_wanted(@wanted, @exact, whole)
+    and @verdict.is_right(@exact, run.leeway, windows)
+    and are_obstacles(@obstacles, @wanted, shaded)
+}
+
+spec fn are_inside(windows: [Window], whole: Range) -> Bool {
+  every speed: Int {
+    if is_clear(speed, windows) { whole.has(speed) }
+  }
+}
+
 pub fn of_runs(
   drive: Drive,
   step_speed_per_rpm: Fraction?,
   shaded: [Band],
   windows: [Window],
 ) -> List<Outcome> {
+  proved require bands.are_apart(shaded) and are_inside(windows, drive.speeds)
+  claim result.size == drive.runs.size
+  claim every at, run in drive.runs {
+    result[at].is_right(run, drive.speeds, shaded, windows)
+      and run.has_exact_speed(result[at].exact, step_speed_per_rpm)
+  }
+
+  claim every outcome in result {
+    if outcome.verdict.set_speed() is some(speed) { is_clear(speed, windows) }
+  }
+
   drive.runs.map(run => {
     exact = run.exact_speed(step_speed_per_rpm)
     wanted = rounded_within(exact, drive.speeds)
@@ -48,16 +154,45 @@ pub fn of_runs(
 }
 
 fn decide(exact: Fraction, wanted: Tenths?, leeway: Margin, windows: [Window]) -> Verdict {
+  proved require if wanted is some(speed) { rounds_to(exact, speed) }
+  proved require every speed: Int {
+    if is_clear(speed, windows) and rounds_to(exact, speed) {
+      wanted is some(tenths) and tenths == speed
+    }
+  }
+
+  claim result.is_right(exact, leeway, windows)
+
   if wanted is some(speed) and windows.any(window => window.range.includes(speed)) {
     return :clear(speed)
   }
 
   nearest = nearest_clear(exact, windows) else return :blocked(none)
-  is_too_far = exact.times(leeway.share).is_below(exact.distance_to(rpm(nearest)))
-  if is_too_far { :blocked(nearest) } else { :moved(nearest) }
+  if can_move_to(nearest, exact, leeway) { return :moved(nearest) }
+  prove every other: Int {
+    if is_clear(other, windows) { not is_in_leeway(other, exact, leeway) }
+  } by {
+    scaling_keeps_order(distance(nearest, exact), distance(other, exact), leeway.share.bottom())
+  }
+
+  :blocked(nearest)
+}
+
+fn can_move_to(speed: Tenths, exact: Fraction, leeway: Margin) -> Bool {
+  claim result == is_in_leeway(speed, exact, leeway)
+
+  proof scaling_keeps_order(
+    distance(speed, exact) * leeway.share.bottom(),
+    10 * exact.top() * leeway.share.top(),
+    exact.bottom(),
+  )
+  not exact.times(leeway.share).is_below(exact.distance_to(rpm(speed)))
 }
 
 fn obstacles_at(wanted: Tenths?, shaded: [Band]) -> List<Obstacle> {
+  proved require bands.are_apart(shaded)
+  claim are_obstacles(result, wanted, shaded)
+
   speed = wanted else return []
   band = shaded.find_where(each => each.range.includes(speed)) else return []
   shaded[band].causes_at(speed).map(((mode, ray)) => Obstacle { band, mode, ray })
@@ -65,17 +200,30 @@ fn obstacles_at(wanted: Tenths?, shaded: [Band]) -> List<Obstacle> {
 
 // Rounds a speed to a tenth, with halves going up. Returns none if that isn't in the range.
 fn rounded_within(exact: Fraction, whole: Range) -> Tenths? {
+  claim every speed: Int {
+    (result is some(wanted) and wanted == speed) == (whole.has(speed) and rounds_to(exact, speed))
+  }
+
   raised = exact.times(Fraction(10)).plus(Fraction(1, 2))
   if raised.is_below(Fraction(whole.low)) or not raised.is_below(Fraction(whole.high + 1)) {
     return none
   }
 
-  raised.floor()
+  rounded = raised.floor()
+  proof scaling_keeps_order(whole.low, rounded + 1, raised.bottom())
+  proof scaling_keeps_order(rounded + 1, whole.low, raised.bottom())
+  proof scaling_keeps_order(whole.high + 1, rounded, raised.bottom())
+  prove whole.has(rounded) and rounds_to(exact, rounded)
+  rounded
 }
 
 fn nearest_clear(exact: Fraction, windows: [Window]) -> Tenths? {
+  claim is_nearest_clear(result, exact, windows)
+
   var nearest: Tenths? = none
-  for window in windows {
+  for at, window in windows {
+    invariant is_nearest_clear(nearest, exact, windows[..at])
+
     candidate = nearest_in(window.range, exact)
     if nearest is some(best) and not is_preferred(candidate, best, exact) { continue }
     nearest = candidate
@@ -86,6 +234,10 @@ fn nearest_clear(exact: Fraction, windows: [Window]) -> Tenths? {
 
 // Returns the range's tenth that's nearest the exact speed, or the slower of two.
 fn nearest_in(range: Range, exact: Fraction) -> Tenths {
+  claim range.has(result) and every other: Int {
+    if range.has(other) { is_no_worse(result, other, exact) }
+  }
+
   if exact.is_below(rpm(range.low)) { return range.low }
   if rpm(range.high).is_below(exact) { return range.high }
   exact.times(Fraction(10)).minus(Fraction(1, 2)).ceiling()
@@ -93,6 +245,8 @@ fn nearest_in(range: Range, exact: Fraction) -> Tenths {
 
 // Returns true if `speed` is nearer the exact speed than `other` is, or is as near and slower.
 fn is_preferred(speed: Tenths, other: Tenths, exact: Fraction) -> Bool {
+  claim result == not is_no_worse(other, speed, exact)
+
   midway = Fraction(speed + other, 20)
   if speed < other { not midway.is_below(exact) } else { speed > other and midway.is_below(exact) }
 }

@@ -101,6 +101,32 @@ pub fn survey(drive: Drive) -> SpeedMap {
   // Each speed in the range is either shaded or in a clear window, and never both.
   claim if succeeds { are_complements(result.windows, result.bands, drive.speeds) }
 
+  // A pitch gives the steps' speed by the train's exact ratios.
+  claim if succeeds and drive.pitch is some(pitch) and drive.train.turns() returns turns {
+    result.step_speed_per_rpm is some(speed) and pitch.moves_steps_at(speed, turns)
+  }
+
+  // Each run has its exact and wanted speeds, its verdict, and all that shades it.
+  claim if succeeds {
+    result.outcomes.size == drive.runs.size and every at, run in drive.runs {
+      run.has_exact_speed(result.outcomes[at].exact, result.step_speed_per_rpm)
+        and result.outcomes[at].is_right(run, drive.speeds, result.bands, result.windows)
+    }
+  }
+
+  // A set speed is as safe as a recommended one.
+  claim if succeeds {
+    every outcome in result.outcomes {
+      if outcome.verdict.set_speed() is some(speed) {
+        drive.speeds.has(speed)
+          and not is_any_near(result.rays, drive, rpm(speed))
+          and every crossing in result.crossings {
+            not is_in_margin(speed, crossing.speeds, drive.margin.share)
+          }
+      }
+    }
+  }
+
   rays = drive.train.rays()
 
   // No faster crossing has a margin that reaches the speed range.
@@ -110,6 +136,8 @@ pub fn survey(drive: Drive) -> SpeedMap {
   approaches = encounters.find_approaches(drive, rays, curves, proof_only(reach))
   shaded = bands.merge(crossings.map(each => each.hazard) + approaches.map(each => each.hazard))
   windows = recommend(shaded, drive.speeds)
+  proof clear_speeds_avoid(crossings, shaded, windows, drive.speeds)
+  proof clear_speeds_avoid(approaches, shaded, windows, drive.speeds)
   step_speed_per_rpm = drive.pitch.map(pitch => pitch.step_speed_per_rpm(drive.train.turns()))
   SpeedMap {
     drive,
@@ -138,6 +166,15 @@ spec fn are_complements(windows: [Window], shaded: [Band], whole: Range) -> Bool
   every speed: Int {
     (any window in windows { window.range.has(speed) })
       == (whole.has(speed) and not any band in shaded { band.range.has(speed) })
+  }
+}
+
+proof fn clear_speeds_avoid(found: [Encounter], shaded: [Band], windows: [Window], whole: Range) {
+  require are_in_bands(found, shaded) and are_complements(windows, shaded, whole)
+  claim every speed: Int {
+    if outcomes.is_clear(speed, windows) {
+      whole.has(speed) and every encounter in found { not encounter.hazard.range.has(speed) }
+    }
   }
 }
 
