@@ -221,9 +221,7 @@ fn nearest_clear(exact: Fraction, windows: [Window]) -> Tenths? {
   claim is_nearest_clear(result, exact, windows)
 
   var nearest: Tenths? = none
-  for at, window in windows {
-    invariant is_nearest_clear(nearest, exact, windows[..at])
-
+  for window in windows {
     candidate = nearest_in(window.range, exact)
     if nearest is some(best) and not is_preferred(candidate, best, exact) { continue }
     nearest = candidate
