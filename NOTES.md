@@ -13,8 +13,8 @@ None.
 4. At a recommended speed, nothing shakes within the margin of a natural frequency.
 5. Each shaded band names all the parts that cause it, even when several bands merge, and no others.
 6. Every speed in the range is either shaded or offered as clear, and never both.
-7. A run's set speed, as it's printed in rpm, is in a clear window, and is either its wanted speed or
-   within its leeway.
+7. A run's set speed, as it's printed in rpm, is in a clear window, and is either its wanted speed
+   or within its leeway.
 8. No clear tenth is nearer a run's exact speed than the set one, and a run is blocked only if no
    speed qualifies.
 9. A run names everything that shades its wanted speed, and nothing else.

@@ -2,7 +2,8 @@
 
 Draws a Campbell diagram for a geared drive. From the shafts, the tooth counts and the structure's
 measured natural frequencies, it finds the motor speeds that make the frame hum, names the parts
-that cause them, and recommends clear speeds.
+that cause them, and recommends clear speeds. It also checks the speeds that the drive has to run
+at, and moves them within their leeway if that makes them clear.
 
     stet build -o tmp/resonance-map
     tmp/resonance-map examples/escalator.drive                      # prints the report
@@ -33,10 +34,14 @@ chain small large             # two or more sprockets
 mode "frame sway"             # a natural frequency, with one or more measurements
   at 100 rpm 10.2 Hz
   at 1000 rpm 10.9 Hz
+
+pitch large 38.1 mm           # optional: how far the steps travel for each tooth of this wheel
+run rated 1.5 m/s within 5%   # a speed to run at, and its leeway; m/s needs a pitch
+run inspection 320 rpm        # the leeway is 0% if it's left out
 ```
 
-Each name is different, is in quotes if it has a space, and is declared before a `mesh` or a `chain`
-uses it. Indentation doesn't matter.
+Each name is different, is in quotes if it has a space, and is declared before a `mesh`, a `chain`
+or a `pitch` uses it. Indentation doesn't matter.
 
 ## Reading the results
 
@@ -50,16 +55,27 @@ uses it. Indentation doesn't matter.
 - Risky speeds merge into **bands** (B1, …), each listed with all of its causes. The middle of each
   clear window is **recommended**.
 - A natural frequency runs straight between its measurements, and is assumed to stay level beyond
-  them. That part is dashed, and a crossing, a near miss or a recommended speed there is marked.
+  them. That part is dashed, and a crossing, a near miss, or a recommended or set speed there is
+  marked.
+- A **run's** exact speed is its motor rpm, and its **wanted** speed is that rounded to a tenth.
+  It's **clear**, and set there, if the wanted speed is in a clear window. Otherwise it's **moved**
+  to the nearest clear tenth within its leeway (the slower in a tie), or is **blocked** if there's
+  none. A blocked run doesn't change the exit code. The rpm is the setting, and the m/s is only for
+  reading.
+- Under a run's verdict is what shades its wanted speed. A blocked run gives the nearest clear
+  speed, and a set one the **closest** ray and mode, with their gap as a share of the natural
+  frequency.
+- In the diagram, a set speed is a black line with a diamond. A blocked run is a dashed red line
+  with a cross, at its wanted speed if that's in the range. A pitch adds a scale in m/s.
 
 Multiples of a rate (harmonics) aren't drawn or avoided. A ring of gears isn't checked for jamming:
 it's accepted if its ratios agree.
 
 ## What's proved, and what's tested
 
-The proofs start from the drive as it was read: its shafts, teeth, links, measurements, range and
-margin. They end at the map that the report and the diagram are made from. They cover every run that
-finishes, and don't rule out a crash. Proved:
+The proofs start from the drive as it was read: its shafts, teeth, links, measurements, range,
+margin, pitch and runs. They end at the map that the report and the diagram are made from. They hold
+whenever the program finishes, and don't rule out a crash. Proved:
 
 - **Ratios are exact.** Linked wheels pass exactly the same number of teeth, and no other rates
   would do that. A train is refused only if a shaft is cut off from the motor, or if no rates would
@@ -77,6 +93,14 @@ finishes, and don't rule out a crash. Proved:
   miss.
 - **A band is no wider than its causes,** rounded outward to a tenth of an rpm.
 - **The clear windows are exactly the speeds in the range that no band shades,** counted in tenths.
+- **A run's exact speed gives exactly its rpm or m/s,** by the pitch and the train's ratios.
+- **A set speed is in a clear window, and is the wanted speed or within the leeway.** Like a
+  recommended one, it's outside the margin of every listed crossing, and no ray is within the margin
+  of a natural frequency there.
+- **No clear tenth is nearer the exact speed than the set one.** A run is moved only if its wanted
+  speed isn't clear, and to the slower of two that tie. It's blocked only if no speed qualifies, and
+  its nearest clear speed is then the nearest there is.
+- **A run has every cause that shades its wanted speed, and no others,** each with its band.
 - Adding, multiplying, dividing and comparing fractions never rounds or overflows.
 
 Checked on every run: the ratios around a loop agree, or else the train is refused; a mode's
@@ -90,9 +114,11 @@ Only tested:
 - That a stretch with a listed crossing isn't also called a near miss.
 - That the recommended speed is the middle of its window, and the notes on speeds that weren't
   measured or are outside the range.
-- Turning the map into the report and the diagram, which includes turning causes into names.
+- A set run's closest ray and mode, and that a run's causes come once each, in their band's order.
+- Turning the map into the report and the diagram, which includes turning causes into names, and
+  writing a run's wanted speed and its m/s.
 
 A slow, separate model (src/model.tests) checks those on small generated drives, with gears, idlers,
 chains, branches and loops. It's compared with every row of the report, and with where the diagram
 draws each band, recommended speed and crossing. The options, the messages about mistakes, and the
-rest of the diagram have smaller tests of their own.
+rest of the diagram, with its runs and its scale in m/s, have smaller tests of their own.
