@@ -10,6 +10,9 @@ import ./speed_map { Window }
 pub type Verdict = clear(Tenths) | moved(Tenths) | blocked(nearest: Tenths?)
 
 pub fn Verdict.set_speed(self) -> Tenths? {
+  claim (result is none) == (self is :blocked(_))
+  claim if self is :clear(speed) | :moved(speed) { result == speed }
+
   match self {
     :clear(speed) | :moved(speed) => speed
     :blocked(_) => none
