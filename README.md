@@ -103,7 +103,7 @@ whenever the program finishes, and don't rule out a crash. Proved:
 - **A run has every cause that shades its wanted speed, and no others,** each with its band.
 - Adding, multiplying, dividing and comparing fractions never rounds or overflows.
 
-Checked on every run: the ratios around a loop agree, or else the train is refused; a mode's
+Checked on every call: the ratios around a loop agree, or else the train is refused; a mode's
 measurements are in order of speed; and reducing a fraction leaves no remainder.
 
 Only tested:
