@@ -2,7 +2,14 @@
 
 ## Open questions about the spec
 
-None.
+- **Where should a moved run go if there's no room for the whole drift?** The drift could take it
+  into the next band, out of the speed range or past its leeway, which rule 7 forbids, and rule 10
+  says that it stays moved. So it's set on the furthest tenth on its way that rule 7 allows, and the
+  report doesn't mark that. In a window that's narrower than the drift, that's hard against the next
+  band or the range's end. The window's middle would leave some room on both sides.
+- **Should the drift carry a run over a whole band?** It does today, as the ticket's words say, if
+  there's a clear tenth within the leeway beyond that band. The run may then be nearer that band
+  than the drift.
 
 ## Rules that must always hold
 
@@ -15,9 +22,13 @@ None.
 6. Every speed in the range is either shaded or offered as clear, and never both.
 7. A run's set speed, as it's printed in rpm, is in a clear window, and is either its wanted speed
    or within its leeway.
-8. No clear tenth is nearer a run's exact speed than the set one, and a run is blocked only if no
-   speed qualifies.
+8. A moved run goes past the clear tenth nearest its exact speed by the drift, in the direction that
+   it was moved, or by as much of the drift as rule 7 allows. A run is blocked only if no speed
+   qualifies.
 9. A run names everything that shades its wanted speed, and nothing else.
+10. Drift changes no run's verdict, no band or window, and no other table.
+11. With no `drift` line, or a drift of 0, a moved run is set on the nearest clear tenth, and drift
+    leaves no trace in the report or the diagram.
 
 ## Other rules
 
@@ -30,6 +41,10 @@ None.
 - A ring of gears is accepted if its ratios agree, whether or not it would jam.
 - Bands are rounded outward to a tenth of an rpm, and merge unless a tenth lies between them. A
   speed exactly on the margin is risky.
+- A band lists each cause once, in order of the slowest tenth that it shades in that band. Of those
+  that start on the same tenth, the ones that shade it by a crossing's margin come first, in the
+  order of the "Crossings" table: by the crossing's speed, then by mode, then by ray. The rest
+  follow by mode, then by ray. Modes go in the file's order, and rays from R1 up.
 - A recommended speed is a whole rpm, unless that would be at or past its window's edge. Every
   window gets one, however narrow, and the widest in rpm is marked.
 - A range with no clear speed isn't an error: the report says so, and the exit code is 0.
