@@ -37,6 +37,48 @@ test "a near miss that rests on an assumed frequency is marked" {
     .contains("570.0 to 590.1  B1    rotor (R1) against hum; reaches beyond the measurements\n")
 }
 
+// Returns the causes of the one band, for a motor that also has these gears and modes.
+fn causes_on(speeds: Str, more: Str) -> List<Text> {
+  source = "speeds {speeds} rpm\nmargin 5%\nmotor rotor\n{more}"
+  band_table(speed_map.survey(drive_file.parse(source))).rows.map(row => row[2])
+}
+
+test "a band's causes are in order of where their shading starts, and not of their crossings" {
+  // The shallow crossing at 900 rpm shades from 581.4, and the one at 720 rpm from 684.0.
+  modes = "mode level\nat 0 rpm 12 Hz\nmode shallow\nat 600 rpm 10.2 Hz\nat 1200 rpm 19.8 Hz"
+  expect causes_on("100 to 2000", modes)
+    == ["rotor (R1) against shallow", "rotor (R1) against level"]
+}
+
+test "causes that start together go by crossing, and then by mode and ray" {
+  // They all shade 600.0 rpm. The rays only skim the two rising modes, and `late` crosses at 606.
+  more = """
+    gear g 100 teeth
+    gear h 101 teeth
+    mode high
+    at 300 rpm 515 Hz
+    at 900 rpm 1545 Hz
+    mode low
+    at 300 rpm 5.1 Hz
+    at 900 rpm 15.3 Hz
+    mode late
+    at 0 rpm 10.1 Hz
+    mode tied
+    at 0 rpm 1000 Hz
+    mode hum
+    at 0 rpm 10 Hz
+    """
+  expect causes_on("600 to 610", more) == [
+    "h (R3) against tied",
+    "g (R2) against tied",
+    "rotor (R1) against hum",
+    "rotor (R1) against late",
+    "g (R2) against high",
+    "h (R3) against high",
+    "rotor (R1) against low",
+  ]
+}
+
 test "runs come first, in the file's order, and change nothing else" {
   hum = "at 0 rpm 10 Hz\nat 1000 rpm 10 Hz"
   (heading, tables) = report_on("300 to 900", hum).cut_text("\n\n")
