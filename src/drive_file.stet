@@ -17,6 +17,7 @@ pub data Drive {
   modes: List<Mode>,
   pitch: Pitch?,
   runs: List<Run>,
+  drift: Tenths,
 }
 
 // `line` is none for something that's missing from the whole file.
@@ -45,6 +46,7 @@ table Keyword | form: Str {
   at          | "at 900 rpm 12.5 Hz"
   pitch       | "pitch WHEEL 135.5 mm"
   run         | "run NAME 900 rpm, or run NAME 0.5 m/s within 5%"
+  drift       | "drift 8 rpm"
 }
 
 // What the lines so far have said.
@@ -59,6 +61,7 @@ type Draft {
   modes: List<DraftMode> = [],
   pitch: Pitch? = none,
   runs: List<Run> = [],
+  drift: Tenths? = none,
   name_keys: Set<Text> = Set(),
 }
 
@@ -88,6 +91,7 @@ pub fn parse(text: Str) -> Drive {
     train: Train { shafts: draft.shafts, motor, wheels: draft.wheels.values(), links: draft.links },
     pitch: draft.pitch,
     runs: draft.runs,
+    drift: draft.drift else 0,
   }
 }
 
@@ -121,6 +125,7 @@ fn Draft.read_line(edit self, line: Str) {
     (:pitch, [wheel, length, "mm"]) => set_once(edit @pitch, @read_pitch(wheel, length), keyword)
     (:run, [name, speed, unit]) => @add_run(name, speed, unit, "0%")
     (:run, [name, speed, unit, "within", leeway]) => @add_run(name, speed, unit, leeway)
+    (:drift, [speed, "rpm"]) => set_once(edit @drift, read_tenths(speed), keyword)
     else => fail malformed(keyword)
   }
 }

@@ -125,3 +125,22 @@ test "a missing pitch is reported at the first run in m/s" {
     "motor m\nrun a 9 rpm\nrun b 1 m/s\nrun c 2 m/s\nrun d 9 rpm{settings}{one_mode}"
   ) == "line 3: a run in m/s needs a pitch line, as in: pitch WHEEL 135.5 mm"
 }
+
+test "a drift is in tenths, may come anywhere, and is 0 unless it's given" {
+  expect parse_train("drift 12.5 rpm\nmotor m").drift == 125
+  expect parse_train(each("motor m", "motor m\ndrift 0 rpm")).drift == 0
+
+  drive = parse("motor m{settings}{one_mode}drift 8 rpm\nat 200 rpm 9 Hz")
+  expect drive.drift == 80 and drive.modes[0].measurements.size == 2
+}
+
+test "there's at most one drift, written like an end of the speed range" {
+  expect complaint("drift {each("0", "5")} rpm\ndrift 5 rpm")
+    == "line 2: there's already a drift line"
+  expect complaint("drift {each("", "8", "8rpm", "8 m/s", "8 rpm up")}")
+    == "line 1: expected drift 8 rpm"
+
+  speed = each("-1", "2.55", "fast", "99999999999999999")
+  expect complaint("drift {speed} rpm")
+    == "line 1: \"{speed}\" isn't a speed to a tenth of an rpm, such as 1450.5"
+}

@@ -276,6 +276,16 @@ test "a mistake in a pitch or a run is reported with its line" with scenarios {
   })
 }
 
+test "a mistake in a drift is reported with its line" with scenarios {
+  drive = swaying("300.0 to 900.0") + "run rated 640 rpm within 10%\n"
+  with_tool(() => {
+    expect run_command("-", input: drive + "drift 2.55 rpm")
+      == refusal(1, "line 8: \"2.55\" isn't a speed to a tenth of an rpm, such as 1450.5")
+    expect run_command("-", input: drive + "drift 5 rpm\ndrift 5 rpm")
+      == refusal(1, "line 9: there's already a drift line")
+  })
+}
+
 test "the report on the example escalator and its runs" with scenarios {
   expected = """
     Escalator 4, upper drive
