@@ -179,6 +179,14 @@ test "a run that's moved into the range is drawn where it's set, even on the plo
   expect not drawn.contains("no room")
 }
 
+test "a moved run's line follows the drift, and a drift of 0 changes nothing" {
+  drive = "{hum}\nrun slow 200 rpm\nrun shifted 560 rpm within 5%\nrun stuck 540 rpm"
+  drawn = diagram_of("100 to 1000", "{drive}\ndrift 12.9 rpm")
+  expect tags_of("set", drawn).map(tag => attribute("x1", tag)) == [250.0, 573.0]  // 580.0 rpm
+  expect tags_of("blocked", drawn).map(tag => attribute("x1", tag)) == [539.0]
+  expect diagram_of("100 to 1000", "{drive}\ndrift 0 rpm") == diagram_of("100 to 1000", drive)
+}
+
 test "a crowd of runs is all drawn and listed, and leaves the crossing its label" {
   var runs = ""
   for at in 0..200 { runs.add("run <{at}> {400 + at} rpm within 20%\n") }

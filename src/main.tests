@@ -276,6 +276,81 @@ test "a mistake in a pitch or a run is reported with its line" with scenarios {
   })
 }
 
+test "drift moves a run on, and leaves a clear one and a blocked one" with scenarios {
+  runs = """
+    run tie 600 rpm within 20%
+    run high 640 rpm within 10%
+    run edge 660.1 rpm within 10%
+    run tight 600 rpm within 10%
+    drift 12.5 rpm
+    """
+  expected = """
+    Running speeds
+      Run    Wanted rpm  Set rpm  Result
+      tie         600.0    527.4  moved
+                                  in B1: rotor (R1) against sway
+                                  closest: rotor (R1) against sway, 12.1% apart
+      high        640.0    672.6  moved
+                                  in B1: rotor (R1) against sway
+                                  closest: rotor (R1) against sway, 12.1% apart
+      edge        660.1    660.1  clear
+                                  closest: rotor (R1) against sway, 10.0% apart
+      tight       600.0        -  blocked
+                                  in B1: rotor (R1) against sway
+                                  nearest clear: 539.9 rpm
+    """
+  expect_run_table(swaying("300.0 to 900.0"), runs, expected)
+}
+
+test "drift applies to a run that's moved in from outside the range" with scenarios {
+  runs = "run over 950 rpm within 10%\nrun under 280 rpm within 20%"
+  expected = """
+    Running speeds
+      Run    Wanted rpm  Set rpm  Result
+      over        950.0    880.0  moved
+                                  outside the speed range
+                                  closest: rotor (R1) against sway, 46.6% apart
+      under       280.0    320.0  moved
+                                  outside the speed range
+                                  closest: rotor (R1) against sway, 46.6% apart
+    """
+  expect_run_table("drift 20 rpm\n" + swaying("300.0 to 900.0"), runs, expected)
+}
+
+test "a run's m/s and its notes follow the drift" with scenarios {
+  drive = """
+    speeds 300.0 to 900.0 rpm
+    margin 10%
+    motor rotor
+      sprocket step 1 teeth
+    mode sway
+      at 535 rpm 10 Hz
+      at 1000 rpm 10 Hz
+    pitch step 50 mm
+
+    """
+  expected = """
+    Running speeds
+      Run    Wanted rpm  Set rpm    m/s  Result
+      rated       552.0    529.9  0.442  moved
+                                         in B1: rotor, step (R1) against sway
+                                         closest: rotor, step (R1) against sway, 11.6% apart
+                                         not measured at this speed: sway
+    """
+  expect_run_table(drive, "run rated 0.46 m/s within 10%\ndrift 10 rpm", expected)
+}
+
+test "a drift of 0 leaves a moved run on the nearest clear tenth" with scenarios {
+  expected = """
+    Running speeds
+      Run    Wanted rpm  Set rpm  Result
+      rated       640.0    660.1  moved
+                                  in B1: rotor (R1) against sway
+                                  closest: rotor (R1) against sway, 10.0% apart
+    """
+  expect_run_table(swaying("300.0 to 900.0"), "run rated 640 rpm within 10%\ndrift 0 rpm", expected)
+}
+
 test "a mistake in a drift is reported with its line" with scenarios {
   drive = swaying("300.0 to 900.0") + "run rated 640 rpm within 10%\n"
   with_tool(() => {
@@ -357,5 +432,35 @@ test "the report on the example escalator and its runs" with scenarios {
   with_tool(() => {
     scenarios.write_file("escalator", escalator)
     expect run_command("escalator") == CommandResult { stdout: expected }
+  })
+}
+
+test "a drift of 8 rpm changes only the example's moved runs" with scenarios {
+  expected = """
+    Running speeds
+      Run         Wanted rpm  Set rpm    m/s  Result
+      standby          383.3    383.3  0.200  clear
+                                              closest: drive sprocket, main sprocket (R6) against truss bounce, 14.3% apart
+                                              not measured at this speed: landing plate hum
+      rated            958.3    958.3  0.500  clear
+                                              closest: motor rotor (R7) against machine bed rock, 14.6% apart
+      rush hour       1245.8   1288.6  0.672  moved
+                                              in B4: drive sprocket, main sprocket (R6) against machine bed rock
+                                              closest: drive sprocket, main sprocket (R6) against machine bed rock, 5.6% apart
+      metro           1437.5        -      -  blocked
+                                              in B5: step sprocket (R4) against truss bounce
+                                              nearest clear: 1375.0 rpm
+      inspection       320.0    289.6  0.151  moved
+                                              in B1: motor rotor (R7) against truss bounce
+                                              in B1: drive sprocket, main sprocket (R6) against truss bounce
+                                              closest: motor rotor (R7) against truss bounce, 7.5% apart
+                                              not measured at this speed: landing plate hum
+    """
+  with_tool(() => {
+    scenarios.write_file("escalator", escalator)
+    scenarios.write_file("drifting", concat([escalator, "drift 8 rpm"]))
+    var sections = run_command("escalator").stdout.split_text("\n\n").map(each => Text(each))
+    sections[1] = expected
+    expect run_command("drifting") == CommandResult { stdout: sections.join("\n\n") }
   })
 }

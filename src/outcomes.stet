@@ -6,7 +6,7 @@ import ./margin { Margin }
 import ./runs { Run }
 import ./speed_map { Window }
 
-// A blocked run has the speed that unlimited leeway would move it to, if any speed is clear.
+// A blocked run has the clear tenth that's nearest its exact speed, if any speed is clear.
 pub type Verdict = clear(Tenths) | moved(Tenths) | blocked(nearest: Tenths?)
 
 pub fn Verdict.set_speed(self) -> Tenths? {
@@ -70,13 +70,45 @@ spec fn is_nearest_clear(nearest: Tenths?, exact: Fraction, windows: [Window]) -
   }
 }
 
-spec fn Verdict.is_right(self, exact: Fraction, leeway: Margin, windows: [Window]) -> Bool {
+// How many tenths `speed` is past `nearest`, going away from the exact speed.
+spec fn overshoot(speed: Int, nearest: Int, exact: Fraction) -> Int {
+  if 10 * exact.top() < nearest * exact.bottom() { speed - nearest } else { nearest - speed }
+}
+
+// Says that `speed` is past `nearest` by as much of the drift as a clear tenth in the leeway can
+// be.
+spec fn uses_drift(
+  speed: Int,
+  nearest: Int,
+  exact: Fraction,
+  leeway: Margin,
+  drift: Tenths,
+  windows: [Window],
+) -> Bool {
+  0 <= overshoot(speed, nearest, exact) <= drift and every other: Int {
+    if overshoot(speed, nearest, exact) < overshoot(other, nearest, exact) <= drift {
+      not (is_clear(other, windows) and is_in_leeway(other, exact, leeway))
+    }
+  }
+}
+
+spec fn Verdict.is_right(
+  self,
+  exact: Fraction,
+  leeway: Margin,
+  drift: Tenths,
+  windows: [Window],
+) -> Bool {
   match self {
     :clear(speed) => rounds_to(exact, speed)
       and is_clear(speed, windows)
       and every other: Int { distance(speed, exact) <= distance(other, exact) }
     :moved(speed) => is_in_leeway(speed, exact, leeway)
-      and is_nearest_clear(speed, exact, windows)
+      and is_clear(speed, windows)
+      and (any nearest: Tenths {
+        is_nearest_clear(nearest, exact, windows)
+          and uses_drift(speed, nearest, exact, leeway, drift, windows)
+      })
       and every other: Int {
         if is_clear(other, windows) { not rounds_to(exact, other) }
       }
@@ -111,12 +143,13 @@ pub spec fn Outcome.is_right(
   self,
   run: Run,
   whole: Range,
+  drift: Tenths,
   shaded: [Band],
   windows: [Window],
 ) -> Bool {
   @name == run.name
     and is_wanted(@wanted, @exact, whole)
-    and @verdict.is_right(@exact, run.leeway, windows)
+    and @verdict.is_right(@exact, run.leeway, drift, windows)
     and are_obstacles(@obstacles, @wanted, shaded)
 }
 
@@ -135,7 +168,7 @@ pub fn of_runs(
   proved require bands.are_apart(shaded) and are_inside(windows, drive.speeds)
   claim result.size == drive.runs.size
   claim every at, run in drive.runs {
-    result[at].is_right(run, drive.speeds, shaded, windows)
+    result[at].is_right(run, drive.speeds, drive.drift, shaded, windows)
       and run.has_exact_speed(result[at].exact, step_speed_per_rpm)
   }
 
@@ -150,13 +183,19 @@ pub fn of_runs(
       name: run.name,
       exact,
       wanted,
-      verdict: decide(exact, wanted, run.leeway, windows),
+      verdict: decide(exact, wanted, run.leeway, drive.drift, windows),
       obstacles: obstacles_at(wanted, shaded),
     }
   })
 }
 
-fn decide(exact: Fraction, wanted: Tenths?, leeway: Margin, windows: [Window]) -> Verdict {
+fn decide(
+  exact: Fraction,
+  wanted: Tenths?,
+  leeway: Margin,
+  drift: Tenths,
+  windows: [Window],
+) -> Verdict {
   proved require if wanted is some(speed) { rounds_to(exact, speed) }
   proved require every speed: Int {
     if is_clear(speed, windows) and rounds_to(exact, speed) {
@@ -164,14 +203,17 @@ fn decide(exact: Fraction, wanted: Tenths?, leeway: Margin, windows: [Window]) -
     }
   }
 
-  claim result.is_right(exact, leeway, windows)
+  claim result.is_right(exact, leeway, drift, windows)
 
   if wanted is some(speed) and windows.any(window => window.range.includes(speed)) {
     return :clear(speed)
   }
 
   nearest = nearest_clear(exact, windows) else return :blocked(none)
-  if can_move_to(nearest, exact, leeway) { return :moved(nearest) }
+  if can_move_to(nearest, exact, leeway) {
+    return :moved(last_clear(nearest, drift_limit(nearest, exact, leeway, drift), windows))
+  }
+
   prove every other: Int {
     if is_clear(other, windows) { not is_in_leeway(other, exact, leeway) }
   } by {
@@ -190,6 +232,27 @@ fn can_move_to(speed: Tenths, exact: Fraction, leeway: Margin) -> Bool {
     exact.bottom(),
   )
   not exact.times(leeway.share).is_below(exact.distance_to(rpm(speed)))
+}
+
+// Returns the tenth that's past `nearest` by the drift, or the leeway's last if that comes sooner.
+fn drift_limit(nearest: Tenths, exact: Fraction, leeway: Margin, drift: Tenths) -> Int {
+  tenths = exact.times(Fraction(10))
+  if exact.is_below(rpm(nearest)) {
+    min(nearest + drift, tenths.times(Fraction(1).plus(leeway.share)).floor())
+  } else {
+    max(nearest - drift, tenths.times(Fraction(1).minus(leeway.share)).ceiling())
+  }
+}
+
+// Returns the last clear tenth on the way from `start`, which is clear, up or down to `limit`.
+fn last_clear(start: Tenths, limit: Int, windows: [Window]) -> Tenths {
+  var last = start
+  for window in windows {
+    candidate = limit.clamp(window.range.low, window.range.high)
+    if last < candidate <= limit or limit <= candidate < last { last = candidate }
+  }
+
+  last
 }
 
 fn obstacles_at(wanted: Tenths?, shaded: [Band]) -> List<Obstacle> {

@@ -42,3 +42,51 @@ test "a run's speed can be of any size" {
   expect verdict_of("0.{"0".repeat(400)}1 rpm", speeds: "0 to 900") == :clear(0)
   expect verdict_of("7205759403792793.6 rpm", speeds: "0 to 7205759403792793.6") == :clear(1 << 56)
 }
+
+fn drifted(run: Str, drift: Str, speeds: Str = "300 to 900") -> Verdict {
+  verdict_of("{run}\ndrift {drift} rpm", speeds)
+}
+
+test "a moved run goes on by the drift, in the direction that it was moved" {
+  expect drifted("600 rpm within 20%", "0.1") == :moved(5398)
+  expect drifted("600.001 rpm within 20%", "0.1") == :moved(6602)
+  expect drifted("900.05 rpm within 5%", "8") == :moved(8920)
+  expect drifted("299.949 rpm within 5%", "8") == :moved(3080)
+}
+
+test "drift leaves a clear run and a blocked one as they are" {
+  expect drifted("660.05 rpm within 10%", "8") == :clear(6601)
+  expect drifted("600 rpm within 10%", "8") == :blocked(5399)
+}
+
+test "drift stops at the leeway's last tenth" {
+  expect drifted("640 rpm within 5%", "11.8") == :moved(6719)
+  expect drifted("640 rpm within 5%", each("11.9", "12", "500")) == :moved(6720)
+  expect drifted("639.99 rpm within 5%", "12") == :moved(6719)
+  expect drifted("560 rpm within 5%", each("7.9", "8", "5000")) == :moved(5320)
+  expect drifted("560.01 rpm within 5%", "8") == :moved(5321)
+  expect drifted("1000 rpm within 10%", "8") == :moved(9000)
+}
+
+test "drift stops at the end of the speed range" {
+  expect drifted("640 rpm within 50%", each("4.9", "5"), speeds: "535 to 665") == :moved(6650)
+  expect drifted("560 rpm within 50%", each("4.9", "5"), speeds: "535 to 665") == :moved(5350)
+}
+
+test "drift stops short of a band, unless it reaches a clear tenth beyond it" {
+  // This mode is risky from 675.0 to 825.0 rpm.
+  buzz = "\nmode buzz\nat 0 rpm 12.5 Hz"
+  expect drifted("640 rpm within 50%{buzz}", each("14.8", "14.9", "164.9")) == :moved(6749)
+  expect drifted("640 rpm within 50%{buzz}", "165") == :moved(8251)
+  expect drifted("640 rpm within 20%{buzz}", "165") == :moved(6749)
+  expect drifted("700 rpm within 50%{buzz}", each("14.8", "14.9", "134.9")) == :moved(6601)
+  expect drifted("700 rpm within 50%{buzz}", "135") == :moved(5399)
+}
+
+test "a drift can be as large as any speed" {
+  most = "7205759403792793.6"
+  expect drifted("560 rpm within 99.99%", most, speeds: "0 to 900") == :moved(1)
+  expect drifted("7205759403792793 rpm within 99%", most, speeds: "7205759403792793.5 to {most}")
+    == :moved(1 << 56)
+  expect drifted("1{"0".repeat(30)} rpm within 99.{"9".repeat(30)}%", most) == :moved(3000)
+}

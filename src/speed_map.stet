@@ -110,7 +110,9 @@ pub fn survey(drive: Drive) -> SpeedMap {
   claim if succeeds {
     result.outcomes.size == drive.runs.size and every at, run in drive.runs {
       run.has_exact_speed(result.outcomes[at].exact, result.step_speed_per_rpm)
-        and result.outcomes[at].is_right(run, drive.speeds, result.bands, result.windows)
+        and result.outcomes[at].is_right(
+          run, drive.speeds, drive.drift, result.bands, result.windows,
+        )
     }
   }
 
