@@ -508,11 +508,21 @@ fn Case.closest_at(self, speed: Int) -> Text {
   "closest: {cause}, {tenths(1000 * share.top / share.bottom)}% apart"
 }
 
+// `allowed` has the clear tenths within the leeway, nearest first. The run goes on by the whole
+// drift, and then backs up a tenth at a time until it's on one of them.
+fn moved_to(allowed: [Int], wanted: Int, drift: Int) -> Int? {
+  nearest = try allowed.first()
+  direction = (nearest - wanted).sign()
+  var speed = nearest + direction * drift
+  while not allowed.has(speed) { speed -= direction }
+  speed
+}
+
 // `shading` has the causes of each tenth, and `bands` has each band's causes in their order.
 type Survey { case: Case, shading: List<List<Text>>, bands: List<(Stretch, List<Text>)> }
 
-// Returns a run's rows, without its name. `exact` is in tenths of an rpm.
-fn Survey.run_rows(self, exact: Ratio, leeway: Int, per_rpm: Ratio?) -> List<Text> {
+// Returns a run's rows, without its name. `exact` and `drift` are in tenths of an rpm.
+fn Survey.run_rows(self, exact: Ratio, leeway: Int, drift: Int, per_rpm: Ratio?) -> List<Text> {
   Ratio { top, bottom } = exact
   wanted = (2 * top + bottom) / (2 * bottom)
   var clear = List<Int>()
@@ -521,8 +531,8 @@ fn Survey.run_rows(self, exact: Ratio, leeway: Int, per_rpm: Ratio?) -> List<Tex
   }
 
   clear.sort_by(speed => ((speed * bottom - top).abs(), speed))
-  allowed = clear.first_where(speed => (speed * bottom - top).abs() * 100 <= leeway * top)
-  set: Int? = if clear.has(wanted) { wanted } else { allowed }
+  allowed = clear.filter(speed => (speed * bottom - top).abs() * 100 <= leeway * top)
+  set: Int? = if clear.has(wanted) { wanted } else { moved_to(allowed, wanted, drift) }
 
   var notes = List<Text>()
   if not (@case.first() <= wanted <= @case.last()) { notes.push("outside the speed range") }
@@ -550,8 +560,10 @@ fn Survey.run_rows(self, exact: Ratio, leeway: Int, per_rpm: Ratio?) -> List<Tex
   ["{tenths(wanted)} {tenths(speed)}{meters} {verdict}"] + notes
 }
 
-test "each run's rows match the model" (case: Case, stride: Stride?, requests: Requests) {
-  set_time_limit(120s)
+// In tenths of an rpm. The largest is wider than any case's range.
+type Drift = Int where 0 <= it <= 700
+
+fn check_runs(case: Case, stride: Stride?, requests: [Request], drift: Drift?) {
   pitch = if stride is some(given) { case.pitch(given) } else { none }
   per_rpm = pitch.map(each => each.1)
   plain = report.text(speed_map.survey(drive_file.parse(case.source())))
@@ -569,15 +581,33 @@ test "each run's rows match the model" (case: Case, stride: Stride?, requests: R
     }
 
     lines.add("run r{at} {written} within {leeway}%\n")
-    rows = model.run_rows(exact, leeway, per_rpm)
+    rows = model.run_rows(exact, leeway, drift else 0, per_rpm)
     expected.push("r{at} {rows[0]}")
     expected.extend(rows[1..])
   }
 
   if pitch is some((line, _)) { lines.add(line) }
+  if drift is some(given) { lines.add("drift {tenths(given)} rpm\n") }
   printed = report.text(speed_map.survey(drive_file.parse(case.source() + lines)))
   expect rows_under("Running speeds", printed) == expected
   expect printed.cut_text("\nRecommended speeds").1 == plain.cut_text("\nRecommended speeds").1
+}
+
+test "each run's rows match the model" (case: Case, stride: Stride?, requests: Requests) {
+  set_time_limit(120s)
+  check_runs(case, stride, requests, drift: none)
+}
+
+test "they match with a drift" (case: Case, stride: Stride?, requests: Requests, drift: Drift) {
+  set_time_limit(120s)
+  check_runs(case, stride, requests, drift)
+}
+
+test "they match where the drift ends in a window, in a band, beyond one or outside the range" {
+  // The bands are 22.8 to 25.2 rpm and 28.5 to 31.5.
+  modes: [Samples; 2] = [[Sample { gap: 1, level: 4 }], [Sample { gap: 1, level: 5 }]]
+  case = Case { low: 5, width: 3, percent: 5, joints: [], modes }
+  check_runs(case, none, [], drift: each(0, 1, 31, 32, 62, 63, 200))
 }
 
 // What the labels at the two ends of an axis say, and where on the page those ends are.

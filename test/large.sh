@@ -34,3 +34,11 @@ placed=$(grep -cE ' (clear|moved)$' report)
 [ "$placed" -gt 100 ]
 [ "$(grep -c '<line class="set"' map.svg)" = "$placed" ]
 [ "$(tail -n 1 map.svg)" = '</svg>' ]
+
+# A drift moves the moved runs, and changes no verdict and no other table.
+{ cat drive; echo 'drift 8 rpm'; } | "$PROGRAM" - > drifting
+verdicts() { grep -oE ' (clear|moved|blocked)$' "$1"; }
+other_tables() { sed -n '/^Recommended speeds$/,$p' "$1"; }
+[ "$(grep ' moved$' drifting)" != "$(grep ' moved$' report)" ]
+[ "$(verdicts drifting)" = "$(verdicts report)" ]
+[ "$(other_tables drifting)" = "$(other_tables report)" ]
