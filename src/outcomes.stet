@@ -120,6 +120,20 @@ spec fn Verdict.is_right(
   }
 }
 
+// Two verdicts on one run, whatever their drifts, differ at most in where it's moved to.
+pub proof fn drift_changes_no_verdict(
+  a: Verdict,
+  b: Verdict,
+  exact: Fraction,
+  leeway: Margin,
+  drifts: (Tenths, Tenths),
+  windows: [Window],
+) {
+  require a.is_right(exact, leeway, drifts.0, windows)
+  require b.is_right(exact, leeway, drifts.1, windows)
+  claim a == b or (a is :moved(_) and b is :moved(_))
+}
+
 // Says that the obstacles are all that shades the wanted speed, and nothing else.
 spec fn are_obstacles(obstacles: [Obstacle], wanted: Tenths?, shaded: [Band]) -> Bool {
   speed = wanted else return obstacles.is_empty()
@@ -176,17 +190,20 @@ pub fn of_runs(
     if outcome.verdict.set_speed() is some(speed) { is_clear(speed, windows) }
   }
 
-  drive.runs.map(run => {
+  var found = List<Outcome>()
+  for run in drive.runs {
     exact = run.exact_speed(step_speed_per_rpm)
     wanted = rounded_within(exact, drive.speeds)
-    Outcome {
+    found.push(Outcome {
       name: run.name,
       exact,
       wanted,
       verdict: decide(exact, wanted, run.leeway, drive.drift, windows),
       obstacles: obstacles_at(wanted, shaded),
-    }
-  })
+    })
+  }
+
+  found
 }
 
 fn decide(
@@ -204,6 +221,7 @@ fn decide(
   }
 
   claim result.is_right(exact, leeway, drift, windows)
+  claim if drift == 0 and result is :moved(speed) { is_nearest_clear(speed, exact, windows) }
 
   if wanted is some(speed) and windows.any(window => window.range.includes(speed)) {
     return :clear(speed)
@@ -234,18 +252,61 @@ fn can_move_to(speed: Tenths, exact: Fraction, leeway: Margin) -> Bool {
   not exact.times(leeway.share).is_below(exact.distance_to(rpm(speed)))
 }
 
+spec fn is_between(speed: Int, a: Int, b: Int) -> Bool { a <= speed <= b or b <= speed <= a }
+
 // Returns the tenth that's past `nearest` by the drift, or the leeway's last if that comes sooner.
 fn drift_limit(nearest: Tenths, exact: Fraction, leeway: Margin, drift: Tenths) -> Int {
-  tenths = exact.times(Fraction(10))
-  if exact.is_below(rpm(nearest)) {
-    min(nearest + drift, tenths.times(Fraction(1).plus(leeway.share)).floor())
-  } else {
-    max(nearest - drift, tenths.times(Fraction(1).minus(leeway.share)).ceiling())
+  proved require is_in_leeway(nearest, exact, leeway)
+  claim overshoot(result, nearest, exact) >= 0
+  claim every speed: Int {
+    if overshoot(speed, nearest, exact) >= 0 {
+      is_between(speed, nearest, result)
+        == (overshoot(speed, nearest, exact) <= drift and is_in_leeway(speed, exact, leeway))
+    }
   }
+
+  if exact.is_below(rpm(nearest)) {
+    min(nearest + drift, fastest_in_leeway(exact, leeway))
+  } else {
+    max(nearest - drift, slowest_in_leeway(exact, leeway))
+  }
+}
+
+fn fastest_in_leeway(exact: Fraction, leeway: Margin) -> Int {
+  claim every speed: Int {
+    if speed * exact.bottom() >= 10 * exact.top() {
+      is_in_leeway(speed, exact, leeway) == (speed <= result)
+    }
+  }
+
+  exact.times(Fraction(10)).times(Fraction(1).plus(leeway.share)).floor()
+}
+
+fn slowest_in_leeway(exact: Fraction, leeway: Margin) -> Int {
+  claim every speed: Int {
+    if speed * exact.bottom() <= 10 * exact.top() {
+      is_in_leeway(speed, exact, leeway) == (speed >= result)
+    }
+  }
+
+  edge = exact.times(Fraction(10)).times(Fraction(1).minus(leeway.share))
+  slowest = edge.ceiling()
+  prove every speed: Int { (speed >= slowest) == (speed * edge.bottom() >= edge.top()) } by {
+    scaling_keeps_order(slowest, speed, edge.bottom())
+    scaling_keeps_order(speed, slowest - 1, edge.bottom())
+  }
+
+  slowest
 }
 
 // Returns the last clear tenth on the way from `start`, which is clear, up or down to `limit`.
 fn last_clear(start: Tenths, limit: Int, windows: [Window]) -> Tenths {
+  proved require is_clear(start, windows)
+  claim is_clear(result, windows) and is_between(result, start, limit)
+  claim every other: Int {
+    if is_clear(other, windows) and is_between(other, result, limit) { other == result }
+  }
+
   var last = start
   for window in windows {
     candidate = limit.clamp(window.range.low, window.range.high)
