@@ -75,8 +75,7 @@ spec fn overshoot(speed: Int, nearest: Int, exact: Fraction) -> Int {
   if 10 * exact.top() < nearest * exact.bottom() { speed - nearest } else { nearest - speed }
 }
 
-// Says that `speed` is past `nearest` by as much of the drift as a clear tenth in the leeway can
-// be.
+// Says that `speed` is up to the drift past `nearest`, and that no further such tenth qualifies.
 spec fn uses_drift(
   speed: Int,
   nearest: Int,
@@ -232,6 +231,7 @@ fn decide(
     return :moved(last_clear(nearest, drift_limit(nearest, exact, leeway, drift), windows))
   }
 
+  // If the nearest clear tenth is outside the leeway, then so is every other.
   prove every other: Int {
     if is_clear(other, windows) { not is_in_leeway(other, exact, leeway) }
   } by {
@@ -338,7 +338,6 @@ fn rounded_within(exact: Fraction, whole: Range) -> Tenths? {
 
   rounded = raised.floor()
   proof scaling_keeps_order(whole.low, rounded + 1, raised.bottom())
-  proof scaling_keeps_order(rounded + 1, whole.low, raised.bottom())
   proof scaling_keeps_order(whole.high + 1, rounded, raised.bottom())
   prove whole.has(rounded) and rounds_to(exact, rounded)
   rounded
