@@ -38,6 +38,7 @@ mode "frame sway"             # a natural frequency, with one or more measuremen
 pitch large 38.1 mm           # optional: how far the steps travel for each tooth of this wheel
 run rated 1.5 m/s within 5%   # a speed to run at, and its leeway; m/s needs a pitch
 run inspection 320 rpm        # the leeway is 0% if it's left out
+drift 8 rpm                   # optional: how far a moved run goes past the nearest clear tenth
 ```
 
 Each name is different, is in quotes if it has a space, and is declared before a `mesh`, a `chain`
@@ -62,6 +63,12 @@ or a `pitch` uses it. Indentation doesn't matter.
   to the nearest clear tenth within its leeway (the slower in a tie), or is **blocked** if there's
   none. A blocked run doesn't change the exit code. The rpm is the setting, and the m/s is only for
   reading.
+- The **drift** is in whole tenths of an rpm, and is 0 if it's left out. A moved run goes on past
+  that nearest tenth by the drift, in the direction that it was moved. If that speed isn't clear or
+  is outside the leeway, the run is set on the last tenth before it that's both clear and within the
+  leeway. It then has less room than the drift, or none, and the report doesn't mark that. The drift
+  doesn't keep a run away from the band ahead of it. **A clear run stays at its wanted speed, even
+  beside a band.** A blocked run and its nearest clear speed ignore the drift too.
 - Under a run's verdict is what shades its wanted speed. A blocked run gives the nearest clear
   speed, and a set one the **closest** ray and mode, with their gap as a share of the natural
   frequency.
@@ -74,8 +81,8 @@ it's accepted if its ratios agree.
 ## What's proved, and what's tested
 
 The proofs start from the drive as it was read: its shafts, teeth, links, measurements, range,
-margin, pitch and runs. They end at the map that the report and the diagram are made from. They hold
-whenever the program finishes, and don't rule out a crash. Proved:
+margin, pitch, runs and drift. They end at the map that the report and the diagram are made from.
+They hold whenever the program finishes, and don't rule out a crash. Proved:
 
 - **Ratios are exact.** Linked wheels pass exactly the same number of teeth, and no other rates
   would do that. A train is refused only if a shaft is cut off from the motor, or if no rates would
@@ -97,9 +104,12 @@ whenever the program finishes, and don't rule out a crash. Proved:
 - **A set speed is in a clear window, and is the wanted speed or within the leeway.** Like a
   recommended one, it's outside the margin of every listed crossing, and no ray is within the margin
   of a natural frequency there.
-- **No clear tenth is nearer the exact speed than the set one.** A run is moved only if its wanted
-  speed isn't clear, and to the slower of two that tie. It's blocked only if no speed qualifies, and
-  its nearest clear speed is then the nearest there is.
+- **A moved run goes past the nearest clear tenth by the drift,** or by as much of it as leaves the
+  run clear and within its leeway. That tenth is the slower of two that tie, and with a drift of 0
+  the run is set on it. A run is moved only if its wanted speed isn't clear. It's blocked only if no
+  speed qualifies, and its nearest clear speed is then the nearest there is.
+- **Given the same clear windows, drift changes no verdict,** no clear run's speed and no blocked
+  run's nearest clear speed.
 - **A run has every cause that shades its wanted speed, and no others,** each with its band.
 - Adding, multiplying, dividing and comparing fractions never rounds or overflows.
 
@@ -114,6 +124,7 @@ Only tested:
 - That a stretch with a listed crossing isn't also called a near miss.
 - That the recommended speed is the middle of its window, and the notes on speeds that weren't
   measured or are outside the range.
+- That drift changes no band, window or other table, and that a drift of 0 changes nothing.
 - A set run's closest ray and mode, and that a run's causes come once each, in their band's order.
 - Turning the map into the report and the diagram, which includes turning causes into names, and
   writing a run's wanted speed and its m/s.
