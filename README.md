@@ -81,8 +81,8 @@ it's accepted if its ratios agree.
 ## What's proved, and what's tested
 
 The proofs start from the drive as it was read: its shafts, teeth, links, measurements, range,
-margin, pitch, runs and drift. They end at the map that the report and the diagram are made from.
-They hold whenever the program finishes, and don't rule out a crash. Proved:
+margin, pitch, runs and drift. They cover the results that are worked out from it, but not how those
+are printed or drawn. They hold whenever the program finishes, and don't rule out a crash. Proved:
 
 - **Ratios are exact.** Linked wheels pass exactly the same number of teeth, and no other rates
   would do that. A train is refused only if a shaft is cut off from the motor, or if no rates would
@@ -96,20 +96,22 @@ They hold whenever the program finishes, and don't rule out a crash. Proved:
   crossing.** No ray is within the margin of a natural frequency there.
 - **A band has all of its causes, and no others.** Its causes are crossings, and stretches in which
   a ray is within the margin of a mode. None that reaches the range is missed, and each has the ray
-  and the mode that it's really between. Such a stretch with no listed crossing is listed as a near
+  and the mode that it's really between. A stretch with no listed crossing in it is listed as a near
   miss.
 - **A band is no wider than its causes,** rounded outward to a tenth of an rpm.
 - **The clear windows are exactly the speeds in the range that no band shades,** counted in tenths.
-- **A run's exact speed gives exactly its rpm or m/s,** by the pitch and the train's ratios.
+- **A run in m/s is turned into motor rpm exactly,** by the pitch and the train's ratios. A run in
+  rpm is taken as it's given.
 - **A set speed is in a clear window, and is the wanted speed or within the leeway.** Like a
   recommended one, it's outside the margin of every listed crossing, and no ray is within the margin
-  of a natural frequency there.
-- **A moved run goes past the nearest clear tenth by the drift,** or by as much of it as leaves the
-  run clear and within its leeway. That tenth is the slower of two that tie, and with a drift of 0
-  the run is set on it. A run is moved only if its wanted speed isn't clear. It's blocked only if no
-  speed qualifies, and its nearest clear speed is then the nearest there is.
-- **Given the same clear windows, drift changes no verdict,** no clear run's speed and no blocked
-  run's nearest clear speed.
+  of a natural frequency there. **It may still be right beside a band, whatever the drift.**
+- **A run is moved or blocked only if its wanted speed isn't clear.** It's blocked only if no clear
+  tenth is within its leeway. Its "nearest clear" speed is then the nearest there is.
+- **A moved run goes past the nearest clear tenth by the drift.** If that speed isn't clear or is
+  outside the leeway, it's set on the last tenth before it that's clear and within the leeway. If
+  two clear tenths are equally near, it starts from the slower.
+- **Drift changes no run's verdict,** no clear run's speed and no blocked run's nearest clear speed.
+  That rests on drift leaving the clear windows as they are, which is only tested.
 - **A run has every cause that shades its wanted speed, and no others,** each with its band.
 - Adding, multiplying, dividing and comparing fractions never rounds or overflows.
 
@@ -118,15 +120,18 @@ measurements are in order of speed; and reducing a fraction leaves no remainder.
 
 Only tested:
 
-- Reading the drive file and the options, and that the diagram isn't saved over the drive file.
-- That parts with the same rate share one ray, that a crossing is listed once and whole, and that
-  the lists are in order.
+- Reading the drive file and the options.
+- That the diagram isn't saved over the drive file. It can be, if the drive is changed on its way
+  through a pipe and `--svg` names the original.
+- That parts with the same rate share one ray, that each crossing and each clear window is
+  listed once and whole, and that the lists are in order.
 - That a stretch with a listed crossing isn't also called a near miss.
 - That the recommended speed is the middle of its window, and the notes on speeds that weren't
   measured or are outside the range.
-- That drift changes no band, window or other table, and that a drift of 0 changes nothing.
+- That drift changes no band, no window and no table but the runs', and that a drift of 0 changes
+  nothing.
 - A set run's closest ray and mode, and that a run's causes come once each, in their band's order.
-- Turning the map into the report and the diagram, which includes turning causes into names, and
+- Turning the results into the report and the diagram, which includes turning causes into names, and
   writing a run's wanted speed and its m/s.
 
 A slow, separate model (src/model.tests) checks those on small generated drives, with gears, idlers,
