@@ -45,3 +45,44 @@ drive, with the lines that they give added:
 
 Harmonics, rings of gears and names that look alike behave as NOTES.md says. The owner has already
 settled those.
+
+## 2027-01-07, at 30a84b5, a second look
+
+**No bug found.** This review looked where the one above didn't, all on the built program:
+
+- 3,000 random diagrams, with names that look like markup or like labels, long names and other
+  scripts. Each is valid XML, and its tables hold the report's text. Each crossing's dot is on a ray
+  and a mode, and reads right against both axes. The notes count the labels that were left out and
+  the rays above the plot correctly. No label's line does more than graze another crossing's dot.
+- 400 of those measured in a browser. No text runs off the page, and the worst overlap is 3 pixels.
+  One more by eye, with Hebrew names, runs at both ends of the range and a ray along a mode.
+- The options in any order, doubled, empty and malformed. Full and closed streams, a slow named
+  pipe, a hard link, `/dev/stdin` as the output, file names that aren't UTF-8, and eight saves to
+  one file at once. The exit codes are as README.md says.
+- 16 spellings of a number in four kinds of line, the narrowest and highest speed ranges, README.md's
+  own drive, and the example with a `mode` or a `shaft` line commented out.
+- With the diagram: 20,000 noisy measurements that give 9,984 crossings, a chain of 2,001 sprockets,
+  1,000 gear stages and a name of 1 MB. Each took under a second.
+
+### For the owner to decide
+
+No document rules these out, but each could hurt a user. The numbers go on from those above, and
+points 8 and 9 use the same small drive, with `margin 5%`.
+
+6. **If a `mode` line is commented out or lost, its measurements join the mode above, with no
+   warning.** In the example, put `#` before `mode "landing plate hum"` and leave its three `at`
+   lines. "machine bed rock" then zigzags between 17 and 27 Hz, and its band from 1075.9 to 1280.5
+   disappears. "rush hour" is called clear at 1245.8, inside that band, and the exit code is 0. The
+   diagram draws the zigzag, but the report doesn't list measurements. Should it list them, or
+   should a blank line end a mode?
+7. **`--svg` overwrites any other drive file.** With two different drives in a folder,
+   `resonance-map --svg *.drive` replaces the first with the second's diagram, and exits with 0.
+   That's an easier slip than point 4, and the same answer would settle both.
+8. **A blocked run's `nearest clear` isn't marked where the mode wasn't measured.** Measure `a` at
+   100 and 610 rpm, both 10 Hz, and add `run r 605 rpm`. The report offers "nearest clear: 630.1 rpm"
+   with no note, though a run that's set there would say "not measured at this speed". NOTES.md
+   leaves a window's edge unmarked, but this one is offered as a speed to use. Should it be marked?
+9. **A window far narrower than any drift still gets a recommended speed.** With a mode `b` at
+   11.057 Hz, 630.1 rpm is recommended in the window "630.1 to 630.1", a tenth from a band on each
+   side. NOTES.md says so, and the ticket keeps the drift out of that table. But the ticket also
+   says that a motor drifts by several rpm. Should such a window have a note?
