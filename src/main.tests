@@ -102,6 +102,18 @@ test "a drive file that's given on standard input isn't overwritten" with scenar
   })
 }
 
+test "the diagram replaces neither another drive nor one that was changed in a pipe"
+    with scenarios {
+  changed = hoist.replace("margin 10%", "margin 6%")
+  command = each("--svg hoist other", "- --svg hoist")
+  with_tool(() => {
+    scenarios.write_file("other", changed)
+    CommandResult { exit_code, stdout, stderr } = run_command(command, input: changed)
+    expect scenarios.read_file("hoist") == hoist
+    expect exit_code == 3 and stdout == "" and stderr.contains("overwrite")
+  })
+}
+
 test "however the drive is given, the diagram replaces any file but that one" with scenarios {
   drive = each("drive", "./drive", "-")
   target = each("drive", "./drive", "other", "./other")
