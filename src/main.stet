@@ -21,6 +21,24 @@ Options is cli.Cli {
 
 type Failure = bad_drive(Text) | read_failed(Text) | write_failed(Text)
 
+// The diagram only replaces an ordinary file that was seen to be empty, or to begin with <svg.
+claim before io.save_or_print(out, _) {
+  if out is some(path) and not output_streams.has(path.display()) {
+    any io.stat(seen) returned stat {
+      seen.display() == path.display() and every contents: List<u8> {
+        if stat?.kind == :file and io.holds(path.display(), contents) {
+          contents.is_empty() or contents.starts_with("<svg")
+        }
+      }
+    }
+  }
+}
+
+claim never uses files except [files.read, io.save_or_print]
+
+// These are printed to, so they replace nothing, even if the shell has sent them to a file.
+const output_streams: List<Text> = ["/dev/stdout", "/dev/stderr", "/dev/fd/1", "/dev/fd/2"]
+
 fn read_text(file: cli.FileOrDash) -> Text {
   bytes = io.reader_or_stdin(file.path()).read_all() catch e { fail Failure.read_failed("{e}") }
   bytes.into_text() else fail Failure.bad_drive("the drive file isn't UTF-8 text")

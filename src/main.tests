@@ -1,4 +1,5 @@
 // These tests run the real main on a simulated machine.
+import file_details
 import tasks
 import server/scenarios { CommandResult, run_command, start_command }
 
@@ -129,6 +130,40 @@ test "however the drive is given, the diagram replaces any file but that one" wi
     expect scenarios.read_file("drive") == source
     expect scenarios.read_file("other") == if is_allowed { drawn } else { other }
     expect exit_code == if is_allowed { 0 } else { 3 }
+  })
+}
+
+// How a file begins.
+table Opening | text: Str {
+  nothing     | ""
+  svg         | "<svg"
+  cut_short   | "<sv"
+  capitals    | "<SVG"
+  indented    | " <svg"
+  marked      | "\u{feff}<svg"
+  xml         | "<?xml version=\"1.0\"?>\n<svg"
+  drive       | "speeds 1 to 2 rpm\n"
+}
+
+test "only an empty file or one that begins with <svg is replaced" (rest: List<u8>) with scenarios {
+  contents = concat([each(Opening.all).text, rest])
+  target = each("file", "link")
+  with_tool(() => {
+    scenarios.write_file("file", contents)
+    scenarios.main_host().edit_disk(disk => {
+      with Fs, Disk, FileInfo, FileControl = edit disk {
+        file_details.make_symlink("file", "link") catch e { panic("{e}") }
+      }
+    })
+
+    ran = run_command("hoist --svg {target}")
+    if contents.is_empty() or contents.starts_with("<svg") {
+      expect ran == run_command("hoist")
+      expect scenarios.read_file("file") == run_command("hoist --svg -").stdout
+    } else {
+      expect ran.exit_code == 3 and ran.stdout == "" and ran.stderr.contains("overwrite")
+      expect scenarios.read_file_bytes("file") == contents
+    }
   })
 }
 
