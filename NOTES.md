@@ -29,6 +29,7 @@
 10. Drift changes no run's verdict, no band or window, and no other table.
 11. With no `drift` line, or a drift of 0, a moved run is set on the nearest clear tenth, and drift
     leaves no trace in the report or the diagram.
+12. Saving a diagram never replaces a file unless it's empty or begins with `<svg`.
 
 ## Other rules
 
@@ -65,8 +66,10 @@
   wanted there names no cause, even on a crossing.
 - If there's no `pitch`, the mistake is reported at the first run in m/s.
 - A `pitch` with no runs leaves the report as it is, and still gives the diagram its scale in m/s.
-- The diagram never overwrites the drive file, or a file with exactly the text that was read. A
-  drive that's changed on its way through a pipe can't be traced to its file.
+- `<svg` has to be a file's very first bytes, so an SVG that opens with `<?xml` isn't replaced. Nor
+  is a file that can't be read.
+- `/dev/stdout`, `/dev/stderr`, `/dev/fd/1` and `/dev/fd/2` count as devices, even if the shell sends
+  them to a file. By any other name, that file counts as an ordinary one.
 - The speed axis starts at 0, unless the speeds shown start at a third of the highest or more. The
   frequency axis stops a little above the highest mode, and a note names any ray that's above it.
 - A band that's too narrow for the diagram's scale is drawn as a hairline.

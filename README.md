@@ -13,6 +13,9 @@ at, and moves them within their leeway if that makes them clear.
 A drive file named `-` is standard input. The exit code is 1 for a mistake in the drive file, 2 for
 a wrong option or a file that can't be read, and 3 if the output can't be written.
 
+`--svg` replaces an ordinary file, named directly or through a link, only if it's empty or begins
+with `<svg`. Otherwise the file is left as it is, no report is printed, and the exit code is 3.
+
 ## The drive file
 
 ```
@@ -113,6 +116,8 @@ are printed or drawn. They hold whenever the program finishes, and don't rule ou
 - **Drift changes no run's verdict,** no clear run's speed and no blocked run's nearest clear speed.
   That rests on drift leaving the clear windows as they are, which is only tested.
 - **A run has every cause that shades its wanted speed, and no others,** each with its band.
+- **Saving the diagram replaces an ordinary file only if it was empty or began with `<svg`** when
+  it was looked at, just before the save. What another program writes there in between isn't seen.
 - Adding, multiplying, dividing and comparing fractions never rounds or overflows.
 
 Checked on every call: the ratios around a loop agree, or else the train is refused; a mode's
@@ -121,8 +126,7 @@ measurements are in order of speed; and reducing a fraction leaves no remainder.
 Only tested:
 
 - Reading the drive file and the options.
-- That the diagram isn't saved over the drive file. It can be, if the drive is changed on its way
-  through a pipe and `--svg` names the original.
+- That the diagram is saved wherever it may be, and the exit code and message where it may not.
 - That parts with the same rate share one ray, that each crossing and each clear window is
   listed once and whole, and that the lists are in order.
 - That a stretch with a listed crossing isn't also called a near miss.

@@ -50,9 +50,10 @@ fn run(options: Options) {
   if options.margin is some(margin) { drive.margin = margin }
   map = speed_map.survey(drive) catch e { fail Failure.bad_drive("{e}") }
   if options.svg is some(svg) {
-    refuse_to_overwrite_drive(options, source)
-    write(svg.path(), diagram.svg(map))
-    if svg.path() is none { return }
+    drawn = diagram.svg(map)
+    path = svg.path() else return write(none, drawn)
+    refuse_to_overwrite(path, options.drive) catch io.Error(e) { fail Failure.write_failed("{e}") }
+    write(path, drawn)
   }
 
   write(none, report.text(map))
@@ -63,19 +64,27 @@ fn write(path: Path?, text: Str) {
   io.save_or_print(path, add => add(text)) catch e { fail Failure.write_failed("{e}") }
 }
 
-fn refuse_to_overwrite_drive(options: Options, source: Str) {
-  svg = options.svg?.path() else return
-  is_drive = is_drive_file(svg, options.drive, source) catch e { fail Failure.write_failed("{e}") }
-  if is_drive {
+// Fails if the path leads to the drive file, or to an ordinary file that holds anything but an SVG.
+fn refuse_to_overwrite(path: Path, drive: cli.FileOrDash) {
+  if drive.path() is some(named) and io.is_same_file(named, path) {
     fail Failure.write_failed("the diagram would overwrite the drive file")
+  }
+
+  if output_streams.has(path.display()) or io.stat(path)?.kind != :file { return }
+  may_replace = is_empty_or_svg(path) catch e {
+    fail Failure.write_failed("the diagram would overwrite a file that can't be read: {e}")
+  }
+
+  if not may_replace {
+    fail Failure.write_failed(
+      "the diagram would overwrite \"{path}\", which doesn't begin with <svg"
+    )
   }
 }
 
-// A drive that's piped in has no path to compare, so its file is also known by the text it holds.
-fn is_drive_file(path: Path, drive: cli.FileOrDash, source: Str) -> Bool {
-  if drive.path() is some(named) and io.is_same_file(named, path) { return true }
-  stat = io.stat(path) else return false
-  stat.kind is :file and stat.size == source.size and io.read(path) == source.bytes
+fn is_empty_or_svg(path: Path) -> Bool {
+  file = io.open(path)
+  file.size() == 0 or (file.read_exact(0, 4) is some(opening) and opening == "<svg".bytes)
 }
 
 fn complain(exit_code: u8, message: Str) -> u8 {

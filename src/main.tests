@@ -98,7 +98,7 @@ test "the drive file is never overwritten, and a bad one leaves the old diagram"
 test "a drive file that's given on standard input isn't overwritten" with scenarios {
   with_tool(() => {
     expect run_command("- --svg hoist", input: hoist)
-      == refusal(3, "the diagram would overwrite the drive file")
+      == refusal(3, "the diagram would overwrite \"hoist\", which doesn't begin with <svg")
     expect scenarios.read_file("hoist") == hoist
   })
 }
@@ -115,18 +115,19 @@ test "the diagram replaces neither another drive nor one that was changed in a p
   })
 }
 
-test "however the drive is given, the diagram replaces any file but that one" with scenarios {
+test "however the drive is given, the diagram replaces only an SVG or an empty file"
+    with scenarios {
   drive = each("drive", "./drive", "-")
   target = each("drive", "./drive", "other", "./other")
   source = each(hoist, "\u{feff}{hoist.replace("\n", "\r\n")}\r\n")
-  other = each("", "old", "x".repeat(source.size))
+  other = each("", "<svg/>", "old", "x".repeat(source.size))
   with_tool(() => {
     scenarios.write_file("drive", source)
     scenarios.write_file("other", other)
     drawn = run_command("drive --svg -").stdout
     exit_code = run_command("{drive} --svg {target}", input: source).exit_code
 
-    is_allowed = target.ends_with("other")
+    is_allowed = target.ends_with("other") and other is "" | "<svg/>"
     expect scenarios.read_file("drive") == source
     expect scenarios.read_file("other") == if is_allowed { drawn } else { other }
     expect exit_code == if is_allowed { 0 } else { 3 }
@@ -164,6 +165,33 @@ test "only an empty file or one that begins with <svg is replaced" (rest: List<u
       expect ran.exit_code == 3 and ran.stdout == "" and ran.stderr.contains("overwrite")
       expect scenarios.read_file_bytes("file") == contents
     }
+  })
+}
+
+test "a file that can't be read isn't replaced" with scenarios {
+  with_tool(() => {
+    scenarios.write_file("sealed", hoist)
+    set_mode("sealed", 0o200)
+    expect run_command("hoist --svg sealed") == refusal(
+      3,
+      "the diagram would overwrite a file that can't be read: \"sealed\": access is denied",
+    )
+    set_mode("sealed", 0o600)
+    expect scenarios.read_file("sealed") == hoist
+  })
+}
+
+fn set_mode(path: Path, mode: Int) {
+  scenarios.main_host().edit_disk(disk => {
+    with Fs, Disk, FileInfo, FileControl = edit disk {
+      file_details.chmod(path, mode) catch e { panic("{e}") }
+    }
+  })
+}
+
+test "two saves of one diagram at once don't refuse or damage each other" with scenarios {
+  with_tool(() => {
+    scenarios.check_concurrent("hoist --svg map.svg", "hoist --margin 1% --svg map.svg")
   })
 }
 

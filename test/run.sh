@@ -32,7 +32,8 @@ by_link() { "$PROGRAM" link.svg "$@"; }
 by_redirect() { "$PROGRAM" - "$@" < drive; }
 by_pipe() { cat drive | "$PROGRAM" - "$@"; }
 by_named_pipe() { cat drive | "$PROGRAM" /dev/stdin "$@"; }
-for given in by_name by_link by_redirect by_pipe by_named_pipe; do
+changed_in_pipe() { sed 's/margin 5/margin 6/' drive | "$PROGRAM" - "$@"; }
+for given in by_name by_link by_redirect by_pipe by_named_pipe changed_in_pipe; do
   for target in drive link.svg hard.svg; do
     code=0
     "$given" --svg "$target" > printed 2> errors || code=$?
@@ -40,3 +41,20 @@ for given in by_name by_link by_redirect by_pipe by_named_pipe; do
     [ "$code" = 3 ]
   done
 done
+
+# A device, a pipe and a link to a new file all take the diagram.
+"$PROGRAM" drive --svg /dev/null | diff report -
+mkfifo pipe
+timeout 60 cat pipe > piped &
+"$PROGRAM" drive --svg pipe | diff report -
+wait
+cmp map.svg piped
+ln -s new.svg dangling.svg
+"$PROGRAM" drive --svg dangling.svg | diff report -
+cmp map.svg new.svg
+
+# So does a stream that the shell adds to a file, since that replaces nothing.
+cp original log
+"$PROGRAM" drive --svg /dev/stdout >> log
+"$PROGRAM" drive --svg /dev/stderr 2>> log | diff report -
+cat original map.svg report map.svg | cmp log -
