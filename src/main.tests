@@ -214,6 +214,14 @@ test "each kind of failure has its message and exit code" with scenarios {
   })
 }
 
+test "the example is refused if its last mode line is commented out" with scenarios {
+  lost = escalator.replace(`mode "landing plate hum"`, `#mode "landing plate hum"`)
+  with_tool(() => {
+    CommandResult { exit_code, stdout, stderr } = run_command("-", input: lost)
+    expect exit_code == 1 and stdout == "" and stderr.contains("line 38: ")
+  })
+}
+
 // Changes one byte of the example, or cuts it short there.
 test "a damaged drive file never hangs or crashes the program" (position: u16, new_byte: u8?) {
   var input = copy escalator
