@@ -84,6 +84,47 @@ test "a mode needs measurements that make sense" {
     == "line 3: \"hum\" was already measured at 9.0 rpm"
 }
 
+table Blank | text: Str {
+  empty     | ""
+  spaces    | "  "
+  tabs      | "\t \t"
+}
+
+table Comment | text: Str {
+  bare        | "#"
+  indented    | " \t# note"
+  measurement | "# at 7 rpm 1 Hz"
+}
+
+// A mode's part of a file: a blank line, its `mode` line, and the comments above each `at` line.
+type Paragraph { blank: Blank, comments: List<List<Comment>> } where comments.size > 0
+type Paragraphs = List<Paragraph> where it.size > 0
+
+test "no measurement joins another mode across a blank line" (paragraphs: Paragraphs, pick: u8) {
+  // Mode n is measured at n + 1 Hz, and no speed is used twice.
+  var lines: List<Text> = ["motor m", "speeds 100 to 200 rpm", "margin 5%"]
+  for mode, Paragraph { blank, comments } in paragraphs {
+    lines.append([blank.text, "mode m{mode}"])
+    for above in comments {
+      for comment in above { lines.push(comment.text) }
+      lines.push("at {lines.size} rpm {mode + 1} Hz")
+    }
+  }
+
+  line_end = each("\n", "\r\n")
+  found = parse(lines.join(line_end)).modes
+  expect found.map(mode => mode.measurements.map(at => at.hertz.ratio_text()))
+    == List.filled_by(paragraphs.size, at => List.filled(paragraphs[at].comments.size, "{at + 1}"))
+
+  lost = Int(pick) % paragraphs.size
+  heading = lines.find("mode m{lost}") else panic("each mode has a line")
+  if each(false, true) { lines[heading].insert(0, "#") } else { _ = lines.remove(heading) }
+  stray = lines.find_where(line => line.starts_with("at ") and line.ends_with(" {lost + 1} Hz"))
+    else panic("each mode is measured")
+  expect complaint(lines.join(line_end))
+    .starts_with("line {stray + 1}: a measurement has to follow")
+}
+
 test "runs are kept in order, and have no leeway unless it's given" {
   drive = parse_train("run z 660.05 rpm\nmotor m\nrun \"a b\" 7 rpm within {each("2.5%", "2.5")}")
   runs = drive.runs.map(run => (run.name, run.speed.ratio_text(), run.leeway.share.ratio_text()))
