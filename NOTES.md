@@ -10,6 +10,10 @@
 - **Should the drift carry a run over a whole band?** It does today, as the ticket's words say, if
   there's a clear tenth within the leeway beyond that band. The run may then be nearer that band
   than the drift.
+- **Should a blank line end a shaft, as it does a mode?** Today it doesn't, so if a `shaft` line is
+  lost, its wheels join the shaft above. That's refused if it links two wheels on one shaft or locks
+  the train. But if the two shafts turn at the same rate and aren't linked directly, it goes
+  unnoticed, and the lost shaft isn't named as a cause.
 
 ## Rules that must always hold
 
@@ -58,6 +62,7 @@
   `chain` or a `pitch` has to spell one as it was declared.
 - Names that differ only in their inner spaces or in invisible characters are accepted, as is one
   with a comma.
+- Only a blank line or another `mode` line ends a mode. A blank line doesn't end a shaft.
 - Measurements may come in any order, but a mode can't have two at one speed.
 - The margin is at least 0% and below 100%. The file needs one even if `--margin` replaces it.
 - A run's leeway is a share of its exact speed. Like a margin, it's at least 0% and below 100%, and

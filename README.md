@@ -47,6 +47,10 @@ drift 8 rpm                   # optional: how far a moved run goes past the near
 Each name is different, is in quotes if it has a space, and is declared before a `mesh`, a `chain`
 or a `pitch` uses it. Indentation doesn't matter.
 
+A blank line, which is empty or has only spaces and tabs, ends a mode. An `at` line after it needs a
+new `mode` line first. A comment line ends nothing. So put a blank line between modes: **where none
+separates two modes, a lost `mode` line can go unnoticed,** and its measurements join the mode above.
+
 ## Reading the results
 
 - A **ray** (R1, …) is a shaft's turning rate or a wheel's tooth-strike rate. Parts with the same

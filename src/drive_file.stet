@@ -59,6 +59,7 @@ type Draft {
   wheels: Map<Text, Wheel> = Map(),
   links: List<Link> = [],
   modes: List<DraftMode> = [],
+  is_in_mode: Bool = false,  // from a mode line to the next blank one
   pitch: Pitch? = none,
   runs: List<Run> = [],
   drift: Tenths? = none,
@@ -100,6 +101,7 @@ fn missing(keyword: Keyword) -> Error {
 }
 
 fn Draft.read_line(edit self, line: Str) {
+  if line.trim_chars(blanks).is_empty() { @is_in_mode = false }
   words = split_words(line)
   first = words.first() else return
   keyword = Keyword.from_name(first) else {
@@ -244,10 +246,15 @@ fn read_positive(word: Str, what: Str) -> Fraction {
 fn Draft.add_mode(edit self, name: Str) {
   @reserve_name(name)
   @modes.push(DraftMode { name })
+  @is_in_mode = true
 }
 
 fn Draft.add_measurement(edit self, speed_word: Str, hertz_word: Str) {
   edit mode = @modes.last() else fail Mistake { message: "a measurement has to follow its mode" }
+  if not @is_in_mode {
+    fail Mistake { message: "a measurement has to follow its mode, with no blank line between" }
+  }
+
   speed = read_number(speed_word).lowest_terms()
   hertz = read_positive(hertz_word, "a natural frequency")
   if mode.hertz_by_speed.has(speed) {

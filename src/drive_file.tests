@@ -84,6 +84,12 @@ test "a mode needs measurements that make sense" {
     == "line 3: \"hum\" was already measured at 9.0 rpm"
 }
 
+test "a blank line ends a mode, even before its first measurement" {
+  expect complaint(
+    each("mode hum\n\n# note\nat 9 rpm 5 Hz", "mode hum\n\ndrift 1 rpm\nat 9 rpm 5 Hz")
+  ) == "line 4: a measurement has to follow its mode, with no blank line between"
+}
+
 table Blank | text: Str {
   empty     | ""
   spaces    | "  "
