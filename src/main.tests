@@ -74,6 +74,14 @@ test "--margin replaces the file's margin" with scenarios {
   })
 }
 
+test "the example is refused if its margin is written as 0.05" with scenarios {
+  as_share = escalator.replace("margin 5%", "margin 0.05")
+  with_tool(() => {
+    CommandResult { exit_code, stdout, stderr } = run_command("-", input: as_share)
+    expect exit_code == 1 and stdout == "" and stderr.contains("line 4: ")
+  })
+}
+
 test "--svg saves the diagram, or prints it alone" with scenarios {
   with_tool(() => {
     expect run_command("hoist --svg map.svg") == run_command("hoist")
