@@ -82,6 +82,26 @@ test "the example is refused if its margin is written as 0.05" with scenarios {
   })
 }
 
+type Hundredths = Int where 0 <= it < 10_000
+
+test "wherever a percentage is given, it needs its sign" (amount: Hundredths) with scenarios {
+  number = each("0", "{amount / 100}", "{amount / 100}.{(amount % 100).zero_pad(2)}")
+  (command, lines, exit_code, place) = each(
+    ("-", "margin N", 1, "line 5: "),
+    ("-", "margin 5%\nrun r 600 rpm within N", 1, "line 6: "),
+    ("- --margin N", "margin 5%", 2, "--margin "),
+  )
+  drive = "speeds 300 to 900 rpm\nmotor rotor\nmode sway\nat 0 rpm 10 Hz\n{lines}"
+  with_tool(() => {
+    signed = run_command(command.replace("N", "{number}%"), input: drive.replace("N", "{number}%"))
+    expect signed.exit_code == 0
+
+    bare = run_command(command.replace("N", number), input: drive.replace("N", number))
+    expect bare.exit_code == exit_code and bare.stdout == ""
+    expect bare.stderr.contains(place) and bare.stderr.contains("the % sign is needed")
+  })
+}
+
 test "--svg saves the diagram, or prints it alone" with scenarios {
   with_tool(() => {
     expect run_command("hoist --svg map.svg") == run_command("hoist")
