@@ -45,7 +45,8 @@ drift 8 rpm                   # optional: how far a moved run goes past the near
 ```
 
 Each name is different, is in quotes if it has a space, and is declared before a `mesh`, a `chain`
-or a `pitch` uses it. Indentation doesn't matter.
+or a `pitch` uses it. Indentation doesn't matter. The `%` is needed after `margin`, `within` and
+`--margin`, even for 0.
 
 A blank line, which is empty or has only spaces and tabs, ends a mode. An `at` line after it needs a
 new `mode` line first. A comment line ends nothing. So put a blank line between modes: **where none

@@ -66,7 +66,8 @@ test "the speeds and the margin are needed, and have to make sense" {
   expect complaint("motor m\nspeeds 0 to 9 rpm" + one_mode).starts_with("there's no margin line")
   expect complaint("speeds 9 to {each(8, 9)} rpm")
     == "line 1: the first speed has to be below the second"
-  expect complaint("margin 100%") == "line 1: the margin must be a percentage below 100, such as 5%"
+  expect complaint("margin 100%")
+    == "line 1: the margin must be a percentage below 100, such as 5% (the % sign is needed)"
 
   speed = each("-1", "0.05", "fast", "99999999999999999")
   expect complaint("speeds {speed} to 9 rpm")
@@ -132,7 +133,7 @@ test "no measurement joins another mode across a blank line" (paragraphs: Paragr
 }
 
 test "runs are kept in order, and have no leeway unless it's given" {
-  drive = parse_train("run z 660.05 rpm\nmotor m\nrun \"a b\" 7 rpm within {each("2.5%", "2.5")}")
+  drive = parse_train("run z 660.05 rpm\nmotor m\nrun \"a b\" 7 rpm within 2.5%")
   runs = drive.runs.map(run => (run.name, run.speed.ratio_text(), run.leeway.share.ratio_text()))
   expect "{runs}" == `[("z", "13201/20", "0"), ("a b", "7", "1/40")]`
 }
@@ -144,8 +145,8 @@ test "a run needs a name of its own, a speed above 0 and a leeway like a margin"
   expect complaint("run \"\" 9 rpm") == "line 1: a name can't be blank"
   expect complaint("run a 0.0 rpm") == "line 1: a run's speed has to be above 0"
   expect complaint("run a -9 rpm") == "line 1: \"-9\" isn't a number, such as 12.5"
-  expect complaint("run a 9 rpm within {each("100%", "-1%", "some")}")
-    == "line 1: the leeway must be a percentage below 100, such as 5%"
+  expect complaint("run a 9 rpm within {each("100%", "-1%", "some", "2.5")}")
+    == "line 1: the leeway must be a percentage below 100, such as 5% (the % sign is needed)"
   expect complaint("run {each("9 rpm", "a 9", "a 9 Hz", "a 9 rpm 5%", "a 9 rpm within")}")
     .starts_with("line 1: expected run NAME ")
 }

@@ -70,7 +70,7 @@ test "--margin replaces the file's margin" with scenarios {
   with_tool(() => {
     printed = run_command("hoist --margin 1%").stdout
     expect printed.contains("margin 1%") and printed.contains("B3    653.4 to 666.6")
-    expect run_command("hoist --margin 100").exit_code == 2
+    expect run_command("hoist --margin 100%").exit_code == 2
   })
 }
 

@@ -9,10 +9,10 @@ pub Margin is Shown {
 }
 
 pub Margin is FromText {
-  misfit = "must be a percentage below 100, such as 5%"
+  misfit = "must be a percentage below 100, such as 5% (the % sign is needed)"
 
   fn read(text: Str) -> Margin? {
-    written = text.trim_suffix("%")
+    written = try text.strip_suffix("%")
     share = (try Fraction.parse(written)).over(Fraction(100))
     if share.is_negative() or not share.is_below(Fraction(1)) { return none }
     Margin { share, written }
@@ -20,7 +20,7 @@ pub Margin is FromText {
 }
 
 test "a margin is a percentage below 100" {
-  expect Margin.read(each("2.5%", "2.5"))?.share.ratio_text() == "1/40"
+  expect Margin.read("2.5%")?.share.ratio_text() == "1/40"
   expect Margin.read("0%")?.share.ratio_text() == "0"
-  expect Margin.read(each("100%", "-1%", "%", "five")) is none
+  expect Margin.read(each("100%", "-1%", "%", "five", "five%", "2.5", "0", "5%%")) is none
 }
