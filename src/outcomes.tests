@@ -83,6 +83,39 @@ test "drift stops short of a band, unless it reaches a clear tenth beyond it" {
   expect drifted("700 rpm within 50%{buzz}", "135") == :moved(5399)
 }
 
+// The verdict on a run of a bare motor that has two level modes, at these frequencies.
+fn amid(hertz: (Str, Str), run: Str, margin: Str = "5%", drift: Str = "8") -> Verdict {
+  source = """
+    speeds 100 to 1500 rpm
+    margin {margin}
+    motor rotor
+    mode low
+    at 0 rpm {hertz.0} Hz
+    mode high
+    at 0 rpm {hertz.1} Hz
+    run r {run}
+    drift {drift} rpm
+    """
+  speed_map.survey(drive_file.parse(source)).outcomes[0].verdict
+}
+
+test "in a narrow window, drift stops at the middle, or the further of two" {
+  // The window is 630.1 to 635.4 rpm.
+  expect amid(("10", "11.15"), "625 rpm within 5%") == :moved(6328)
+  expect amid(("10", "11.15"), "640 rpm within 5%") == :moved(6327)
+}
+
+test "drift doesn't carry a run over a band" {
+  // The window is 606.1 to 610.5 rpm, and the next starts at 623.1.
+  expect amid(("10", "10.28"), "605 rpm within 5%", margin: "1%", drift: "17") == :moved(6083)
+}
+
+test "drift doesn't take a run from the end of the range up to a band" {
+  // The first window is 100.0 to 102.5 rpm, and the last is 1490.7 to 1500.0.
+  expect amid(("1.8", "23.66"), "1510 rpm within 5%") == :moved(14987)
+  expect amid(("1.8", "23.66"), "95 rpm within 20%") == :moved(1000)
+}
+
 test "a drift can be as large as any speed" {
   most = "7205759403792793.6"
   expect drifted("560 rpm within 99.99%", most, speeds: "0 to 900") == :moved(1)
