@@ -91,10 +91,36 @@ spec fn uses_drift(
   }
 }
 
+spec fn is_shaded(speed: Int, whole: Range, windows: [Window]) -> Bool {
+  whole.has(speed) and not is_clear(speed, windows)
+}
+
+// Says that going on from `nearest` to `speed` passes no band, and that if a band is then within
+// the drift, one was at least as near before.
+spec fn loses_no_room(
+  speed: Int,
+  nearest: Int,
+  whole: Range,
+  drift: Tenths,
+  windows: [Window],
+) -> Bool {
+  (every other: Int {
+    if is_between(other, nearest, speed) { is_clear(other, windows) }
+  })
+    and every risky: Int {
+      if is_shaded(risky, whole, windows) and (risky - speed).abs() <= drift {
+        any other: Int {
+          is_shaded(other, whole, windows) and (other - nearest).abs() <= (risky - speed).abs()
+        }
+      }
+    }
+}
+
 spec fn Verdict.is_right(
   self,
   exact: Fraction,
   leeway: Margin,
+  whole: Range,
   drift: Tenths,
   windows: [Window],
 ) -> Bool {
@@ -107,6 +133,7 @@ spec fn Verdict.is_right(
       and (any nearest: Tenths {
         is_nearest_clear(nearest, exact, windows)
           and uses_drift(speed, nearest, exact, leeway, drift, windows)
+          and loses_no_room(speed, nearest, whole, drift, windows)
       })
       and every other: Int {
         if is_clear(other, windows) { not rounds_to(exact, other) }
@@ -125,11 +152,12 @@ pub proof fn drift_changes_no_verdict(
   b: Verdict,
   exact: Fraction,
   leeway: Margin,
+  whole: Range,
   drifts: (Tenths, Tenths),
   windows: [Window],
 ) {
-  require a.is_right(exact, leeway, drifts.0, windows)
-  require b.is_right(exact, leeway, drifts.1, windows)
+  require a.is_right(exact, leeway, whole, drifts.0, windows)
+  require b.is_right(exact, leeway, whole, drifts.1, windows)
   claim a == b or (a is :moved(_) and b is :moved(_))
 }
 
@@ -162,7 +190,7 @@ pub spec fn Outcome.is_right(
 ) -> Bool {
   @name == run.name
     and is_wanted(@wanted, @exact, whole)
-    and @verdict.is_right(@exact, run.leeway, drift, windows)
+    and @verdict.is_right(@exact, run.leeway, whole, drift, windows)
     and are_obstacles(@obstacles, @wanted, shaded)
 }
 
@@ -197,7 +225,7 @@ pub fn of_runs(
       name: run.name,
       exact,
       wanted,
-      verdict: decide(exact, wanted, run.leeway, drive.drift, windows),
+      verdict: decide(exact, wanted, run.leeway, drive.speeds, drive.drift, windows),
       obstacles: obstacles_at(wanted, shaded),
     })
   }
@@ -209,6 +237,7 @@ fn decide(
   exact: Fraction,
   wanted: Tenths?,
   leeway: Margin,
+  whole: Range,
   drift: Tenths,
   windows: [Window],
 ) -> Verdict {
@@ -219,7 +248,7 @@ fn decide(
     }
   }
 
-  claim result.is_right(exact, leeway, drift, windows)
+  claim result.is_right(exact, leeway, whole, drift, windows)
   claim if drift == 0 and result is :moved(speed) { is_nearest_clear(speed, exact, windows) }
 
   if wanted is some(speed) and windows.any(window => window.range.includes(speed)) {
