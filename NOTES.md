@@ -2,14 +2,6 @@
 
 ## Open questions about the spec
 
-- **Where should a moved run go if there's no room for the whole drift?** The drift could take it
-  into the next band, out of the speed range or past its leeway, which rule 7 forbids, and rule 10
-  says that it stays moved. So it's set on the furthest tenth on its way that rule 7 allows, and the
-  report doesn't mark that. In a window that's narrower than the drift, that's hard against the next
-  band or the range's end. The window's middle would leave some room on both sides.
-- **Should the drift carry a run over a whole band?** It does today, as the ticket's words say, if
-  there's a clear tenth within the leeway beyond that band. The run may then be nearer that band
-  than the drift.
 - **Should a blank line end a shaft, as it does a mode?** Today it doesn't, so if a `shaft` line is
   lost, its wheels join the shaft above. That's refused if it links two wheels on one shaft or locks
   the train. But if the two shafts turn at the same rate and aren't linked directly, it goes
@@ -26,14 +18,17 @@
 6. Every speed in the range is either shaded or offered as clear, and never both.
 7. A run's set speed, as it's printed in rpm, is in a clear window, and is either its wanted speed
    or within its leeway.
-8. A moved run goes past the clear tenth nearest its exact speed by the drift, in the direction that
-   it was moved, or by as much of the drift as rule 7 allows. A run is blocked only if no speed
+8. A moved run is set from the clear tenth nearest its exact speed up to the drift past that, in the
+   direction that it was moved. Of those tenths that are in the same window and within its leeway,
+   it gets the one with the most room, and the furthest in a tie. A run is blocked only if no speed
    qualifies.
 9. A run names everything that shades its wanted speed, and nothing else.
 10. Drift changes no run's verdict, no band or window, and no other table.
 11. With no `drift` line, or a drift of 0, a moved run is set on the nearest clear tenth, and drift
     leaves no trace in the report or the diagram.
 12. Saving a diagram never replaces a file unless it's empty or begins with `<svg`.
+13. Drift never takes a run out of the window of its nearest clear tenth, or leaves it less room
+    than it would have there.
 
 ## Other rules
 

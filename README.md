@@ -41,7 +41,7 @@ mode "frame sway"             # a natural frequency, with one or more measuremen
 pitch large 38.1 mm           # optional: how far the steps travel for each tooth of this wheel
 run rated 1.5 m/s within 5%   # a speed to run at, and its leeway; m/s needs a pitch
 run inspection 320 rpm        # the leeway is 0% if it's left out
-drift 8 rpm                   # optional: how far a moved run goes past the nearest clear tenth
+drift 8 rpm                   # optional: how much room a moved run should get
 ```
 
 Each name is different, is in quotes if it has a space, and is declared before a `mesh`, a `chain`
@@ -71,12 +71,13 @@ separates two modes, a lost `mode` line can go unnoticed,** and its measurements
   to the nearest clear tenth within its leeway (the slower in a tie), or is **blocked** if there's
   none. A blocked run doesn't change the exit code. The rpm is the setting, and the m/s is only for
   reading.
-- The **drift** is in whole tenths of an rpm, and is 0 if it's left out. A moved run goes on past
-  that nearest tenth by the drift, in the direction that it was moved. If that speed isn't clear or
-  is outside the leeway, the run is set on the last tenth before it that's both clear and within the
-  leeway. It then has less room than the drift, or none, and the report doesn't mark that. The drift
-  doesn't keep a run away from the band ahead of it. **A clear run stays at its wanted speed, even
-  beside a band.** A blocked run and its nearest clear speed ignore the drift too.
+- The **drift** is in whole tenths of an rpm, and is 0 if it's left out. A clear speed's **room** is
+  its distance to the nearer end of its clear window, not counting an end of the speed range. Room
+  beyond the drift, or with no end to count, is taken as the drift.
+- A moved run goes on past its nearest clear tenth by up to the drift, in the direction that it was
+  moved, and stays in that window and within its leeway. It's set on the tenth with the most room,
+  and on the furthest in a tie. **A clear run stays at its wanted speed, even beside a band.** A
+  blocked run and its nearest clear speed ignore the drift, and so do the recommended speeds.
 - Under a run's verdict is what shades its wanted speed. A blocked run gives the nearest clear
   speed, and a set one the **closest** ray and mode, with their gap as a share of the natural
   frequency.
@@ -108,6 +109,7 @@ are printed or drawn. They hold whenever the program finishes, and don't rule ou
   miss.
 - **A band is no wider than its causes,** rounded outward to a tenth of an rpm.
 - **The clear windows are exactly the speeds in the range that no band shades,** counted in tenths.
+  Each goes on until it meets a band or an end of the range.
 - **A run in m/s is turned into motor rpm exactly,** by the pitch and the train's ratios. A run in
   rpm is taken as it's given.
 - **A set speed is in a clear window, and is the wanted speed or within the leeway.** Like a
@@ -115,9 +117,11 @@ are printed or drawn. They hold whenever the program finishes, and don't rule ou
   of a natural frequency there. **It may still be right beside a band, whatever the drift.**
 - **A run is moved or blocked only if its wanted speed isn't clear.** It's blocked only if no clear
   tenth is within its leeway. Its "nearest clear" speed is then the nearest there is.
-- **A moved run goes past the nearest clear tenth by the drift.** If that speed isn't clear or is
-  outside the leeway, it's set on the last tenth before it that's clear and within the leeway. If
-  two clear tenths are equally near, it starts from the slower.
+- **A moved run gets the most room that it can,** of the tenths up to the drift past its nearest
+  clear one that are in the same window and within the leeway. It's the furthest of them in a tie.
+  If two clear tenths are equally near, it starts from the slower.
+- **Drift never takes a run out of the window of its nearest clear tenth, or leaves it less room**
+  than it would have there.
 - **Drift changes no run's verdict,** no clear run's speed and no blocked run's nearest clear speed.
   That rests on drift leaving the clear windows as they are, which is only tested.
 - **A run has every cause that shades its wanted speed, and no others,** each with its band.
@@ -132,8 +136,8 @@ Only tested:
 
 - Reading the drive file and the options.
 - That the diagram is saved wherever it may be, and the exit code and message where it may not.
-- That parts with the same rate share one ray, that each crossing and each clear window is
-  listed once and whole, and that the lists are in order.
+- That parts with the same rate share one ray, that each crossing is listed once and whole, and each
+  clear window once, and that the lists are in order.
 - That a stretch with a listed crossing isn't also called a near miss.
 - That the recommended speed is the middle of its window, and the notes on speeds that weren't
   measured or are outside the range.

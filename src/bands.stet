@@ -118,12 +118,20 @@ pub fn position_of(hazard: Hazard, bands: [Band]) -> Size {
   bands.partition_point(band => band.range.high < hazard.range.low)
 }
 
+spec fn is_unshaded(speed: Int, bands: [Band], whole: Range) -> Bool {
+  whole.has(speed) and not any band in bands { band.range.has(speed) }
+}
+
 // Returns the stretches of `whole` that no band shades.
 pub fn clear_windows(bands: [Band], whole: Range) -> List<Range> {
   proved require are_apart(bands)
   claim every speed: Int {
     (any window in result { window.has(speed) })
       == (whole.has(speed) and not any band in bands { band.range.has(speed) })
+  }
+
+  claim every window in result {
+    not is_unshaded(window.low - 1, bands, whole) and not is_unshaded(window.high + 1, bands, whole)
   }
 
   var windows = List<Range>(), low = Int(whole.low)

@@ -508,18 +508,38 @@ fn Case.closest_at(self, speed: Int) -> Text {
   "closest: {cause}, {tenths(1000 * share.top / share.bottom)}% apart"
 }
 
-// `allowed` has the clear tenths within the leeway, nearest first. The run goes on by the whole
-// drift, and then backs up a tenth at a time until it's on one of them.
-fn moved_to(allowed: [Int], wanted: Int, drift: Int) -> Int? {
-  nearest = try allowed.first()
-  direction = (nearest - wanted).sign()
-  var speed = nearest + direction * drift
-  while not allowed.has(speed) { speed -= direction }
-  speed
-}
-
 // `shading` has the causes of each tenth, and `bands` has each band's causes in their order.
 type Survey { case: Case, shading: List<List<Text>>, bands: List<(Stretch, List<Text>)> }
+
+// Returns the window that a clear speed is in.
+fn Survey.window_around(self, speed: Int) -> Stretch {
+  var low = speed, high = speed
+  while low > @case.first() and @shading[low - 1].is_empty() { low -= 1 }
+  while high < @case.last() and @shading[high + 1].is_empty() { high += 1 }
+  Stretch { low, high }
+}
+
+fn Survey.room(self, speed: Int, window: Stretch, drift: Int) -> Int {
+  var least = drift
+  if window.low > @case.first() { least = min(least, speed - window.low) }
+  if window.high < @case.last() { least = min(least, window.high - speed) }
+  least
+}
+
+// `allowed` has the clear tenths within the leeway, nearest first. The run tries each tenth in
+// turn, from the nearest to the drift past it.
+fn Survey.moved_to(self, allowed: [Int], wanted: Int, drift: Int) -> Int? {
+  nearest = try allowed.first()
+  window = @window_around(nearest)
+  var best = nearest
+  for step in 0..=drift {
+    speed = nearest + step * (nearest - wanted).sign()
+    if not (window.low <= speed <= window.high and allowed.has(speed)) { continue }
+    if @room(speed, window, drift) >= @room(best, window, drift) { best = speed }
+  }
+
+  best
+}
 
 // Returns a run's rows, without its name. `exact` and `drift` are in tenths of an rpm.
 fn Survey.run_rows(self, exact: Ratio, leeway: Int, drift: Int, per_rpm: Ratio?) -> List<Text> {
@@ -532,7 +552,7 @@ fn Survey.run_rows(self, exact: Ratio, leeway: Int, drift: Int, per_rpm: Ratio?)
 
   clear.sort_by(speed => ((speed * bottom - top).abs(), speed))
   allowed = clear.filter(speed => (speed * bottom - top).abs() * 100 <= leeway * top)
-  set: Int? = if clear.has(wanted) { wanted } else { moved_to(allowed, wanted, drift) }
+  set: Int? = if clear.has(wanted) { wanted } else { @moved_to(allowed, wanted, drift) }
 
   var notes = List<Text>()
   if not (@case.first() <= wanted <= @case.last()) { notes.push("outside the speed range") }
@@ -607,7 +627,7 @@ test "they match where the drift ends in a window, in a band, beyond one or outs
   // The bands are 22.8 to 25.2 rpm and 28.5 to 31.5.
   modes: [Samples; 2] = [[Sample { gap: 1, level: 4 }], [Sample { gap: 1, level: 5 }]]
   case = Case { low: 5, width: 3, percent: 5, joints: [], modes }
-  check_runs(case, none, [], drift: each(0, 1, 31, 32, 62, 63, 200))
+  check_runs(case, none, [], drift: each(0, 1, 15, 16, 17, 31, 32, 62, 63, 200))
 }
 
 // What the labels at the two ends of an axis say, and where on the page those ends are.

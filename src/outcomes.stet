@@ -3,6 +3,7 @@ import ./bands { Band, Range, Tenths, rpm }
 import ./drive_file { Drive }
 import ./fraction { Fraction, scaling_keeps_order }
 import ./margin { Margin }
+import ./room { is_between }
 import ./runs { Run }
 import ./speed_map { Window }
 
@@ -75,18 +76,25 @@ spec fn overshoot(speed: Int, nearest: Int, exact: Fraction) -> Int {
   if 10 * exact.top() < nearest * exact.bottom() { speed - nearest } else { nearest - speed }
 }
 
-// Says that `speed` is up to the drift past `nearest`, and that no further such tenth qualifies.
-spec fn uses_drift(
-  speed: Int,
-  nearest: Int,
+// Says that `speed` is in the window and up to the drift past `nearest`, and that each other such
+// tenth in the leeway has less room, or has as much and isn't as far.
+spec fn has_most_room(
+  speed: Tenths,
+  nearest: Tenths,
   exact: Fraction,
   leeway: Margin,
+  window: Range,
+  whole: Range,
   drift: Tenths,
-  windows: [Window],
 ) -> Bool {
-  0 <= overshoot(speed, nearest, exact) <= drift and every other: Int {
-    if overshoot(speed, nearest, exact) < overshoot(other, nearest, exact) <= drift {
-      not (is_clear(other, windows) and is_in_leeway(other, exact, leeway))
+  past = overshoot(speed, nearest, exact)
+  most = room.at(speed, window, whole, drift)
+  window.has(speed) and 0 <= past <= drift and every other: Tenths {
+    if window.has(other)
+        and 0 <= overshoot(other, nearest, exact) <= drift
+        and is_in_leeway(other, exact, leeway) {
+      there = room.at(other, window, whole, drift)
+      there < most or (there == most and overshoot(other, nearest, exact) <= past)
     }
   }
 }
@@ -132,7 +140,10 @@ spec fn Verdict.is_right(
       and is_clear(speed, windows)
       and (any nearest: Tenths {
         is_nearest_clear(nearest, exact, windows)
-          and uses_drift(speed, nearest, exact, leeway, drift, windows)
+          and (any window in windows {
+            window.range.has(nearest)
+              and has_most_room(speed, nearest, exact, leeway, window.range, whole, drift)
+          })
           and loses_no_room(speed, nearest, whole, drift, windows)
       })
       and every other: Int {
@@ -200,6 +211,13 @@ spec fn are_inside(windows: [Window], whole: Range) -> Bool {
   }
 }
 
+// Says that each window goes on until it meets a band or an end of the speed range.
+pub spec fn are_unbroken(windows: [Window]) -> Bool {
+  every window in windows {
+    not is_clear(window.range.low - 1, windows) and not is_clear(window.range.high + 1, windows)
+  }
+}
+
 pub fn of_runs(
   drive: Drive,
   step_speed_per_rpm: Fraction?,
@@ -207,6 +225,7 @@ pub fn of_runs(
   windows: [Window],
 ) -> List<Outcome> {
   proved require bands.are_apart(shaded) and are_inside(windows, drive.speeds)
+  proved require are_unbroken(windows)
   claim result.size == drive.runs.size
   claim every at, run in drive.runs {
     result[at].is_right(run, drive.speeds, drive.drift, shaded, windows)
@@ -241,6 +260,7 @@ fn decide(
   drift: Tenths,
   windows: [Window],
 ) -> Verdict {
+  proved require are_inside(windows, whole) and are_unbroken(windows)
   proved require if wanted is some(speed) { rounds_to(exact, speed) }
   proved require every speed: Int {
     if is_clear(speed, windows) and rounds_to(exact, speed) {
@@ -257,7 +277,7 @@ fn decide(
 
   nearest = nearest_clear(exact, windows) else return :blocked(none)
   if can_move_to(nearest, exact, leeway) {
-    return :moved(last_clear(nearest, drift_limit(nearest, exact, leeway, drift), windows))
+    return :moved(make_room(nearest, exact, leeway, whole, drift, windows))
   }
 
   // If the nearest clear tenth is outside the leeway, then so is every other.
@@ -281,7 +301,30 @@ fn can_move_to(speed: Tenths, exact: Fraction, leeway: Margin) -> Bool {
   not exact.times(leeway.share).is_below(exact.distance_to(rpm(speed)))
 }
 
-spec fn is_between(speed: Int, a: Int, b: Int) -> Bool { a <= speed <= b or b <= speed <= a }
+// Returns where to set a run that can be moved to the clear tenth `nearest`.
+fn make_room(
+  nearest: Tenths,
+  exact: Fraction,
+  leeway: Margin,
+  whole: Range,
+  drift: Tenths,
+  windows: [Window],
+) -> Tenths {
+  proved require are_inside(windows, whole) and are_unbroken(windows)
+  proved require is_clear(nearest, windows) and is_in_leeway(nearest, exact, leeway)
+  claim is_clear(result, windows) and is_in_leeway(result, exact, leeway)
+  claim loses_no_room(result, nearest, whole, drift, windows)
+  claim any window in windows {
+    window.range.has(nearest)
+      and has_most_room(result, nearest, exact, leeway, window.range, whole, drift)
+  }
+
+  window = window_of(nearest, windows)
+  prove is_clear(window.low, windows) and is_clear(window.high, windows)
+  prove window.low == whole.low or is_shaded(window.low - 1, whole, windows)
+  prove window.high == whole.high or is_shaded(window.high + 1, whole, windows)
+  room.best_on_way(nearest, drift_limit(nearest, exact, leeway, drift), window, whole, drift)
+}
 
 // Returns the tenth that's past `nearest` by the drift, or the leeway's last if that comes sooner.
 fn drift_limit(nearest: Tenths, exact: Fraction, leeway: Margin, drift: Tenths) -> Int {
@@ -328,21 +371,12 @@ fn slowest_in_leeway(exact: Fraction, leeway: Margin) -> Int {
   slowest
 }
 
-// Returns the last clear tenth on the way from `start`, which is clear, up or down to `limit`.
-fn last_clear(start: Tenths, limit: Int, windows: [Window]) -> Tenths {
-  proved require is_clear(start, windows)
-  claim is_clear(result, windows) and is_between(result, start, limit)
-  claim every other: Int {
-    if is_clear(other, windows) and is_between(other, result, limit) { other == result }
-  }
+fn window_of(speed: Tenths, windows: [Window]) -> Range {
+  proved require is_clear(speed, windows)
+  claim result.has(speed) and any window in windows { window.range == result }
 
-  var last = start
-  for window in windows {
-    candidate = limit.clamp(window.range.low, window.range.high)
-    if last < candidate <= limit or limit <= candidate < last { last = candidate }
-  }
-
-  last
+  windows.first_where(window => window.range.includes(speed))?.range
+    else panic("a clear speed is in a window")
 }
 
 fn obstacles_at(wanted: Tenths?, shaded: [Band]) -> List<Obstacle> {

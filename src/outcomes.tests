@@ -73,14 +73,17 @@ test "drift stops at the end of the speed range" {
   expect drifted("560 rpm within 50%", each("4.9", "5"), speeds: "535 to 665") == :moved(5350)
 }
 
-test "drift stops short of a band, unless it reaches a clear tenth beyond it" {
+test "drift stays in the window, even if it reaches a clear tenth beyond a band" {
   // This mode is risky from 675.0 to 825.0 rpm.
   buzz = "\nmode buzz\nat 0 rpm 12.5 Hz"
-  expect drifted("640 rpm within 50%{buzz}", each("14.8", "14.9", "164.9")) == :moved(6749)
-  expect drifted("640 rpm within 50%{buzz}", "165") == :moved(8251)
-  expect drifted("640 rpm within 20%{buzz}", "165") == :moved(6749)
-  expect drifted("700 rpm within 50%{buzz}", each("14.8", "14.9", "134.9")) == :moved(6601)
-  expect drifted("700 rpm within 50%{buzz}", "135") == :moved(5399)
+  expect drifted("640 rpm within 50%{buzz}", each("14.8", "14.9", "164.9", "165")) == :moved(6675)
+  expect drifted("640 rpm within 20%{buzz}", "165") == :moved(6675)
+  expect drifted("700 rpm within 50%{buzz}", each("14.8", "14.9", "134.9", "135")) == :moved(6675)
+}
+
+test "in a range with no band, a run goes on by the whole drift" {
+  expect drifted("290 rpm within 50%", "8", speeds: "300 to 310") == :moved(3080)
+  expect drifted("320 rpm within 50%", "8", speeds: "300 to 310") == :moved(3020)
 }
 
 // The verdict on a run of a bare motor that has two level modes, at these frequencies.
@@ -121,5 +124,5 @@ test "a drift can be as large as any speed" {
   expect drifted("560 rpm within 99.99%", most, speeds: "0 to 900") == :moved(1)
   expect drifted("7205759403792793 rpm within 99%", most, speeds: "7205759403792793.5 to {most}")
     == :moved(1 << 56)
-  expect drifted("1{"0".repeat(30)} rpm within 99.{"9".repeat(30)}%", most) == :moved(3000)
+  expect drifted("1{"0".repeat(30)} rpm within 99.{"9".repeat(30)}%", most) == :moved(9000)
 }

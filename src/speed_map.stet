@@ -182,7 +182,7 @@ proof fn clear_speeds_avoid(found: [Encounter], shaded: [Band], windows: [Window
 
 fn recommend(shaded: [Band], whole: Range) -> List<Window> {
   proved require bands.are_apart(shaded)
-  claim are_complements(result, shaded, whole)
+  claim are_complements(result, shaded, whole) and outcomes.are_unbroken(result)
   claim every window in result { window.range.has(window.speed) }
   claim every window in result {
     whole.has(window.speed) and not any band in shaded { band.range.has(window.speed) }
