@@ -462,6 +462,104 @@ test "a drift of 0 leaves a moved run on the nearest clear tenth" with scenarios
   expect_run_table(swaying("300.0 to 900.0"), "run rated 640 rpm within 10%\ndrift 0 rpm", expected)
 }
 
+// A bare motor with two level modes, at these frequencies.
+fn two_modes(low: Str, high: Str) -> Text {
+  """
+    speeds 100.0 to 1500.0 rpm
+    margin 5%
+    motor rotor
+    mode low
+      at 0 rpm {low} Hz
+      at 1500 rpm {low} Hz
+    mode high
+      at 0 rpm {high} Hz
+      at 1500 rpm {high} Hz
+
+    """
+}
+
+test "a clear or moved run says if it has less room than the drift" with scenarios {
+  runs = """
+    run up 625 rpm within 5%
+    run down 640 rpm within 5%
+    run tight 625 rpm within 1%
+    run roomy 700 rpm within 5%
+    run near 562 rpm
+    run enough 561.9 rpm
+    drift 8 rpm
+    """
+  expected = """
+    Running speeds
+      Run     Wanted rpm  Set rpm  Result
+      up           625.0    632.8  moved
+                                   in B1: rotor (R1) against low
+                                   room: 2.6 rpm, less than the drift
+                                   closest: rotor (R1) against high, 5.4% apart
+      down         640.0    632.7  moved
+                                   in B2: rotor (R1) against high
+                                   room: 2.6 rpm, less than the drift
+                                   closest: rotor (R1) against high, 5.4% apart
+      tight        625.0    631.2  moved
+                                   in B1: rotor (R1) against low
+                                   room: 1.1 rpm, less than the drift
+                                   closest: rotor (R1) against low, 5.2% apart
+      roomy        700.0    710.6  moved
+                                   in B2: rotor (R1) against high
+                                   closest: rotor (R1) against high, 6.2% apart
+      near         562.0    562.0  clear
+                                   room: 7.9 rpm, less than the drift
+                                   closest: rotor (R1) against low, 6.3% apart
+      enough       561.9    561.9  clear
+                                   closest: rotor (R1) against low, 6.3% apart
+    """
+  expect_run_table(two_modes("10", "11.15"), runs, expected)
+}
+
+test "a run that the drift could carry over a band is short of room" with scenarios {
+  runs = """
+    run rated 605 rpm within 5%
+    drift 17 rpm
+    """
+  expected = """
+    Running speeds
+      Run    Wanted rpm  Set rpm  Result
+      rated       605.0    608.3  moved
+                                  in B1: rotor (R1) against low
+                                  room: 2.2 rpm, less than the drift
+                                  closest: rotor (R1) against high, 1.3% apart
+    """
+  expect_run_table(two_modes("10", "10.28"), runs, expected, "- --margin 1% --svg map.svg")
+}
+
+test "an end of the speed range takes no room from a run" with scenarios {
+  runs = """
+    run over 1510 rpm within 5%
+    run inside 1485 rpm within 5%
+    run under 95 rpm within 20%
+    run slow 104 rpm within 20%
+    drift 8 rpm
+    """
+  expected = """
+    Running speeds
+      Run     Wanted rpm  Set rpm  Result
+      over        1510.0   1498.7  moved
+                                   outside the speed range
+                                   closest: rotor (R1) against high, 5.5% apart
+      inside      1485.0   1498.7  moved
+                                   in B2: rotor (R1) against high
+                                   closest: rotor (R1) against high, 5.5% apart
+      under         95.0    100.0  moved
+                                   outside the speed range
+                                   room: 2.5 rpm, less than the drift
+                                   closest: rotor (R1) against low, 7.4% apart
+      slow         104.0    100.0  moved
+                                   in B1: rotor (R1) against low
+                                   room: 2.5 rpm, less than the drift
+                                   closest: rotor (R1) against low, 7.4% apart
+    """
+  expect_run_table(two_modes("1.8", "23.66"), runs, expected)
+}
+
 test "a mistake in a drift is reported with its line" with scenarios {
   drive = swaying("300.0 to 900.0") + "run rated 640 rpm within 10%\n"
   with_tool(() => {
