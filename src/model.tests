@@ -5,7 +5,7 @@ import ./drive_file
 import ./model_train { Joints, Kind, Pick, Ratio, Shaker, Train, in_order }
 import ./report
 import ./speed_map
-import ./svg_tags { attribute, number_after }
+import ./svg_tags { attribute, number_after, tags_of }
 
 type Step = Int where 1 <= it <= 12
 type Digit = Int where 0 <= it <= 9
@@ -541,6 +541,15 @@ fn Survey.moved_to(self, allowed: [Int], wanted: Int, drift: Int) -> Int? {
   best
 }
 
+fn Survey.distance_to_shading(self, speed: Int) -> Int? {
+  var distances = List<Int>()
+  for other, causes in @shading {
+    if not causes.is_empty() { distances.push((other - speed).abs()) }
+  }
+
+  distances.min()
+}
+
 // Returns a run's rows, without its name. `exact` and `drift` are in tenths of an rpm.
 fn Survey.run_rows(self, exact: Ratio, leeway: Int, drift: Int, per_rpm: Ratio?) -> List<Text> {
   Ratio { top, bottom } = exact
@@ -567,6 +576,10 @@ fn Survey.run_rows(self, exact: Ratio, leeway: Int, drift: Int, per_rpm: Ratio?)
   speed = set else {
     if clear.size > 0 { notes.push("nearest clear: {tenths(clear[0])} rpm") }
     return ["{tenths(wanted)} {if per_rpm is none { "-" } else { "- -" }} blocked"] + notes
+  }
+
+  if @distance_to_shading(speed) is some(distance) and distance <= drift {
+    notes.push("room: {tenths(distance - 1)} rpm, less than the drift")
   }
 
   notes.push(@case.closest_at(speed))
@@ -608,9 +621,14 @@ fn check_runs(case: Case, stride: Stride?, requests: [Request], drift: Drift?) {
 
   if pitch is some((line, _)) { lines.add(line) }
   if drift is some(given) { lines.add("drift {tenths(given)} rpm\n") }
-  printed = report.text(speed_map.survey(drive_file.parse(case.source() + lines)))
+  map = speed_map.survey(drive_file.parse(case.source() + lines))
+  printed = report.text(map)
   expect rows_under("Running speeds", printed) == expected
   expect printed.cut_text("\nRecommended speeds").1 == plain.cut_text("\nRecommended speeds").1
+
+  drawn = tags_of("cell", diagram.svg(map)).filter_map(tag => tag.cut('>').1?.cut('<').0)
+  expect drawn.filter(cell => cell.starts_with("room: ")).join("\n")
+    == expected.filter(row => row.starts_with("room: ")).join("\n")
 }
 
 test "each run's rows match the model" (case: Case, stride: Stride?, requests: Requests) {
@@ -628,6 +646,14 @@ test "they match where the drift ends in a window, in a band, beyond one or outs
   modes: [Samples; 2] = [[Sample { gap: 1, level: 4 }], [Sample { gap: 1, level: 5 }]]
   case = Case { low: 5, width: 3, percent: 5, joints: [], modes }
   check_runs(case, none, [], drift: each(0, 1, 15, 16, 17, 31, 32, 62, 63, 200))
+}
+
+test "they match where a window is a single tenth at an end of the range" {
+  // The band is 20.4 to 27.6 rpm.
+  level: Samples = [Sample { gap: 1, level: 4 }]
+  case = Case { low: 5, width: 2, odd_tenths: 3, percent: 15, joints: [], modes: [level, level] }
+  expect case.windows()[0].written() == "20.3 to 20.3"
+  check_runs(case, none, [], drift: each(0, 1, 80))
 }
 
 // What the labels at the two ends of an axis say, and where on the page those ends are.
