@@ -29,6 +29,7 @@
 12. Saving a diagram never replaces a file unless it's empty or begins with `<svg`.
 13. Drift never takes a run out of the window of its nearest clear tenth, or leaves it less room
     than it would have there.
+14. A set run has a `room` line exactly when a shaded speed is within the drift of its set speed.
 
 ## Other rules
 
@@ -64,6 +65,7 @@
   `--margin` doesn't replace it.
 - A run's speed has no upper limit. Nothing is shaded outside the speed range, so a run that's
   wanted there names no cause, even on a crossing.
+- A window of one tenth at an end of the speed range has no room, since its other end is at a band.
 - If there's no `pitch`, the mistake is reported at the first run in m/s.
 - A `pitch` with no runs leaves the report as it is, and still gives the diagram its scale in m/s.
 - `<svg` has to be a file's very first bytes, so an SVG that opens with `<?xml` isn't replaced. Nor

@@ -80,7 +80,8 @@ separates two modes, a lost `mode` line can go unnoticed,** and its measurements
   blocked run and its nearest clear speed ignore the drift, and so do the recommended speeds.
 - Under a run's verdict is what shades its wanted speed. A blocked run gives the nearest clear
   speed, and a set one the **closest** ray and mode, with their gap as a share of the natural
-  frequency.
+  frequency. Above that, a set run with less room than the drift has a line such as
+  `room: 1.1 rpm, less than the drift`.
 - In the diagram, a set speed is a black line with a diamond. A blocked run is a dashed red line
   with a cross, at its wanted speed if that's in the range. A pitch adds a scale in m/s.
 
@@ -114,7 +115,7 @@ are printed or drawn. They hold whenever the program finishes, and don't rule ou
   rpm is taken as it's given.
 - **A set speed is in a clear window, and is the wanted speed or within the leeway.** Like a
   recommended one, it's outside the margin of every listed crossing, and no ray is within the margin
-  of a natural frequency there. **It may still be right beside a band, whatever the drift.**
+  of a natural frequency there. **It may still be right beside a band.**
 - **A run is moved or blocked only if its wanted speed isn't clear.** It's blocked only if no clear
   tenth is within its leeway. Its "nearest clear" speed is then the nearest there is.
 - **A moved run gets the most room that it can,** of the tenths up to the drift past its nearest
@@ -122,6 +123,9 @@ are printed or drawn. They hold whenever the program finishes, and don't rule ou
   If two clear tenths are equally near, it starts from the slower.
 - **Drift never takes a run out of the window of its nearest clear tenth, or leaves it less room**
   than it would have there.
+- **A set run is found to be short of room exactly when a shaded speed is within the drift** of its
+  set speed, and its room is then a tenth less than its distance to the nearest one. Printing the
+  `room` line is only tested.
 - **Drift changes no run's verdict,** no clear run's speed and no blocked run's nearest clear speed.
   That rests on drift leaving the clear windows as they are, which is only tested.
 - **A run has every cause that shades its wanted speed, and no others,** each with its band.

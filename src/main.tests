@@ -405,6 +405,7 @@ test "drift moves a run on, and leaves a clear one and a blocked one" with scena
                                   in B1: rotor (R1) against sway
                                   closest: rotor (R1) against sway, 12.1% apart
       edge        660.1    660.1  clear
+                                  room: 0.0 rpm, less than the drift
                                   closest: rotor (R1) against sway, 10.0% apart
       tight       600.0        -  blocked
                                   in B1: rotor (R1) against sway

@@ -24,13 +24,15 @@ pub fn Verdict.set_speed(self) -> Tenths? {
 pub data Obstacle { band: Size, mode: Size, ray: Size }
 
 // `exact` is in rpm, and can be of any size. `wanted` is that rounded to a tenth, or none if that's
-// outside the speed range.
+// outside the speed range. `short_room` is the room at the set speed, if that's less than the
+// drift.
 pub data Outcome {
   name: Text,
   exact: Fraction,
   wanted: Tenths?,
   verdict: Verdict,
   obstacles: List<Obstacle>,
+  short_room: Tenths?,
 }
 
 // Says that the exact speed rounds to this tenth, with halves going up.
@@ -191,6 +193,27 @@ spec fn are_obstacles(obstacles: [Obstacle], wanted: Tenths?, shaded: [Band]) ->
     }
 }
 
+// Says that a run is short of room exactly when a shaded speed is within the drift of its set
+// speed, and that its room then ends a tenth before the nearest one.
+spec fn is_short_room(
+  short_room: Tenths?,
+  set_speed: Tenths?,
+  whole: Range,
+  drift: Tenths,
+  windows: [Window],
+) -> Bool {
+  speed = set_speed else return short_room is none
+  reach = short_room else drift
+  (every risky: Int {
+    if is_shaded(risky, whole, windows) { (risky - speed).abs() > reach }
+  })
+    and if short_room is not none {
+      reach < drift
+        and (is_shaded(speed - reach - 1, whole, windows)
+          or is_shaded(speed + reach + 1, whole, windows))
+    }
+}
+
 pub spec fn Outcome.is_right(
   self,
   run: Run,
@@ -203,6 +226,7 @@ pub spec fn Outcome.is_right(
     and is_wanted(@wanted, @exact, whole)
     and @verdict.is_right(@exact, run.leeway, whole, drift, windows)
     and are_obstacles(@obstacles, @wanted, shaded)
+    and is_short_room(@short_room, @verdict.set_speed(), whole, drift, windows)
 }
 
 spec fn are_inside(windows: [Window], whole: Range) -> Bool {
@@ -216,6 +240,15 @@ pub spec fn are_unbroken(windows: [Window]) -> Bool {
   every window in windows {
     not is_clear(window.range.low - 1, windows) and not is_clear(window.range.high + 1, windows)
   }
+}
+
+proof fn ends_at_bands(window: Range, whole: Range, windows: [Window]) {
+  require are_inside(windows, whole) and are_unbroken(windows)
+  require any each in windows { each.range == window }
+  claim window.low == whole.low or is_shaded(window.low - 1, whole, windows)
+  claim window.high == whole.high or is_shaded(window.high + 1, whole, windows)
+
+  prove is_clear(window.low, windows) and is_clear(window.high, windows)
 }
 
 pub fn of_runs(
@@ -240,12 +273,14 @@ pub fn of_runs(
   for run in drive.runs {
     exact = run.exact_speed(step_speed_per_rpm)
     wanted = rounded_within(exact, drive.speeds)
+    verdict = decide(exact, wanted, run.leeway, drive.speeds, drive.drift, windows)
     found.push(Outcome {
       name: run.name,
       exact,
       wanted,
-      verdict: decide(exact, wanted, run.leeway, drive.speeds, drive.drift, windows),
+      verdict,
       obstacles: obstacles_at(wanted, shaded),
+      short_room: short_room_at(verdict.set_speed(), drive.speeds, drive.drift, windows),
     })
   }
 
@@ -320,9 +355,7 @@ fn make_room(
   }
 
   window = window_of(nearest, windows)
-  prove is_clear(window.low, windows) and is_clear(window.high, windows)
-  prove window.low == whole.low or is_shaded(window.low - 1, whole, windows)
-  prove window.high == whole.high or is_shaded(window.high + 1, whole, windows)
+  proof ends_at_bands(window, whole, windows)
   room.best_on_way(nearest, drift_limit(nearest, exact, leeway, drift), window, whole, drift)
 }
 
@@ -377,6 +410,18 @@ fn window_of(speed: Tenths, windows: [Window]) -> Range {
 
   windows.first_where(window => window.range.includes(speed))?.range
     else panic("a clear speed is in a window")
+}
+
+fn short_room_at(set_speed: Tenths?, whole: Range, drift: Tenths, windows: [Window]) -> Tenths? {
+  proved require are_inside(windows, whole) and are_unbroken(windows)
+  proved require if set_speed is some(speed) { is_clear(speed, windows) }
+  claim is_short_room(result, set_speed, whole, drift, windows)
+
+  speed = try set_speed
+  window = window_of(speed, windows)
+  proof ends_at_bands(window, whole, windows)
+  found = room.at(speed, window, whole, drift)
+  if found < drift { found } else { none }
 }
 
 fn obstacles_at(wanted: Tenths?, shaded: [Band]) -> List<Obstacle> {

@@ -95,6 +95,10 @@ fn run_notes(map: SpeedMap, outcome: Outcome) -> List<Text> {
   }
 
   speed = outcome.verdict.set_speed() else return notes
+  if outcome.short_room is some(room) {
+    notes.push("room: {rpm_text(room)} rpm, less than the drift")
+  }
+
   Gap { mode, ray, share } = gaps.smallest(map.drive.modes, map.rays, rpm(speed))
   percent = share.times(Fraction(100)).to_fixed(1, :floor)
   notes.push("closest: {cause_text(map, mode, ray)}, {percent}% apart")

@@ -106,7 +106,8 @@ pub fn survey(drive: Drive) -> SpeedMap {
     result.step_speed_per_rpm is some(speed) and pitch.moves_steps_at(speed, turns)
   }
 
-  // Each run has its exact and wanted speeds, its verdict, and all that shades it.
+  // Each run has its exact and wanted speeds, its verdict, all that shades it, and any lack of
+  // room.
   claim if succeeds {
     result.outcomes.size == drive.runs.size and every at, run in drive.runs {
       run.has_exact_speed(result.outcomes[at].exact, result.step_speed_per_rpm)

@@ -35,10 +35,11 @@ placed=$(grep -cE ' (clear|moved)$' report)
 [ "$(grep -c '<line class="set"' map.svg)" = "$placed" ]
 [ "$(tail -n 1 map.svg)" = '</svg>' ]
 
-# A drift moves the moved runs, and changes no verdict and no other table.
+# A drift moves the moved runs and leaves some short of room. It changes no verdict or other table.
 { cat drive; echo 'drift 8 rpm'; } | "$PROGRAM" - > drifting
 verdicts() { grep -oE ' (clear|moved|blocked)$' "$1"; }
 other_tables() { sed -n '/^Recommended speeds$/,$p' "$1"; }
 [ "$(grep ' moved$' drifting)" != "$(grep ' moved$' report)" ]
+grep -qE '  room: [0-7]\.[0-9] rpm, less than the drift$' drifting
 [ "$(verdicts drifting)" = "$(verdicts report)" ]
 [ "$(other_tables drifting)" = "$(other_tables report)" ]
