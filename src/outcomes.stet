@@ -318,8 +318,6 @@ fn decide(
   // If the nearest clear tenth is outside the leeway, then so is every other.
   prove every other: Int {
     if is_clear(other, windows) { not is_in_leeway(other, exact, leeway) }
-  } by {
-    scaling_keeps_order(distance(nearest, exact), distance(other, exact), leeway.share.bottom())
   }
 
   :blocked(nearest)
@@ -445,8 +443,8 @@ fn rounded_within(exact: Fraction, whole: Range) -> Tenths? {
   }
 
   rounded = raised.floor()
-  proof scaling_keeps_order(whole.low, rounded + 1, raised.bottom())
-  proof scaling_keeps_order(whole.high + 1, rounded, raised.bottom())
+  proof scaling_keeps_order(whole.low, rounded + 1, raised.bottom())   // It isn't below the range,
+  proof scaling_keeps_order(whole.high + 1, rounded, raised.bottom())  // or above it.
   prove whole.has(rounded) and rounds_to(exact, rounded)
   rounded
 }
