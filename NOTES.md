@@ -70,8 +70,8 @@
 - A `pitch` with no runs leaves the report as it is, and still gives the diagram its scale in m/s.
 - `<svg` has to be a file's very first bytes, so an SVG that opens with `<?xml` isn't replaced. Nor
   is a file that can't be read.
-- `/dev/stdout`, `/dev/stderr`, `/dev/fd/1` and `/dev/fd/2` count as devices, even if the shell sends
-  them to a file. By any other name, that file counts as an ordinary one.
+- `/dev/stdout`, `/dev/stderr`, `/dev/fd/1` and `/dev/fd/2` count as devices, even if the shell
+  sends them to a file. By any other name, that file counts as an ordinary one.
 - The speed axis starts at 0, unless the speeds shown start at a third of the highest or more. The
   frequency axis stops a little above the highest mode, and a note names any ray that's above it.
 - A band that's too narrow for the diagram's scale is drawn as a hairline.

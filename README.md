@@ -50,7 +50,8 @@ or a `pitch` uses it. Indentation doesn't matter. The `%` is needed after `margi
 
 A blank line, which is empty or has only spaces and tabs, ends a mode. An `at` line after it needs a
 new `mode` line first. A comment line ends nothing. So put a blank line between modes: **where none
-separates two modes, a lost `mode` line can go unnoticed,** and its measurements join the mode above.
+separates two modes, a lost `mode` line can go unnoticed,** and its measurements join the mode
+above.
 
 ## Reading the results
 
@@ -131,6 +132,7 @@ are printed or drawn. They hold whenever the program finishes, and don't rule ou
 - **A run has every cause that shades its wanted speed, and no others,** each with its band.
 - **Saving the diagram replaces an ordinary file only if it was empty or began with `<svg`** when
   it was looked at, just before the save. What another program writes there in between isn't seen.
+  That `/dev/stdout` and `/dev/stderr` are printed to, and so replace nothing, is only tested.
 - Adding, multiplying, dividing and comparing fractions never rounds or overflows.
 
 Checked on every call: the ratios around a loop agree, or else the train is refused; a mode's

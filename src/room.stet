@@ -4,6 +4,8 @@ import ./bands { Range, Tenths }
 // Returns a speed's distance to the nearer end of its window, or the drift if that's less. An end
 // of `whole`, the speed range, doesn't count.
 pub fn at(speed: Tenths, window: Range, whole: Range, drift: Tenths) -> Int {
+  claim result <= drift
+
   below = if window.low == whole.low { drift } else { speed - window.low }
   above = if window.high == whole.high { drift } else { window.high - speed }
   min(min(below, above), drift)

@@ -101,6 +101,9 @@ pub fn survey(drive: Drive) -> SpeedMap {
   // Each speed in the range is either shaded or in a clear window, and never both.
   claim if succeeds { are_complements(result.windows, result.bands, drive.speeds) }
 
+  // No window stops short of a band or an end of the range.
+  claim if succeeds { outcomes.are_unbroken(result.windows) }
+
   // A pitch gives the steps' speed by the train's exact ratios.
   claim if succeeds and drive.pitch is some(pitch) and drive.train.turns() returns turns {
     result.step_speed_per_rpm is some(speed) and pitch.moves_steps_at(speed, turns)
