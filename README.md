@@ -48,10 +48,15 @@ Each name is different, is in quotes if it has a space, and is declared before a
 or a `pitch` uses it. Indentation doesn't matter. The `%` is needed after `margin`, `within` and
 `--margin`, even for 0.
 
-A blank line, which is empty or has only spaces and tabs, ends a mode. An `at` line after it needs a
-new `mode` line first. A comment line ends nothing. So put a blank line between modes: **where none
-separates two modes, a lost `mode` line can go unnoticed,** and its measurements join the mode
-above.
+Only a blank line or the next `mode` line ends a mode. A blank line is empty or has only spaces and
+tabs, so a comment line ends nothing. An `at` line after a blank one needs a new `mode` line first.
+So put a blank line between modes: **where none separates two modes, a lost `mode` line can go
+unnoticed,** and its measurements join the mode above.
+
+A blank line doesn't end a shaft, so **a lost `shaft` line can go unnoticed,** and its wheels join
+the shaft above. That's refused if it links two wheels on one shaft or locks the train. But if the
+two shafts turn at the same rate and aren't linked directly, it's accepted, and the lost shaft isn't
+named as a cause.
 
 ## Reading the results
 
