@@ -22,11 +22,11 @@ const hoist = """
     at 1000 rpm 33 Hz
   """
 
-fn with_tool(scene: fn()) {
+pub fn with_tool(scene: fn()) {
   scenarios.run(main, autostart: false, files: [("hoist", hoist)], scene)
 }
 
-fn refusal(exit_code: u8, message: Str) -> CommandResult {
+pub fn refusal(exit_code: u8, message: Str) -> CommandResult {
   CommandResult { exit_code, stderr: "resonance-map: {message}\n" }
 }
 
@@ -171,6 +171,7 @@ table Opening | text: Str {
   indented    | " <svg"
   marked      | "\u{feff}<svg"
   xml         | "<?xml version=\"1.0\"?>\n<svg"
+  drawing     | "<?xml version=\"1.0\"?>\n<svg xmlns=\"http://www.w3.org/2000/svg\"/>\n"
   drive       | "speeds 1 to 2 rpm\n"
 }
 
@@ -384,6 +385,24 @@ test "a mistake in a pitch or a run is reported with its line" with scenarios {
       == refusal(1, "line 8: no gear or sprocket above this line is called \"rotor\"")
     expect run_command("-", input: drive + "run rated 500 rpm\nrun Sway 700 rpm")
       == refusal(1, "line 9: the name \"Sway\" is already taken")
+  })
+}
+
+test "a missing pitch is reported at the first of several runs in m/s" with scenarios {
+  drive = """
+    speeds 300.0 to 900.0 rpm
+    margin 10%
+    motor rotor
+    mode sway
+      at 0 rpm 10 Hz
+    run a 400 rpm
+    run b 0.5 m/s
+    run c 0.6 m/s
+    run d 800 rpm
+    """
+  with_tool(() => {
+    expect run_command("-", input: drive)
+      == refusal(1, "line 7: a run in m/s needs a pitch line, as in: pitch WHEEL 135.5 mm")
   })
 }
 
