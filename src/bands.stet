@@ -1,23 +1,5 @@
 // Merges risky speeds into bands, and finds the clear windows between them.
-//
-// Speeds here are whole tenths of an rpm, which is how they're printed. So what holds for these
-// numbers also holds for the ones that the user reads.
-import ./fraction { Fraction }
-
-pub type Tenths = Size
-
-pub fn rpm(speed: Tenths) -> Fraction {
-  claim result.top() == speed and result.bottom() == 10
-
-  Fraction(speed, 10)
-}
-
-// The speeds from `low` to `high`, with both ends.
-pub data Range { low: Tenths, high: Tenths } where low <= high
-
-pub spec fn Range.has(self, speed: Int) -> Bool { @low <= speed <= @high }
-
-pub fn Range.includes(self, speed: Tenths) -> Bool { @low <= speed <= @high }
+import ./tenths { Range, Tenths }
 
 // The speeds that are risky because of one ray and one mode, which are given by their positions.
 pub data Hazard { range: Range, ray: Size, mode: Size }
@@ -152,14 +134,10 @@ pub fn clear_windows(bands: [Band], whole: Range) -> List<Range> {
 }
 
 // Returns the speed to recommend in a clear window: its middle, as a whole rpm if there's room.
-pub fn Range.best_speed(self) -> Tenths {
-  claim @has(result)
+pub fn best_speed(window: Range) -> Tenths {
+  claim window.has(result)
 
-  middle = (@low + @high) / 2
+  middle = (window.low + window.high) / 2
   whole_rpm = (middle + 5) / 10 * 10
-  if @low < whole_rpm < @high { whole_rpm } else { middle }
+  if window.low < whole_rpm < window.high { whole_rpm } else { middle }
 }
-
-pub fn rpm_text(speed: Tenths) -> Text { "{speed / 10}.{speed % 10}" }
-
-pub fn Range.rpm_text(self) -> Text { "{rpm_text(@low)} to {rpm_text(@high)}" }

@@ -28,9 +28,9 @@ test "the windows are what the bands leave" {
 }
 
 test "the best speed is a whole rpm, unless that's at or past the window's edge" {
-  expect Range { low: 6000, high: 7013 }.best_speed() == 6510
-  expect Range { low: 6000, high: 6006 }.best_speed() == 6003
-  expect Range { low: 6001, high: 6001 }.best_speed() == 6001
+  expect best_speed(Range { low: 6000, high: 7013 }) == 6510
+  expect best_speed(Range { low: 6000, high: 6006 }) == 6003
+  expect best_speed(Range { low: 6001, high: 6001 }) == 6001
 }
 
 test "a speed's causes are those that reach it, once each and in the band's order" {

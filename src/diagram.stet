@@ -1,7 +1,6 @@
 // Draws a speed map as a Campbell diagram.
 import markup
 import ./axis { Axis }
-import ./bands { Range, Tenths, rpm, rpm_text }
 import ./encounters { Encounter }
 import ./fraction { Fraction }
 import ./key { Key }
@@ -14,6 +13,7 @@ import ./report
 import ./shapes { Point, Rect }
 import ./spans { Span }
 import ./speed_map { SpeedMap }
+import ./tenths { Range, Tenths, rpm, rpm_text }
 
 const page_width = 1180.0
 const page_margin = 32.0

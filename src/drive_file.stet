@@ -2,11 +2,11 @@
 import decimal
 import scan
 import unicode
-import ./bands { Range, Tenths }
 import ./fraction { Fraction }
 import ./margin { Margin }
 import ./modes { Measurement, Mode }
 import ./runs { Pitch, Run, Unit }
+import ./tenths { Range, Tenths }
 import ./train { Link, Teeth, Train, Wheel, WheelKind }
 
 pub data Drive {

@@ -1,12 +1,13 @@
 // Searches each ray and mode for the speeds at which they cross or come near, and shades those.
 part lemmas/encounters
 
-import ./bands { Hazard, Range, rpm }
+import ./bands { Hazard }
 import ./drive_file { Drive }
 import ./fraction { Fraction }
 import ./margin { Margin }
 import ./modes { Piece }
 import ./spans { Span }
+import ./tenths { Range, rpm }
 import ./train { Ray }
 
 // The speeds at which a ray crosses a mode, or at which its frequency is within the margin of the

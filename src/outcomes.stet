@@ -1,11 +1,12 @@
 // Decides where each run is set, or that it's blocked.
-import ./bands { Band, Range, Tenths, rpm }
+import ./bands { Band }
 import ./drive_file { Drive }
 import ./fraction { Fraction, scaling_keeps_order }
 import ./margin { Margin }
 import ./room { is_between }
 import ./runs { Run }
 import ./speed_map { Window }
+import ./tenths { Range, Tenths, rpm }
 
 // A blocked run has the clear tenth that's nearest its exact speed, if any speed is clear.
 pub type Verdict = clear(Tenths) | moved(Tenths) | blocked(nearest: Tenths?)

@@ -1,11 +1,11 @@
 // Which speeds and frequencies the diagram shows, and where on the page each one goes.
 import ./axis { Axis }
-import ./bands { rpm }
 import ./fraction { Fraction }
 import ./modes { Mode, Piece }
 import ./shapes { Point, Rect }
 import ./spans { Line, Span }
 import ./speed_map { SpeedMap }
+import ./tenths { rpm }
 
 pub data Plot { area: Rect, speeds: Axis, hertz: Axis }
 

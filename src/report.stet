@@ -1,12 +1,13 @@
 // Puts a speed map into words and tables.
 import unicode { Align }
-import ./bands { Hazard, Tenths, rpm, rpm_text }
+import ./bands { Hazard }
 import ./encounters { Encounter }
 import ./fraction { Fraction }
 import ./gaps { Gap }
 import ./outcomes { Obstacle, Outcome, Verdict }
 import ./spans { Span }
 import ./speed_map { SpeedMap }
+import ./tenths { Tenths, rpm, rpm_text }
 import ./train { Part }
 
 // `if_empty` is shown in place of a table with no rows.

@@ -1,5 +1,5 @@
 // How much room a clear speed leaves for the motor's drift.
-import ./bands { Range, Tenths }
+import ./tenths { Range, Tenths }
 
 // Returns a speed's distance to the nearer end of its window, or the drift if that's less. An end
 // of `whole`, the speed range, doesn't count.

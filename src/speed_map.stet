@@ -1,9 +1,10 @@
 // Works out where a drive's rays cross its modes, which speeds that rules out, and which are left.
-import ./bands { Band, Hazard, Range, Tenths, rpm }
+import ./bands { Band, Hazard }
 import ./drive_file { Drive }
 import ./encounters { Encounter, Tolerance, are_real, is_any_near, is_in_margin, misses_nothing }
 import ./fraction { Fraction }
 import ./outcomes { Outcome }
+import ./tenths { Range, Tenths, rpm }
 import ./train { Ray }
 
 // A stretch of clear speeds, and the one that's recommended in it.
@@ -192,5 +193,5 @@ fn recommend(shaded: [Band], whole: Range) -> List<Window> {
     whole.has(window.speed) and not any band in shaded { band.range.has(window.speed) }
   }
 
-  bands.clear_windows(shaded, whole).map(range => Window { range, speed: range.best_speed() })
+  bands.clear_windows(shaded, whole).map(range => Window { range, speed: bands.best_speed(range) })
 }
