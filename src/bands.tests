@@ -20,10 +20,10 @@ test "bands merge unless a speed lies between them" {
 }
 
 test "the windows are what the bands leave" {
-  whole = Range { low: 10, high: 50 }
-  expect clear_windows(bands_of([]), whole) == [whole]
-  expect clear_windows(bands_of([(10, 50)]), whole) == []
-  expect clear_windows(bands_of([(10, 20), (22, 30)]), whole).map(window => window.rpm_text())
+  speed_range = Range { low: 10, high: 50 }
+  expect clear_windows(bands_of([]), speed_range) == [speed_range]
+  expect clear_windows(bands_of([(10, 50)]), speed_range) == []
+  expect clear_windows(bands_of([(10, 20), (22, 30)]), speed_range).map(window => window.rpm_text())
     == ["2.1 to 2.1", "3.1 to 5.0"]
 }
 

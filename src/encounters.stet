@@ -51,8 +51,8 @@ spec fn lasts_until(tenths: Int, speed: Fraction, share: Fraction) -> Bool {
 }
 
 // Says that the margin around the speeds from `low` to `high` reaches the range.
-spec fn reaches(whole: Range, low: Fraction, high: Fraction, share: Fraction) -> Bool {
-  starts_by(whole.high, low, share) and lasts_until(whole.low, high, share)
+spec fn reaches(speed_range: Range, low: Fraction, high: Fraction, share: Fraction) -> Bool {
+  starts_by(speed_range.high, low, share) and lasts_until(speed_range.low, high, share)
 }
 
 // Says that each speed at which a ray and a mode are within the tolerance is in an encounter of
@@ -113,23 +113,25 @@ spec fn Encounter.is_real(self, drive: Drive, rays: [Ray], tolerance: Tolerance)
     }
 }
 
-// Says that the range is the part of `whole` that's within `share` of the speeds, rounded outward
-// to the nearest tenths.
-spec fn is_rounded_margin(range: Range, speeds: Span, whole: Range, share: Fraction) -> Bool {
+// Says that `range` is the part of the speed range that's within `share` of the speeds, rounded
+// outward to the nearest tenths.
+spec fn is_rounded_margin(range: Range, speeds: Span, speed_range: Range, share: Fraction) -> Bool {
   unit = share.bottom()
   first = (speeds.low.top() * (unit - share.top()) * 10).floor_div(speeds.low.bottom() * unit)
   last = (speeds.high.top() * (unit + share.top()) * 10).ceil_div(speeds.high.bottom() * unit)
-  reaches(whole, speeds.low, speeds.high, share)
-    and range.low == max(first, whole.low)
-    and range.high == min(last, whole.high)
+  reaches(speed_range, speeds.low, speeds.high, share)
+    and range.low == max(first, speed_range.low)
+    and range.high == min(last, speed_range.high)
 }
 
-spec fn shade_their_margins(found: [Encounter], whole: Range, share: Fraction) -> Bool {
-  every each in found { shades_margin(each.hazard.range, each.speeds, whole, share) }
+spec fn shade_their_margins(found: [Encounter], speed_range: Range, share: Fraction) -> Bool {
+  every each in found {
+    shades_margin(each.hazard.range, each.speeds, speed_range, share)
+  }
 }
 
-spec fn shades_margin(range: Range, speeds: Span, whole: Range, share: Fraction) -> Bool {
-  every speed in whole.low..=whole.high {
+spec fn shades_margin(range: Range, speeds: Span, speed_range: Range, share: Fraction) -> Bool {
+  every speed in speed_range.low..=speed_range.high {
     if is_in_margin(speed, speeds, share) { range.has(speed) }
   }
 }
@@ -255,38 +257,38 @@ fn find_for_pair(
 
 fn shade_each(
   near: [Span],
-  whole: Range,
+  speed_range: Range,
   tolerance: Tolerance,
   ray: Size,
   mode: Size,
 ) -> List<Encounter> {
   claim every speed: Fraction {
-    if spans.cover(near, speed) and reaches(whole, speed, speed, tolerance.speed) {
+    if spans.cover(near, speed) and reaches(speed_range, speed, speed, tolerance.speed) {
       any each in result {
         each.hazard.ray == ray and each.hazard.mode == mode and each.speeds.has(speed)
       }
     }
   }
 
-  claim shade_their_margins(result, whole, tolerance.speed)
+  claim shade_their_margins(result, speed_range, tolerance.speed)
   claim every each in result {
     each.hazard.ray == ray
       and each.hazard.mode == mode
       and near.has(each.speeds)
-      and is_rounded_margin(each.hazard.range, each.speeds, whole, tolerance.speed)
+      and is_rounded_margin(each.hazard.range, each.speeds, speed_range, tolerance.speed)
   }
 
   var found = List<Encounter>()
   for at, speeds in near {
     invariant every done in near[..at] {
-      if reaches(whole, done.low, done.high, tolerance.speed) {
+      if reaches(speed_range, done.low, done.high, tolerance.speed) {
         any each in found {
           each.hazard.ray == ray and each.hazard.mode == mode and each.speeds == done
         }
       }
     }
 
-    range = shade_margin(speeds, whole, tolerance.speed) else continue
+    range = shade_margin(speeds, speed_range, tolerance.speed) else continue
     found.push(Encounter { speeds, hazard: Hazard { range, ray, mode } })
   }
 
@@ -332,10 +334,10 @@ fn any_starts_in(crossings: [Encounter], approach: Encounter) -> Bool {
   crossings.get(next) is some(crossing) and approach.speeds.includes(crossing.speeds.low)
 }
 
-fn shade_margin(speeds: Span, whole: Range, share: Fraction) -> Range? {
-  claim (result is not none) == reaches(whole, speeds.low, speeds.high, share)
-  claim if result is some(range) { shades_margin(range, speeds, whole, share) }
-  claim if result is some(range) { is_rounded_margin(range, speeds, whole, share) }
+fn shade_margin(speeds: Span, speed_range: Range, share: Fraction) -> Range? {
+  claim (result is not none) == reaches(speed_range, speeds.low, speeds.high, share)
+  claim if result is some(range) { shades_margin(range, speeds, speed_range, share) }
+  claim if result is some(range) { is_rounded_margin(range, speeds, speed_range, share) }
 
   low = speeds.low.times(Fraction(1).minus(share))
   high = speeds.high.times(Fraction(1).plus(share))
@@ -347,30 +349,33 @@ fn shade_margin(speeds: Span, whole: Range, share: Fraction) -> Range? {
     lasts_until(tenths, speeds.high, share) == (tenths * high.bottom() <= high.top() * 10)
   }
 
-  shade(Span { low, high }, whole)
+  shade(Span { low, high }, speed_range)
 }
 
-// Returns the part of `whole` that's in the span, rounded outward so that no risk is lost.
-fn shade(span: Span, whole: Range) -> Range? {
+// Returns the part of the speed range that's in the span, rounded outward so that no risk is lost.
+fn shade(span: Span, speed_range: Range) -> Range? {
   claim (result is not none)
-    == (span.low.top() * 10 <= whole.high * span.low.bottom()
-      and whole.low * span.high.bottom() <= span.high.top() * 10)
-  claim every speed in whole.low..=whole.high {
+    == (span.low.top() * 10 <= speed_range.high * span.low.bottom()
+      and speed_range.low * span.high.bottom() <= span.high.top() * 10)
+  claim every speed in speed_range.low..=speed_range.high {
     if has_tenths(span, speed) { result is some(range) and range.has(speed) }
   }
 
   claim if result is some(range) {
-    range.low == max((span.low.top() * 10).floor_div(span.low.bottom()), whole.low)
-      and range.high == min((span.high.top() * 10).ceil_div(span.high.bottom()), whole.high)
+    range.low == max((span.low.top() * 10).floor_div(span.low.bottom()), speed_range.low)
+      and range.high == min((span.high.top() * 10).ceil_div(span.high.bottom()), speed_range.high)
   }
 
   low = span.low.times(Fraction(10))
   high = span.high.times(Fraction(10))
-  if high.is_below(Fraction(whole.low)) or Fraction(whole.high).is_below(low) { return none }
-  first = if low.is_below(Fraction(whole.low)) { whole.low } else { low.floor() }
-  last = if Fraction(whole.high).is_below(high) { whole.high } else { high.ceiling() }
-  proof rounds_down(span.low.top() * 10, span.low.bottom(), whole.low, first)
-  proof rounds_up(span.high.top() * 10, span.high.bottom(), whole.high, last)
+  if high.is_below(Fraction(speed_range.low)) or Fraction(speed_range.high).is_below(low) {
+    return none
+  }
+
+  first = if low.is_below(Fraction(speed_range.low)) { speed_range.low } else { low.floor() }
+  last = if Fraction(speed_range.high).is_below(high) { speed_range.high } else { high.ceiling() }
+  proof rounds_down(span.low.top() * 10, span.low.bottom(), speed_range.low, first)
+  proof rounds_up(span.high.top() * 10, span.high.bottom(), speed_range.high, last)
 
   Range { low: first, high: last }
 }

@@ -41,10 +41,10 @@ spec fn rounds_to(exact: Fraction, speed: Int) -> Bool {
   (2 * speed - 1) * exact.bottom() <= 20 * exact.top() < (2 * speed + 1) * exact.bottom()
 }
 
-spec fn is_wanted(wanted: Tenths?, exact: Fraction, whole: Range) -> Bool {
+spec fn is_wanted(wanted: Tenths?, exact: Fraction, speed_range: Range) -> Bool {
   match wanted {
-    some(speed) => whole.has(speed) and rounds_to(exact, speed)
-    none => every speed in whole.low..=whole.high { not rounds_to(exact, speed) }
+    some(speed) => speed_range.has(speed) and rounds_to(exact, speed)
+    none => every speed in speed_range.low..=speed_range.high { not rounds_to(exact, speed) }
   }
 }
 
@@ -87,23 +87,23 @@ spec fn has_most_room(
   exact: Fraction,
   leeway: Margin,
   window: Range,
-  whole: Range,
+  speed_range: Range,
   drift: Tenths,
 ) -> Bool {
   past = overshoot(speed, nearest, exact)
-  most = room.at(speed, window, whole, drift)
+  most = room.at(speed, window, speed_range, drift)
   window.has(speed) and 0 <= past <= drift and every other: Tenths {
     if window.has(other)
         and 0 <= overshoot(other, nearest, exact) <= drift
         and is_in_leeway(other, exact, leeway) {
-      there = room.at(other, window, whole, drift)
+      there = room.at(other, window, speed_range, drift)
       there < most or (there == most and overshoot(other, nearest, exact) <= past)
     }
   }
 }
 
-spec fn is_shaded(speed: Int, whole: Range, windows: [Window]) -> Bool {
-  whole.has(speed) and not is_clear(speed, windows)
+spec fn is_shaded(speed: Int, speed_range: Range, windows: [Window]) -> Bool {
+  speed_range.has(speed) and not is_clear(speed, windows)
 }
 
 // Says that going on from `nearest` to `speed` passes no band, and that if a band is then within
@@ -111,7 +111,7 @@ spec fn is_shaded(speed: Int, whole: Range, windows: [Window]) -> Bool {
 spec fn loses_no_room(
   speed: Int,
   nearest: Int,
-  whole: Range,
+  speed_range: Range,
   drift: Tenths,
   windows: [Window],
 ) -> Bool {
@@ -119,9 +119,10 @@ spec fn loses_no_room(
     if is_between(other, nearest, speed) { is_clear(other, windows) }
   })
     and every risky: Int {
-      if is_shaded(risky, whole, windows) and (risky - speed).abs() <= drift {
+      if is_shaded(risky, speed_range, windows) and (risky - speed).abs() <= drift {
         any other: Int {
-          is_shaded(other, whole, windows) and (other - nearest).abs() <= (risky - speed).abs()
+          is_shaded(other, speed_range, windows)
+            and (other - nearest).abs() <= (risky - speed).abs()
         }
       }
     }
@@ -131,7 +132,7 @@ spec fn Verdict.is_right(
   self,
   exact: Fraction,
   leeway: Margin,
-  whole: Range,
+  speed_range: Range,
   drift: Tenths,
   windows: [Window],
 ) -> Bool {
@@ -145,9 +146,9 @@ spec fn Verdict.is_right(
         is_nearest_clear(nearest, exact, windows)
           and (any window in windows {
             window.range.has(nearest)
-              and has_most_room(speed, nearest, exact, leeway, window.range, whole, drift)
+              and has_most_room(speed, nearest, exact, leeway, window.range, speed_range, drift)
           })
-          and loses_no_room(speed, nearest, whole, drift, windows)
+          and loses_no_room(speed, nearest, speed_range, drift, windows)
       })
       and every other: Int {
         if is_clear(other, windows) { not rounds_to(exact, other) }
@@ -166,12 +167,12 @@ pub proof fn drift_changes_no_verdict(
   b: Verdict,
   exact: Fraction,
   leeway: Margin,
-  whole: Range,
+  speed_range: Range,
   drifts: (Tenths, Tenths),
   windows: [Window],
 ) {
-  require a.is_right(exact, leeway, whole, drifts.0, windows)
-  require b.is_right(exact, leeway, whole, drifts.1, windows)
+  require a.is_right(exact, leeway, speed_range, drifts.0, windows)
+  require b.is_right(exact, leeway, speed_range, drifts.1, windows)
   claim a == b or (a is :moved(_) and b is :moved(_))
 }
 
@@ -199,40 +200,40 @@ spec fn are_obstacles(obstacles: [Obstacle], wanted: Tenths?, shaded: [Band]) ->
 spec fn is_short_room(
   short_room: Tenths?,
   set_speed: Tenths?,
-  whole: Range,
+  speed_range: Range,
   drift: Tenths,
   windows: [Window],
 ) -> Bool {
   speed = set_speed else return short_room is none
   reach = short_room else drift
   (every risky: Int {
-    if is_shaded(risky, whole, windows) { (risky - speed).abs() > reach }
+    if is_shaded(risky, speed_range, windows) { (risky - speed).abs() > reach }
   })
     and if short_room is not none {
       reach < drift
-        and (is_shaded(speed - reach - 1, whole, windows)
-          or is_shaded(speed + reach + 1, whole, windows))
+        and (is_shaded(speed - reach - 1, speed_range, windows)
+          or is_shaded(speed + reach + 1, speed_range, windows))
     }
 }
 
 pub spec fn Outcome.is_right(
   self,
   run: Run,
-  whole: Range,
+  speed_range: Range,
   drift: Tenths,
   shaded: [Band],
   windows: [Window],
 ) -> Bool {
   @name == run.name
-    and is_wanted(@wanted, @exact, whole)
-    and @verdict.is_right(@exact, run.leeway, whole, drift, windows)
+    and is_wanted(@wanted, @exact, speed_range)
+    and @verdict.is_right(@exact, run.leeway, speed_range, drift, windows)
     and are_obstacles(@obstacles, @wanted, shaded)
-    and is_short_room(@short_room, @verdict.set_speed(), whole, drift, windows)
+    and is_short_room(@short_room, @verdict.set_speed(), speed_range, drift, windows)
 }
 
-spec fn are_inside(windows: [Window], whole: Range) -> Bool {
+spec fn are_inside(windows: [Window], speed_range: Range) -> Bool {
   every speed: Int {
-    if is_clear(speed, windows) { whole.has(speed) }
+    if is_clear(speed, windows) { speed_range.has(speed) }
   }
 }
 
@@ -243,11 +244,11 @@ pub spec fn are_unbroken(windows: [Window]) -> Bool {
   }
 }
 
-proof fn ends_at_bands(window: Range, whole: Range, windows: [Window]) {
-  require are_inside(windows, whole) and are_unbroken(windows)
+proof fn ends_at_bands(window: Range, speed_range: Range, windows: [Window]) {
+  require are_inside(windows, speed_range) and are_unbroken(windows)
   require any each in windows { each.range == window }
-  claim window.low == whole.low or is_shaded(window.low - 1, whole, windows)
-  claim window.high == whole.high or is_shaded(window.high + 1, whole, windows)
+  claim window.low == speed_range.low or is_shaded(window.low - 1, speed_range, windows)
+  claim window.high == speed_range.high or is_shaded(window.high + 1, speed_range, windows)
 
   prove is_clear(window.low, windows) and is_clear(window.high, windows)
 }
@@ -292,11 +293,11 @@ fn decide(
   exact: Fraction,
   wanted: Tenths?,
   leeway: Margin,
-  whole: Range,
+  speed_range: Range,
   drift: Tenths,
   windows: [Window],
 ) -> Verdict {
-  proved require are_inside(windows, whole) and are_unbroken(windows)
+  proved require are_inside(windows, speed_range) and are_unbroken(windows)
   proved require if wanted is some(speed) { rounds_to(exact, speed) }
   proved require every speed: Int {
     if is_clear(speed, windows) and rounds_to(exact, speed) {
@@ -304,7 +305,7 @@ fn decide(
     }
   }
 
-  claim result.is_right(exact, leeway, whole, drift, windows)
+  claim result.is_right(exact, leeway, speed_range, drift, windows)
   claim if drift == 0 and result is :moved(speed) { is_nearest_clear(speed, exact, windows) }
 
   if wanted is some(speed) and windows.any(window => window.range.includes(speed)) {
@@ -313,7 +314,7 @@ fn decide(
 
   nearest = nearest_clear(exact, windows) else return :blocked(none)
   if can_move_to(nearest, exact, leeway) {
-    return :moved(make_room(nearest, exact, leeway, whole, drift, windows))
+    return :moved(make_room(nearest, exact, leeway, speed_range, drift, windows))
   }
 
   // If the nearest clear tenth is outside the leeway, then so is every other.
@@ -340,22 +341,22 @@ fn make_room(
   nearest: Tenths,
   exact: Fraction,
   leeway: Margin,
-  whole: Range,
+  speed_range: Range,
   drift: Tenths,
   windows: [Window],
 ) -> Tenths {
-  proved require are_inside(windows, whole) and are_unbroken(windows)
+  proved require are_inside(windows, speed_range) and are_unbroken(windows)
   proved require is_clear(nearest, windows) and is_in_leeway(nearest, exact, leeway)
   claim is_clear(result, windows) and is_in_leeway(result, exact, leeway)
-  claim loses_no_room(result, nearest, whole, drift, windows)
+  claim loses_no_room(result, nearest, speed_range, drift, windows)
   claim any window in windows {
     window.range.has(nearest)
-      and has_most_room(result, nearest, exact, leeway, window.range, whole, drift)
+      and has_most_room(result, nearest, exact, leeway, window.range, speed_range, drift)
   }
 
   window = window_of(nearest, windows)
-  proof ends_at_bands(window, whole, windows)
-  room.best_on_way(nearest, drift_limit(nearest, exact, leeway, drift), window, whole, drift)
+  proof ends_at_bands(window, speed_range, windows)
+  room.best_on_way(nearest, drift_limit(nearest, exact, leeway, drift), window, speed_range, drift)
 }
 
 // Returns the tenth that's past `nearest` by the drift, or the leeway's last if that comes sooner.
@@ -411,15 +412,20 @@ fn window_of(speed: Tenths, windows: [Window]) -> Range {
     else panic("a clear speed is in a window")
 }
 
-fn short_room_at(set_speed: Tenths?, whole: Range, drift: Tenths, windows: [Window]) -> Tenths? {
-  proved require are_inside(windows, whole) and are_unbroken(windows)
+fn short_room_at(
+  set_speed: Tenths?,
+  speed_range: Range,
+  drift: Tenths,
+  windows: [Window],
+) -> Tenths? {
+  proved require are_inside(windows, speed_range) and are_unbroken(windows)
   proved require if set_speed is some(speed) { is_clear(speed, windows) }
-  claim is_short_room(result, set_speed, whole, drift, windows)
+  claim is_short_room(result, set_speed, speed_range, drift, windows)
 
   speed = try set_speed
   window = window_of(speed, windows)
-  proof ends_at_bands(window, whole, windows)
-  found = room.at(speed, window, whole, drift)
+  proof ends_at_bands(window, speed_range, windows)
+  found = room.at(speed, window, speed_range, drift)
   if found < drift { found } else { none }
 }
 
@@ -433,20 +439,24 @@ fn obstacles_at(wanted: Tenths?, shaded: [Band]) -> List<Obstacle> {
 }
 
 // Rounds a speed to a tenth, with halves going up. Returns none if that isn't in the range.
-fn rounded_within(exact: Fraction, whole: Range) -> Tenths? {
+fn rounded_within(exact: Fraction, speed_range: Range) -> Tenths? {
   claim every speed: Int {
-    (result is some(wanted) and wanted == speed) == (whole.has(speed) and rounds_to(exact, speed))
+    (result is some(wanted) and wanted == speed)
+      == (speed_range.has(speed) and rounds_to(exact, speed))
   }
 
   raised = exact.times(Fraction(10)).plus(Fraction(1, 2))
-  if raised.is_below(Fraction(whole.low)) or not raised.is_below(Fraction(whole.high + 1)) {
+  if raised.is_below(Fraction(speed_range.low))
+      or not raised.is_below(Fraction(speed_range.high + 1)) {
     return none
   }
 
   rounded = raised.floor()
-  proof scaling_keeps_order(whole.low, rounded + 1, raised.bottom())   // It isn't below the range,
-  proof scaling_keeps_order(whole.high + 1, rounded, raised.bottom())  // or above it.
-  prove whole.has(rounded) and rounds_to(exact, rounded)
+
+  // It isn't below the range,
+  proof scaling_keeps_order(speed_range.low, rounded + 1, raised.bottom())
+  proof scaling_keeps_order(speed_range.high + 1, rounded, raised.bottom())  // or above it.
+  prove speed_range.has(rounded) and rounds_to(exact, rounded)
   rounded
 }
 

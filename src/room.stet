@@ -2,12 +2,12 @@
 import ./tenths { Range, Tenths }
 
 // Returns a speed's distance to the nearer end of its window, or the drift if that's less. An end
-// of `whole`, the speed range, doesn't count.
-pub fn at(speed: Tenths, window: Range, whole: Range, drift: Tenths) -> Int {
+// of the speed range doesn't count.
+pub fn at(speed: Tenths, window: Range, speed_range: Range, drift: Tenths) -> Int {
   claim result <= drift
 
-  below = if window.low == whole.low { drift } else { speed - window.low }
-  above = if window.high == whole.high { drift } else { window.high - speed }
+  below = if window.low == speed_range.low { drift } else { speed - window.low }
+  above = if window.high == speed_range.high { drift } else { window.high - speed }
   min(min(below, above), drift)
 }
 
@@ -19,22 +19,22 @@ pub fn best_on_way(
   start: Tenths,
   limit: Int,
   window: Range,
-  whole: Range,
+  speed_range: Range,
   drift: Tenths,
 ) -> Tenths {
   proved require window.has(start)
   claim window.has(result) and is_between(result, start, limit)
   claim every other: Tenths {
     if window.has(other) and is_between(other, start, limit) {
-      here = at(result, window, whole, drift)
-      there = at(other, window, whole, drift)
+      here = at(result, window, speed_range, drift)
+      there = at(other, window, speed_range, drift)
       there < here or (there == here and is_between(other, start, result))
     }
   }
 
   // Room grows, stays level and then shrinks, so the place to stop is where it's about to shrink.
-  has_band_below = window.low != whole.low
-  has_band_above = window.high != whole.high
+  has_band_below = window.low != speed_range.low
+  has_band_above = window.high != speed_range.high
   half_width = (window.high - window.low) / 2
   most = if has_band_below and has_band_above { min(drift, half_width) } else { drift }
   if start <= limit {

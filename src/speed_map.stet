@@ -169,29 +169,35 @@ spec fn are_in_bands(found: [Encounter], shaded: [Band]) -> Bool {
   }
 }
 
-spec fn are_complements(windows: [Window], shaded: [Band], whole: Range) -> Bool {
+spec fn are_complements(windows: [Window], shaded: [Band], speed_range: Range) -> Bool {
   every speed: Int {
     (any window in windows { window.range.has(speed) })
-      == (whole.has(speed) and not any band in shaded { band.range.has(speed) })
+      == (speed_range.has(speed) and not any band in shaded { band.range.has(speed) })
   }
 }
 
-proof fn clear_speeds_avoid(found: [Encounter], shaded: [Band], windows: [Window], whole: Range) {
-  require are_in_bands(found, shaded) and are_complements(windows, shaded, whole)
+proof fn clear_speeds_avoid(
+  found: [Encounter],
+  shaded: [Band],
+  windows: [Window],
+  speed_range: Range,
+) {
+  require are_in_bands(found, shaded) and are_complements(windows, shaded, speed_range)
   claim every speed: Int {
     if outcomes.is_clear(speed, windows) {
-      whole.has(speed) and every encounter in found { not encounter.hazard.range.has(speed) }
+      speed_range.has(speed) and every encounter in found { not encounter.hazard.range.has(speed) }
     }
   }
 }
 
-fn recommend(shaded: [Band], whole: Range) -> List<Window> {
+fn recommend(shaded: [Band], speed_range: Range) -> List<Window> {
   proved require bands.are_apart(shaded)
-  claim are_complements(result, shaded, whole) and outcomes.are_unbroken(result)
+  claim are_complements(result, shaded, speed_range) and outcomes.are_unbroken(result)
   claim every window in result { window.range.has(window.speed) }
   claim every window in result {
-    whole.has(window.speed) and not any band in shaded { band.range.has(window.speed) }
+    speed_range.has(window.speed) and not any band in shaded { band.range.has(window.speed) }
   }
 
-  bands.clear_windows(shaded, whole).map(range => Window { range, speed: bands.best_speed(range) })
+  bands.clear_windows(shaded, speed_range)
+    .map(range => Window { range, speed: bands.best_speed(range) })
 }

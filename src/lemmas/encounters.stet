@@ -8,14 +8,14 @@ spec fn trace_modes(curves: [List<Piece>], drive: Drive, reach: Fraction) -> Boo
 }
 
 // Says that reach * (1 - share) is at least the top of the range.
-spec fn is_far_enough(reach: Fraction, whole: Range, share: Fraction) -> Bool {
+spec fn is_far_enough(reach: Fraction, speed_range: Range, share: Fraction) -> Bool {
   share.top() < share.bottom()
-    and whole.high * (reach.bottom() * share.bottom())
+    and speed_range.high * (reach.bottom() * share.bottom())
       <= reach.top() * (share.bottom() - share.top()) * 10
 }
 
-proof fn is_within_reach(speed: Fraction, reach: Fraction, whole: Range, share: Fraction) {
-  require is_far_enough(reach, whole, share) and starts_by(whole.high, speed, share)
+proof fn is_within_reach(speed: Fraction, reach: Fraction, speed_range: Range, share: Fraction) {
+  require is_far_enough(reach, speed_range, share) and starts_by(speed_range.high, speed, share)
   claim speed.at_most(reach)
 }
 
