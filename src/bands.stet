@@ -1,4 +1,4 @@
-// Merges risky speeds into bands, and finds the clear windows between them.
+// Merges risky speeds into bands.
 import ./tenths { Range, Tenths }
 
 // The speeds that are risky because of one ray and one mode, which are given by their positions.
@@ -98,50 +98,4 @@ pub fn position_of(hazard: Hazard, bands: [Band]) -> Size {
   }
 
   bands.partition_point(band => band.range.high < hazard.range.low)
-}
-
-spec fn is_unshaded(speed: Int, bands: [Band], speed_range: Range) -> Bool {
-  speed_range.has(speed) and not any band in bands { band.range.has(speed) }
-}
-
-// Returns the stretches of the speed range that no band shades.
-pub fn clear_windows(bands: [Band], speed_range: Range) -> List<Range> {
-  proved require are_apart(bands)
-  claim every speed: Int {
-    (any window in result { window.has(speed) })
-      == (speed_range.has(speed) and not any band in bands { band.range.has(speed) })
-  }
-
-  claim every window in result {
-    not is_unshaded(window.low - 1, bands, speed_range)
-      and not is_unshaded(window.high + 1, bands, speed_range)
-  }
-
-  var windows = List<Range>(), low = Int(speed_range.low)
-  for at, band in bands {
-    invariant low
-      == if at == 0 { speed_range.low } else { max(speed_range.low, bands[at - 1].range.high + 1) }
-    invariant every speed: Int {
-      (any window in windows { window.has(speed) })
-        == (speed_range.has(speed)
-          and speed < low
-          and not any each in bands { each.range.has(speed) })
-    }
-
-    high = min(band.range.low - 1, speed_range.high)
-    if low <= high { windows.push(Range { low, high }) }
-    low = max(low, band.range.high + 1)
-  }
-
-  if low <= speed_range.high { windows.push(Range { low, high: speed_range.high }) }
-  windows
-}
-
-// Returns the speed to recommend in a clear window: its middle, as a whole rpm if there's room.
-pub fn best_speed(window: Range) -> Tenths {
-  claim window.has(result)
-
-  middle = (window.low + window.high) / 2
-  whole_rpm = (middle + 5) / 10 * 10
-  if window.low < whole_rpm < window.high { whole_rpm } else { middle }
 }

@@ -1,5 +1,5 @@
 // Each hazard has a ray of its own, numbered by its place in the list.
-fn bands_of(ranges: [(Tenths, Tenths)]) -> List<Band> {
+pub fn bands_of(ranges: [(Tenths, Tenths)]) -> List<Band> {
   merge(List.filled_by(ranges.size, ray => {
     Hazard { range: Range { low: ranges[ray].0, high: ranges[ray].1 }, ray, mode: 0 }
   }))
@@ -17,20 +17,6 @@ test "a band keeps the causes of all the bands that merged into it" {
 test "bands merge unless a speed lies between them" {
   expect described(bands_of([(10, 20), (21, 30)])) == ["1.0 to 3.0: [0, 1]"]
   expect bands_of([(10, 20), (22, 30)]).size == 2
-}
-
-test "the windows are what the bands leave" {
-  speed_range = Range { low: 10, high: 50 }
-  expect clear_windows(bands_of([]), speed_range) == [speed_range]
-  expect clear_windows(bands_of([(10, 50)]), speed_range) == []
-  expect clear_windows(bands_of([(10, 20), (22, 30)]), speed_range).map(window => window.rpm_text())
-    == ["2.1 to 2.1", "3.1 to 5.0"]
-}
-
-test "the best speed is a whole rpm, unless that's at or past the window's edge" {
-  expect best_speed(Range { low: 6000, high: 7013 }) == 6510
-  expect best_speed(Range { low: 6000, high: 6006 }) == 6003
-  expect best_speed(Range { low: 6001, high: 6001 }) == 6001
 }
 
 test "a speed's causes are those that reach it, once each and in the band's order" {

@@ -158,7 +158,7 @@ fn Drawing.column(self, range: Range) -> Rect {
 fn in_strip(column: Rect) -> Rect { Rect { ..column, top: strip_top, bottom: strip_bottom } }
 
 fn Drawing.add_recommendations(edit self, map: SpeedMap) {
-  for window in map.windows {
+  for window in map.clear.windows {
     x = @plot.x(rpm(window.speed))
     mark = Segment { from: Point { x, y: strip_top }, to: Point { x, y: plot_area.bottom } }
     @add_line("recommended", mark, clear_color)

@@ -5,8 +5,8 @@ import ./fraction { Fraction, scaling_keeps_order }
 import ./margin { Margin }
 import ./room { is_between }
 import ./runs { Run }
-import ./speed_map { Window }
 import ./tenths { Range, Tenths, rpm }
+import ./windows { ClearSpeeds }
 
 // A blocked run has the clear tenth that's nearest its exact speed, if any speed is clear.
 pub type Verdict = clear(Tenths) | moved(Tenths) | blocked(nearest: Tenths?)
@@ -63,14 +63,10 @@ spec fn is_no_worse(speed: Int, other: Int, exact: Fraction) -> Bool {
     or (distance(speed, exact) == distance(other, exact) and speed <= other)
 }
 
-pub spec fn is_clear(speed: Int, windows: [Window]) -> Bool {
-  any window in windows { window.range.has(speed) }
-}
-
-spec fn is_nearest_clear(nearest: Tenths?, exact: Fraction, windows: [Window]) -> Bool {
-  speed = nearest else return windows.is_empty()
-  is_clear(speed, windows) and every other: Int {
-    if is_clear(other, windows) { is_no_worse(speed, other, exact) }
+spec fn is_nearest_clear(nearest: Tenths?, exact: Fraction, clear: ClearSpeeds) -> Bool {
+  speed = nearest else return clear.windows.is_empty()
+  clear.has(speed) and every other: Int {
+    if clear.has(other) { is_no_worse(speed, other, exact) }
   }
 }
 
@@ -102,27 +98,16 @@ spec fn has_most_room(
   }
 }
 
-spec fn is_shaded(speed: Int, speed_range: Range, windows: [Window]) -> Bool {
-  speed_range.has(speed) and not is_clear(speed, windows)
-}
-
 // Says that going on from `nearest` to `speed` passes no band, and that if a band is then within
 // the drift, one was at least as near before.
-spec fn loses_no_room(
-  speed: Int,
-  nearest: Int,
-  speed_range: Range,
-  drift: Tenths,
-  windows: [Window],
-) -> Bool {
+spec fn loses_no_room(speed: Int, nearest: Int, drift: Tenths, clear: ClearSpeeds) -> Bool {
   (every other: Int {
-    if is_between(other, nearest, speed) { is_clear(other, windows) }
+    if is_between(other, nearest, speed) { clear.has(other) }
   })
     and every risky: Int {
-      if is_shaded(risky, speed_range, windows) and (risky - speed).abs() <= drift {
+      if clear.is_shaded(risky) and (risky - speed).abs() <= drift {
         any other: Int {
-          is_shaded(other, speed_range, windows)
-            and (other - nearest).abs() <= (risky - speed).abs()
+          clear.is_shaded(other) and (other - nearest).abs() <= (risky - speed).abs()
         }
       }
     }
@@ -132,29 +117,30 @@ spec fn Verdict.is_right(
   self,
   exact: Fraction,
   leeway: Margin,
-  speed_range: Range,
   drift: Tenths,
-  windows: [Window],
+  clear: ClearSpeeds,
 ) -> Bool {
   match self {
     :clear(speed) => rounds_to(exact, speed)
-      and is_clear(speed, windows)
+      and clear.has(speed)
       and every other: Int { distance(speed, exact) <= distance(other, exact) }
     :moved(speed) => is_in_leeway(speed, exact, leeway)
-      and is_clear(speed, windows)
+      and clear.has(speed)
       and (any nearest: Tenths {
-        is_nearest_clear(nearest, exact, windows)
-          and (any window in windows {
+        is_nearest_clear(nearest, exact, clear)
+          and (any window in clear.windows {
             window.range.has(nearest)
-              and has_most_room(speed, nearest, exact, leeway, window.range, speed_range, drift)
+              and has_most_room(
+                speed, nearest, exact, leeway, window.range, clear.speed_range, drift,
+              )
           })
-          and loses_no_room(speed, nearest, speed_range, drift, windows)
+          and loses_no_room(speed, nearest, drift, clear)
       })
       and every other: Int {
-        if is_clear(other, windows) { not rounds_to(exact, other) }
+        if clear.has(other) { not rounds_to(exact, other) }
       }
-    :blocked(nearest) => is_nearest_clear(nearest, exact, windows) and every other: Int {
-      if is_clear(other, windows) {
+    :blocked(nearest) => is_nearest_clear(nearest, exact, clear) and every other: Int {
+      if clear.has(other) {
         not rounds_to(exact, other) and not is_in_leeway(other, exact, leeway)
       }
     }
@@ -167,12 +153,11 @@ pub proof fn drift_changes_no_verdict(
   b: Verdict,
   exact: Fraction,
   leeway: Margin,
-  speed_range: Range,
   drifts: (Tenths, Tenths),
-  windows: [Window],
+  clear: ClearSpeeds,
 ) {
-  require a.is_right(exact, leeway, speed_range, drifts.0, windows)
-  require b.is_right(exact, leeway, speed_range, drifts.1, windows)
+  require a.is_right(exact, leeway, drifts.0, clear)
+  require b.is_right(exact, leeway, drifts.1, clear)
   claim a == b or (a is :moved(_) and b is :moved(_))
 }
 
@@ -200,89 +185,62 @@ spec fn are_obstacles(obstacles: [Obstacle], wanted: Tenths?, shaded: [Band]) ->
 spec fn is_short_room(
   short_room: Tenths?,
   set_speed: Tenths?,
-  speed_range: Range,
   drift: Tenths,
-  windows: [Window],
+  clear: ClearSpeeds,
 ) -> Bool {
   speed = set_speed else return short_room is none
   reach = short_room else drift
   (every risky: Int {
-    if is_shaded(risky, speed_range, windows) { (risky - speed).abs() > reach }
+    if clear.is_shaded(risky) { (risky - speed).abs() > reach }
   })
     and if short_room is not none {
-      reach < drift
-        and (is_shaded(speed - reach - 1, speed_range, windows)
-          or is_shaded(speed + reach + 1, speed_range, windows))
+      reach < drift and (clear.is_shaded(speed - reach - 1) or clear.is_shaded(speed + reach + 1))
     }
 }
 
 pub spec fn Outcome.is_right(
   self,
   run: Run,
-  speed_range: Range,
   drift: Tenths,
   shaded: [Band],
-  windows: [Window],
+  clear: ClearSpeeds,
 ) -> Bool {
   @name == run.name
-    and is_wanted(@wanted, @exact, speed_range)
-    and @verdict.is_right(@exact, run.leeway, speed_range, drift, windows)
+    and is_wanted(@wanted, @exact, clear.speed_range)
+    and @verdict.is_right(@exact, run.leeway, drift, clear)
     and are_obstacles(@obstacles, @wanted, shaded)
-    and is_short_room(@short_room, @verdict.set_speed(), speed_range, drift, windows)
-}
-
-spec fn are_inside(windows: [Window], speed_range: Range) -> Bool {
-  every speed: Int {
-    if is_clear(speed, windows) { speed_range.has(speed) }
-  }
-}
-
-// Says that each window goes on until it meets a band or an end of the speed range.
-pub spec fn are_unbroken(windows: [Window]) -> Bool {
-  every window in windows {
-    not is_clear(window.range.low - 1, windows) and not is_clear(window.range.high + 1, windows)
-  }
-}
-
-proof fn ends_at_bands(window: Range, speed_range: Range, windows: [Window]) {
-  require are_inside(windows, speed_range) and are_unbroken(windows)
-  require any each in windows { each.range == window }
-  claim window.low == speed_range.low or is_shaded(window.low - 1, speed_range, windows)
-  claim window.high == speed_range.high or is_shaded(window.high + 1, speed_range, windows)
-
-  prove is_clear(window.low, windows) and is_clear(window.high, windows)
+    and is_short_room(@short_room, @verdict.set_speed(), drift, clear)
 }
 
 pub fn of_runs(
   drive: Drive,
   step_speed_per_rpm: Fraction?,
   shaded: [Band],
-  windows: [Window],
+  clear: ClearSpeeds,
 ) -> List<Outcome> {
-  proved require bands.are_apart(shaded) and are_inside(windows, drive.speeds)
-  proved require are_unbroken(windows)
+  proved require bands.are_apart(shaded) and clear.speed_range == drive.speeds
   claim result.size == drive.runs.size
   claim every at, run in drive.runs {
-    result[at].is_right(run, drive.speeds, drive.drift, shaded, windows)
+    result[at].is_right(run, drive.drift, shaded, clear)
       and run.has_exact_speed(result[at].exact, step_speed_per_rpm)
   }
 
   claim every outcome in result {
-    if outcome.verdict.set_speed() is some(speed) { is_clear(speed, windows) }
+    if outcome.verdict.set_speed() is some(speed) { clear.has(speed) }
   }
 
   var found = List<Outcome>()
   for run in drive.runs {
     exact = run.exact_speed(step_speed_per_rpm)
     wanted = rounded_within(exact, drive.speeds)
-    verdict = decide(exact, wanted, run.leeway, drive.speeds, drive.drift, windows)
+    verdict = decide(exact, wanted, run.leeway, drive.drift, clear)
     found.push(Outcome {
       name: run.name,
       exact,
       wanted,
       verdict,
       obstacles: obstacles_at(wanted, shaded),
-      short_room: short_room_at(verdict.set_speed(), drive.speeds, drive.drift, windows),
+      short_room: short_room_at(verdict.set_speed(), drive.drift, clear),
     })
   }
 
@@ -293,33 +251,27 @@ fn decide(
   exact: Fraction,
   wanted: Tenths?,
   leeway: Margin,
-  speed_range: Range,
   drift: Tenths,
-  windows: [Window],
+  clear: ClearSpeeds,
 ) -> Verdict {
-  proved require are_inside(windows, speed_range) and are_unbroken(windows)
   proved require if wanted is some(speed) { rounds_to(exact, speed) }
   proved require every speed: Int {
-    if is_clear(speed, windows) and rounds_to(exact, speed) {
-      wanted is some(tenths) and tenths == speed
-    }
+    if clear.has(speed) and rounds_to(exact, speed) { wanted is some(tenths) and tenths == speed }
   }
 
-  claim result.is_right(exact, leeway, speed_range, drift, windows)
-  claim if drift == 0 and result is :moved(speed) { is_nearest_clear(speed, exact, windows) }
+  claim result.is_right(exact, leeway, drift, clear)
+  claim if drift == 0 and result is :moved(speed) { is_nearest_clear(speed, exact, clear) }
 
-  if wanted is some(speed) and windows.any(window => window.range.includes(speed)) {
-    return :clear(speed)
-  }
+  if wanted is some(speed) and clear.includes(speed) { return :clear(speed) }
 
-  nearest = nearest_clear(exact, windows) else return :blocked(none)
+  nearest = nearest_clear(exact, clear) else return :blocked(none)
   if can_move_to(nearest, exact, leeway) {
-    return :moved(make_room(nearest, exact, leeway, speed_range, drift, windows))
+    return :moved(make_room(nearest, exact, leeway, drift, clear))
   }
 
   // If the nearest clear tenth is outside the leeway, then so is every other.
   prove every other: Int {
-    if is_clear(other, windows) { not is_in_leeway(other, exact, leeway) }
+    if clear.has(other) { not is_in_leeway(other, exact, leeway) }
   }
 
   :blocked(nearest)
@@ -341,22 +293,25 @@ fn make_room(
   nearest: Tenths,
   exact: Fraction,
   leeway: Margin,
-  speed_range: Range,
   drift: Tenths,
-  windows: [Window],
+  clear: ClearSpeeds,
 ) -> Tenths {
-  proved require are_inside(windows, speed_range) and are_unbroken(windows)
-  proved require is_clear(nearest, windows) and is_in_leeway(nearest, exact, leeway)
-  claim is_clear(result, windows) and is_in_leeway(result, exact, leeway)
-  claim loses_no_room(result, nearest, speed_range, drift, windows)
-  claim any window in windows {
+  proved require clear.has(nearest) and is_in_leeway(nearest, exact, leeway)
+  claim clear.has(result) and is_in_leeway(result, exact, leeway)
+  claim loses_no_room(result, nearest, drift, clear)
+  claim any window in clear.windows {
     window.range.has(nearest)
-      and has_most_room(result, nearest, exact, leeway, window.range, speed_range, drift)
+      and has_most_room(result, nearest, exact, leeway, window.range, clear.speed_range, drift)
   }
 
-  window = window_of(nearest, windows)
-  proof ends_at_bands(window, speed_range, windows)
-  room.best_on_way(nearest, drift_limit(nearest, exact, leeway, drift), window, speed_range, drift)
+  window = clear.window_of(nearest)
+  room.best_on_way(
+    nearest,
+    drift_limit(nearest, exact, leeway, drift),
+    window,
+    clear.speed_range,
+    drift,
+  )
 }
 
 // Returns the tenth that's past `nearest` by the drift, or the leeway's last if that comes sooner.
@@ -404,28 +359,13 @@ fn slowest_in_leeway(exact: Fraction, leeway: Margin) -> Int {
   slowest
 }
 
-fn window_of(speed: Tenths, windows: [Window]) -> Range {
-  proved require is_clear(speed, windows)
-  claim result.has(speed) and any window in windows { window.range == result }
-
-  windows.first_where(window => window.range.includes(speed))?.range
-    else panic("a clear speed is in a window")
-}
-
-fn short_room_at(
-  set_speed: Tenths?,
-  speed_range: Range,
-  drift: Tenths,
-  windows: [Window],
-) -> Tenths? {
-  proved require are_inside(windows, speed_range) and are_unbroken(windows)
-  proved require if set_speed is some(speed) { is_clear(speed, windows) }
-  claim is_short_room(result, set_speed, speed_range, drift, windows)
+fn short_room_at(set_speed: Tenths?, drift: Tenths, clear: ClearSpeeds) -> Tenths? {
+  proved require if set_speed is some(speed) { clear.has(speed) }
+  claim is_short_room(result, set_speed, drift, clear)
 
   speed = try set_speed
-  window = window_of(speed, windows)
-  proof ends_at_bands(window, speed_range, windows)
-  found = room.at(speed, window, speed_range, drift)
+  window = clear.window_of(speed)
+  found = room.at(speed, window, clear.speed_range, drift)
   if found < drift { found } else { none }
 }
 
@@ -460,11 +400,11 @@ fn rounded_within(exact: Fraction, speed_range: Range) -> Tenths? {
   rounded
 }
 
-fn nearest_clear(exact: Fraction, windows: [Window]) -> Tenths? {
-  claim is_nearest_clear(result, exact, windows)
+fn nearest_clear(exact: Fraction, clear: ClearSpeeds) -> Tenths? {
+  claim is_nearest_clear(result, exact, clear)
 
   var nearest: Tenths? = none
-  for window in windows {
+  for window in clear.windows {
     candidate = nearest_in(window.range, exact)
     if nearest is some(best) and not is_preferred(candidate, best, exact) { continue }
     nearest = candidate

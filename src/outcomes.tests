@@ -1,4 +1,5 @@
 import ./drive_file
+import ./speed_map
 
 // A bare motor, which is risky from 540.0 to 660.0 rpm.
 fn verdict_of(run: Str, speeds: Str = "300 to 900") -> Verdict {

@@ -116,9 +116,9 @@ fn unmeasured_note(map: SpeedMap, speed: Tenths) -> Text? {
 }
 
 fn speed_table(map: SpeedMap) -> Table {
-  widest = map.windows.find_max_by(window => window.range.high - window.range.low)
+  widest = map.clear.windows.find_max_by(window => window.range.high - window.range.low)
   var rows = List<List<Text>>()
-  for at, window in map.windows {
+  for at, window in map.clear.windows {
     var notes = List<Text>()
     if widest == at { notes.push("widest window") }
     if unmeasured_note(map, window.speed) is some(note) { notes.push(note) }

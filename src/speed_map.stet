@@ -4,15 +4,13 @@ import ./drive_file { Drive }
 import ./encounters { Encounter, Tolerance, are_real, is_any_near, is_in_margin, misses_nothing }
 import ./fraction { Fraction }
 import ./outcomes { Outcome }
-import ./tenths { Range, Tenths, rpm }
+import ./tenths { rpm }
 import ./train { Ray }
-
-// A stretch of clear speeds, and the one that's recommended in it.
-pub data Window { range: Range, speed: Tenths }
+import ./windows { ClearSpeeds }
 
 // An approach is a stretch in which a ray is within the margin of a mode, and it's a near miss if
-// no crossing explains it. The crossings, near misses, bands and windows are in order of speed.
-// There's an outcome for each of the drive's runs.
+// no crossing explains it. The crossings, near misses and bands are in order of speed. There's an
+// outcome for each of the drive's runs.
 pub data SpeedMap {
   drive: Drive,
   rays: List<Ray>,
@@ -20,7 +18,7 @@ pub data SpeedMap {
   approaches: List<Encounter>,
   near_misses: List<Encounter>,
   bands: List<Band>,
-  windows: List<Window>,
+  clear: ClearSpeeds,
   step_speed_per_rpm: Fraction?,  // in m/s, if the drive has a pitch
   outcomes: List<Outcome>,
 }
@@ -57,21 +55,16 @@ pub fn survey(drive: Drive) -> SpeedMap {
 
   // A recommended speed is in the range, and outside the margin of every listed crossing.
   claim if succeeds {
-    every window in result.windows {
+    every window in result.clear.windows {
       drive.speeds.has(window.speed) and every crossing in result.crossings {
         not is_in_margin(window.speed, crossing.speeds, drive.margin.share)
       }
     }
   }
 
-  // Each window's recommended speed is one of its own.
-  claim if succeeds {
-    every window in result.windows { window.range.has(window.speed) }
-  }
-
   // At a recommended speed, no ray is within the margin of a natural frequency.
   claim if succeeds {
-    every window in result.windows { not is_any_near(result.rays, drive, rpm(window.speed)) }
+    every window in result.clear.windows { not is_any_near(result.rays, drive, rpm(window.speed)) }
   }
 
   // Each crossing, approach and near miss is among the causes of a band, and nothing else is.
@@ -100,10 +93,7 @@ pub fn survey(drive: Drive) -> SpeedMap {
   claim if succeeds { bands.are_apart(result.bands) }
 
   // Each speed in the range is either shaded or in a clear window, and never both.
-  claim if succeeds { are_complements(result.windows, result.bands, drive.speeds) }
-
-  // No window stops short of a band or an end of the range.
-  claim if succeeds { outcomes.are_unbroken(result.windows) }
+  claim if succeeds { result.clear.are_left_by(result.bands, drive.speeds) }
 
   // A pitch gives the steps' speed by the train's exact ratios.
   claim if succeeds and drive.pitch is some(pitch) and drive.train.turns() returns turns {
@@ -115,9 +105,7 @@ pub fn survey(drive: Drive) -> SpeedMap {
   claim if succeeds {
     result.outcomes.size == drive.runs.size and every at, run in drive.runs {
       run.has_exact_speed(result.outcomes[at].exact, result.step_speed_per_rpm)
-        and result.outcomes[at].is_right(
-          run, drive.speeds, drive.drift, result.bands, result.windows,
-        )
+        and result.outcomes[at].is_right(run, drive.drift, result.bands, result.clear)
     }
   }
 
@@ -142,9 +130,9 @@ pub fn survey(drive: Drive) -> SpeedMap {
   crossings = encounters.find_crossings(drive, rays, curves, proof_only(reach))
   approaches = encounters.find_approaches(drive, rays, curves, proof_only(reach))
   shaded = bands.merge(crossings.map(each => each.hazard) + approaches.map(each => each.hazard))
-  windows = recommend(shaded, drive.speeds)
-  proof clear_speeds_avoid(crossings, shaded, windows, drive.speeds)
-  proof clear_speeds_avoid(approaches, shaded, windows, drive.speeds)
+  clear = ClearSpeeds(shaded, drive.speeds)
+  proof clear_speeds_avoid(crossings, shaded, clear)
+  proof clear_speeds_avoid(approaches, shaded, clear)
   step_speed_per_rpm = drive.pitch.map(pitch => pitch.step_speed_per_rpm(drive.train.turns()))
   SpeedMap {
     drive,
@@ -153,9 +141,9 @@ pub fn survey(drive: Drive) -> SpeedMap {
     approaches,
     near_misses: encounters.without_crossings(approaches, crossings),
     bands: shaded,
-    windows,
+    clear,
     step_speed_per_rpm,
-    outcomes: outcomes.of_runs(drive, step_speed_per_rpm, shaded, windows),
+    outcomes: outcomes.of_runs(drive, step_speed_per_rpm, shaded, clear),
   }
 }
 
@@ -169,35 +157,12 @@ spec fn are_in_bands(found: [Encounter], shaded: [Band]) -> Bool {
   }
 }
 
-spec fn are_complements(windows: [Window], shaded: [Band], speed_range: Range) -> Bool {
-  every speed: Int {
-    (any window in windows { window.range.has(speed) })
-      == (speed_range.has(speed) and not any band in shaded { band.range.has(speed) })
-  }
-}
-
-proof fn clear_speeds_avoid(
-  found: [Encounter],
-  shaded: [Band],
-  windows: [Window],
-  speed_range: Range,
-) {
-  require are_in_bands(found, shaded) and are_complements(windows, shaded, speed_range)
+proof fn clear_speeds_avoid(found: [Encounter], shaded: [Band], clear: ClearSpeeds) {
+  require are_in_bands(found, shaded) and clear.are_left_by(shaded, clear.speed_range)
   claim every speed: Int {
-    if outcomes.is_clear(speed, windows) {
-      speed_range.has(speed) and every encounter in found { not encounter.hazard.range.has(speed) }
+    if clear.has(speed) {
+      clear.speed_range.has(speed)
+        and every encounter in found { not encounter.hazard.range.has(speed) }
     }
   }
-}
-
-fn recommend(shaded: [Band], speed_range: Range) -> List<Window> {
-  proved require bands.are_apart(shaded)
-  claim are_complements(result, shaded, speed_range) and outcomes.are_unbroken(result)
-  claim every window in result { window.range.has(window.speed) }
-  claim every window in result {
-    speed_range.has(window.speed) and not any band in shaded { band.range.has(window.speed) }
-  }
-
-  bands.clear_windows(shaded, speed_range)
-    .map(range => Window { range, speed: bands.best_speed(range) })
 }

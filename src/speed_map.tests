@@ -5,7 +5,7 @@ fn motor_with(settings: Str, measurements: Str) -> SpeedMap {
 
 fn SpeedMap.listed(self) -> List<Text> { @crossings.map(each => each.speeds.low.ratio_text()) }
 fn SpeedMap.shaded(self) -> List<Text> { @bands.map(band => band.range.rpm_text()) }
-fn SpeedMap.recommended(self) -> List<Tenths> { @windows.map(window => window.speed) }
+fn SpeedMap.recommended(self) -> List<Size> { @clear.windows.map(window => window.speed) }
 
 test "a crossing shades its margin, and a speed is recommended on each side" {
   map = motor_with("speeds 100 to 1000 rpm\nmargin 5%", "at 100 rpm 10 Hz")
