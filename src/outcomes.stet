@@ -4,6 +4,7 @@ import ./drive_file { Drive }
 import ./fraction { Fraction, scaling_keeps_order }
 import ./margin { Margin }
 import ./room { is_between }
+import ./rounding { distance, rounded_within, rounds_to }
 import ./runs { Run }
 import ./tenths { Range, Tenths, rpm }
 import ./windows { ClearSpeeds }
@@ -36,38 +37,8 @@ pub data Outcome {
   short_room: Tenths?,
 }
 
-// Says that the exact speed rounds to this tenth, with halves going up.
-spec fn rounds_to(exact: Fraction, speed: Int) -> Bool {
-  (2 * speed - 1) * exact.bottom() <= 20 * exact.top() < (2 * speed + 1) * exact.bottom()
-}
-
-spec fn is_wanted(wanted: Tenths?, exact: Fraction, speed_range: Range) -> Bool {
-  match wanted {
-    some(speed) => speed_range.has(speed) and rounds_to(exact, speed)
-    none => every speed in speed_range.low..=speed_range.high { not rounds_to(exact, speed) }
-  }
-}
-
-// How far a tenth is from the exact speed, in tenths, with the denominator multiplied out.
-spec fn distance(speed: Int, exact: Fraction) -> Int {
-  (speed * exact.bottom() - 10 * exact.top()).abs()
-}
-
 spec fn is_in_leeway(speed: Int, exact: Fraction, leeway: Margin) -> Bool {
   distance(speed, exact) * leeway.share.bottom() <= 10 * exact.top() * leeway.share.top()
-}
-
-// Says that `speed` is nearer the exact speed than `other` is, or is as near and no faster.
-spec fn is_no_worse(speed: Int, other: Int, exact: Fraction) -> Bool {
-  distance(speed, exact) < distance(other, exact)
-    or (distance(speed, exact) == distance(other, exact) and speed <= other)
-}
-
-spec fn is_nearest_clear(nearest: Tenths?, exact: Fraction, clear: ClearSpeeds) -> Bool {
-  speed = nearest else return clear.windows.is_empty()
-  clear.has(speed) and every other: Int {
-    if clear.has(other) { is_no_worse(speed, other, exact) }
-  }
 }
 
 // How many tenths `speed` is past `nearest`, going away from the exact speed.
@@ -113,6 +84,13 @@ spec fn loses_no_room(speed: Int, nearest: Int, drift: Tenths, clear: ClearSpeed
     }
 }
 
+spec fn is_wanted(wanted: Tenths?, exact: Fraction, speed_range: Range) -> Bool {
+  match wanted {
+    some(speed) => speed_range.has(speed) and rounds_to(exact, speed)
+    none => every speed in speed_range.low..=speed_range.high { not rounds_to(exact, speed) }
+  }
+}
+
 spec fn Verdict.is_right(
   self,
   exact: Fraction,
@@ -127,7 +105,7 @@ spec fn Verdict.is_right(
     :moved(speed) => is_in_leeway(speed, exact, leeway)
       and clear.has(speed)
       and (any nearest: Tenths {
-        is_nearest_clear(nearest, exact, clear)
+        clear.is_nearest(nearest, exact)
           and (any window in clear.windows {
             window.range.has(nearest)
               and has_most_room(
@@ -139,7 +117,7 @@ spec fn Verdict.is_right(
       and every other: Int {
         if clear.has(other) { not rounds_to(exact, other) }
       }
-    :blocked(nearest) => is_nearest_clear(nearest, exact, clear) and every other: Int {
+    :blocked(nearest) => clear.is_nearest(nearest, exact) and every other: Int {
       if clear.has(other) {
         not rounds_to(exact, other) and not is_in_leeway(other, exact, leeway)
       }
@@ -260,11 +238,11 @@ fn decide(
   }
 
   claim result.is_right(exact, leeway, drift, clear)
-  claim if drift == 0 and result is :moved(speed) { is_nearest_clear(speed, exact, clear) }
+  claim if drift == 0 and result is :moved(speed) { clear.is_nearest(speed, exact) }
 
   if wanted is some(speed) and clear.includes(speed) { return :clear(speed) }
 
-  nearest = nearest_clear(exact, clear) else return :blocked(none)
+  nearest = clear.nearest_to(exact) else return :blocked(none)
   if can_move_to(nearest, exact, leeway) {
     return :moved(make_room(nearest, exact, leeway, drift, clear))
   }
@@ -376,58 +354,4 @@ fn obstacles_at(wanted: Tenths?, shaded: [Band]) -> List<Obstacle> {
   speed = wanted else return []
   band = shaded.find_where(each => each.range.includes(speed)) else return []
   shaded[band].causes_at(speed).map(((mode, ray)) => Obstacle { band, mode, ray })
-}
-
-// Rounds a speed to a tenth, with halves going up. Returns none if that isn't in the range.
-fn rounded_within(exact: Fraction, speed_range: Range) -> Tenths? {
-  claim every speed: Int {
-    (result is some(wanted) and wanted == speed)
-      == (speed_range.has(speed) and rounds_to(exact, speed))
-  }
-
-  raised = exact.times(Fraction(10)).plus(Fraction(1, 2))
-  if raised.is_below(Fraction(speed_range.low))
-      or not raised.is_below(Fraction(speed_range.high + 1)) {
-    return none
-  }
-
-  rounded = raised.floor()
-
-  // It isn't below the range,
-  proof scaling_keeps_order(speed_range.low, rounded + 1, raised.bottom())
-  proof scaling_keeps_order(speed_range.high + 1, rounded, raised.bottom())  // or above it.
-  prove speed_range.has(rounded) and rounds_to(exact, rounded)
-  rounded
-}
-
-fn nearest_clear(exact: Fraction, clear: ClearSpeeds) -> Tenths? {
-  claim is_nearest_clear(result, exact, clear)
-
-  var nearest: Tenths? = none
-  for window in clear.windows {
-    candidate = nearest_in(window.range, exact)
-    if nearest is some(best) and not is_preferred(candidate, best, exact) { continue }
-    nearest = candidate
-  }
-
-  nearest
-}
-
-// Returns the range's tenth that's nearest the exact speed, or the slower of two.
-fn nearest_in(range: Range, exact: Fraction) -> Tenths {
-  claim range.has(result) and every other: Int {
-    if range.has(other) { is_no_worse(result, other, exact) }
-  }
-
-  if exact.is_below(rpm(range.low)) { return range.low }
-  if rpm(range.high).is_below(exact) { return range.high }
-  exact.times(Fraction(10)).minus(Fraction(1, 2)).ceiling()
-}
-
-// Returns true if `speed` is nearer the exact speed than `other` is, or is as near and slower.
-fn is_preferred(speed: Tenths, other: Tenths, exact: Fraction) -> Bool {
-  claim result == not is_no_worse(other, speed, exact)
-
-  midway = Fraction(speed + other, 20)
-  if speed < other { not midway.is_below(exact) } else { speed > other and midway.is_below(exact) }
 }

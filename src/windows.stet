@@ -1,5 +1,7 @@
 // Finds the clear windows that the bands leave, and the speed to recommend in each.
 import ./bands { Band }
+import ./fraction { Fraction }
+import ./rounding { is_no_worse, is_preferred, nearest_in }
 import ./tenths { Range, Tenths }
 
 // A stretch of clear speeds, and the one that's recommended in it.
@@ -100,4 +102,25 @@ pub fn ClearSpeeds.window_of(self, speed: Tenths) -> Range {
     else panic("a clear speed is in a window")
   prove @has(found.low) and @has(found.high)
   found
+}
+
+pub spec fn ClearSpeeds.is_nearest(self, nearest: Tenths?, exact: Fraction) -> Bool {
+  speed = nearest else return @windows.is_empty()
+  @has(speed) and every other: Int {
+    if @has(other) { is_no_worse(speed, other, exact) }
+  }
+}
+
+// Returns the clear tenth that's nearest the exact speed, or the slower of two.
+pub fn ClearSpeeds.nearest_to(self, exact: Fraction) -> Tenths? {
+  claim @is_nearest(result, exact)
+
+  var nearest: Tenths? = none
+  for window in @windows {
+    candidate = nearest_in(window.range, exact)
+    if nearest is some(best) and not is_preferred(candidate, best, exact) { continue }
+    nearest = candidate
+  }
+
+  nearest
 }
