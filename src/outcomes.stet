@@ -1,12 +1,12 @@
 // Decides where each run is set, or that it's blocked.
 import ./bands { Band }
 import ./drive_file { Drive }
-import ./fraction { Fraction, scaling_keeps_order }
-import ./margin { Margin }
-import ./room { is_between }
+import ./fraction { Fraction }
+import ./room
 import ./rounding { distance, rounded_within, rounds_to }
 import ./runs { Run }
-import ./tenths { Range, Tenths, rpm }
+import ./targets { Target }
+import ./tenths { Range, Tenths, is_between }
 import ./windows { ClearSpeeds }
 
 // A blocked run has the clear tenth that's nearest its exact speed, if any speed is clear.
@@ -37,34 +37,21 @@ pub data Outcome {
   short_room: Tenths?,
 }
 
-spec fn is_in_leeway(speed: Int, exact: Fraction, leeway: Margin) -> Bool {
-  distance(speed, exact) * leeway.share.bottom() <= 10 * exact.top() * leeway.share.top()
-}
-
-// How many tenths `speed` is past `nearest`, going away from the exact speed.
-spec fn overshoot(speed: Int, nearest: Int, exact: Fraction) -> Int {
-  if 10 * exact.top() < nearest * exact.bottom() { speed - nearest } else { nearest - speed }
-}
-
 // Says that `speed` is in the window and up to the drift past `nearest`, and that each other such
 // tenth in the leeway has less room, or has as much and isn't as far.
 spec fn has_most_room(
   speed: Tenths,
   nearest: Tenths,
-  exact: Fraction,
-  leeway: Margin,
+  target: Target,
   window: Range,
   speed_range: Range,
-  drift: Tenths,
 ) -> Bool {
-  past = overshoot(speed, nearest, exact)
-  most = room.at(speed, window, speed_range, drift)
-  window.has(speed) and 0 <= past <= drift and every other: Tenths {
-    if window.has(other)
-        and 0 <= overshoot(other, nearest, exact) <= drift
-        and is_in_leeway(other, exact, leeway) {
-      there = room.at(other, window, speed_range, drift)
-      there < most or (there == most and overshoot(other, nearest, exact) <= past)
+  past = target.overshoot(speed, nearest)
+  most = room.at(speed, window, speed_range, target.drift)
+  window.has(speed) and target.can_go_on_to(speed, nearest) and every other: Tenths {
+    if window.has(other) and target.can_go_on_to(other, nearest) {
+      there = room.at(other, window, speed_range, target.drift)
+      there < most or (there == most and target.overshoot(other, nearest) <= past)
     }
   }
 }
@@ -91,51 +78,45 @@ spec fn is_wanted(wanted: Tenths?, exact: Fraction, speed_range: Range) -> Bool 
   }
 }
 
-spec fn Verdict.is_right(
-  self,
-  exact: Fraction,
-  leeway: Margin,
-  drift: Tenths,
-  clear: ClearSpeeds,
-) -> Bool {
+spec fn Verdict.is_right(self, target: Target, clear: ClearSpeeds) -> Bool {
+  exact = target.exact
   match self {
     :clear(speed) => rounds_to(exact, speed)
       and clear.has(speed)
       and every other: Int { distance(speed, exact) <= distance(other, exact) }
-    :moved(speed) => is_in_leeway(speed, exact, leeway)
+    :moved(speed) => target.is_in_leeway(speed)
       and clear.has(speed)
       and (any nearest: Tenths {
         clear.is_nearest(nearest, exact)
           and (any window in clear.windows {
             window.range.has(nearest)
-              and has_most_room(
-                speed, nearest, exact, leeway, window.range, clear.speed_range, drift,
-              )
+              and has_most_room(speed, nearest, target, window.range, clear.speed_range)
           })
-          and loses_no_room(speed, nearest, drift, clear)
+          and loses_no_room(speed, nearest, target.drift, clear)
       })
       and every other: Int {
         if clear.has(other) { not rounds_to(exact, other) }
       }
     :blocked(nearest) => clear.is_nearest(nearest, exact) and every other: Int {
       if clear.has(other) {
-        not rounds_to(exact, other) and not is_in_leeway(other, exact, leeway)
+        not rounds_to(exact, other) and not target.is_in_leeway(other)
       }
     }
   }
 }
 
 // Two verdicts on one run, whatever their drifts, differ at most in where it's moved to.
+//
+// No code or proof calls this, but keep it. It's why README.md can say that drift is proved to
+// change no run's verdict.
 pub proof fn drift_changes_no_verdict(
   a: Verdict,
   b: Verdict,
-  exact: Fraction,
-  leeway: Margin,
-  drifts: (Tenths, Tenths),
+  target: Target,
+  other_drift: Tenths,
   clear: ClearSpeeds,
 ) {
-  require a.is_right(exact, leeway, drifts.0, clear)
-  require b.is_right(exact, leeway, drifts.1, clear)
+  require a.is_right(target, clear) and b.is_right(Target { ..target, drift: other_drift }, clear)
   claim a == b or (a is :moved(_) and b is :moved(_))
 }
 
@@ -185,7 +166,7 @@ pub spec fn Outcome.is_right(
 ) -> Bool {
   @name == run.name
     and is_wanted(@wanted, @exact, clear.speed_range)
-    and @verdict.is_right(@exact, run.leeway, drift, clear)
+    and @verdict.is_right(Target { exact: @exact, leeway: run.leeway, drift }, clear)
     and are_obstacles(@obstacles, @wanted, shaded)
     and is_short_room(@short_room, @verdict.set_speed(), drift, clear)
 }
@@ -211,7 +192,7 @@ pub fn of_runs(
   for run in drive.runs {
     exact = run.exact_speed(step_speed_per_rpm)
     wanted = rounded_within(exact, drive.speeds)
-    verdict = decide(exact, wanted, run.leeway, drive.drift, clear)
+    verdict = decide(Target { exact, leeway: run.leeway, drift: drive.drift }, wanted, clear)
     found.push(Outcome {
       name: run.name,
       exact,
@@ -225,116 +206,42 @@ pub fn of_runs(
   found
 }
 
-fn decide(
-  exact: Fraction,
-  wanted: Tenths?,
-  leeway: Margin,
-  drift: Tenths,
-  clear: ClearSpeeds,
-) -> Verdict {
-  proved require if wanted is some(speed) { rounds_to(exact, speed) }
+fn decide(target: Target, wanted: Tenths?, clear: ClearSpeeds) -> Verdict {
+  proved require if wanted is some(speed) { rounds_to(target.exact, speed) }
   proved require every speed: Int {
-    if clear.has(speed) and rounds_to(exact, speed) { wanted is some(tenths) and tenths == speed }
+    if clear.has(speed) and rounds_to(target.exact, speed) {
+      wanted is some(tenths) and tenths == speed
+    }
   }
 
-  claim result.is_right(exact, leeway, drift, clear)
-  claim if drift == 0 and result is :moved(speed) { clear.is_nearest(speed, exact) }
+  claim result.is_right(target, clear)
+  claim if target.drift == 0 and result is :moved(speed) { clear.is_nearest(speed, target.exact) }
 
   if wanted is some(speed) and clear.includes(speed) { return :clear(speed) }
 
-  nearest = clear.nearest_to(exact) else return :blocked(none)
-  if can_move_to(nearest, exact, leeway) {
-    return :moved(make_room(nearest, exact, leeway, drift, clear))
-  }
+  nearest = clear.nearest_to(target.exact) else return :blocked(none)
+  if target.can_move_to(nearest) { return :moved(make_room(nearest, target, clear)) }
 
   // If the nearest clear tenth is outside the leeway, then so is every other.
   prove every other: Int {
-    if clear.has(other) { not is_in_leeway(other, exact, leeway) }
+    if clear.has(other) { not target.is_in_leeway(other) }
   }
 
   :blocked(nearest)
 }
 
-fn can_move_to(speed: Tenths, exact: Fraction, leeway: Margin) -> Bool {
-  claim result == is_in_leeway(speed, exact, leeway)
-
-  proof scaling_keeps_order(
-    distance(speed, exact) * leeway.share.bottom(),
-    10 * exact.top() * leeway.share.top(),
-    exact.bottom(),
-  )
-  not exact.times(leeway.share).is_below(exact.distance_to(rpm(speed)))
-}
-
 // Returns where to set a run that can be moved to the clear tenth `nearest`.
-fn make_room(
-  nearest: Tenths,
-  exact: Fraction,
-  leeway: Margin,
-  drift: Tenths,
-  clear: ClearSpeeds,
-) -> Tenths {
-  proved require clear.has(nearest) and is_in_leeway(nearest, exact, leeway)
-  claim clear.has(result) and is_in_leeway(result, exact, leeway)
-  claim loses_no_room(result, nearest, drift, clear)
+fn make_room(nearest: Tenths, target: Target, clear: ClearSpeeds) -> Tenths {
+  proved require clear.has(nearest) and target.is_in_leeway(nearest)
+  claim clear.has(result) and target.is_in_leeway(result)
+  claim loses_no_room(result, nearest, target.drift, clear)
   claim any window in clear.windows {
     window.range.has(nearest)
-      and has_most_room(result, nearest, exact, leeway, window.range, clear.speed_range, drift)
+      and has_most_room(result, nearest, target, window.range, clear.speed_range)
   }
 
   window = clear.window_of(nearest)
-  room.best_on_way(
-    nearest,
-    drift_limit(nearest, exact, leeway, drift),
-    window,
-    clear.speed_range,
-    drift,
-  )
-}
-
-// Returns the tenth that's past `nearest` by the drift, or the leeway's last if that comes sooner.
-fn drift_limit(nearest: Tenths, exact: Fraction, leeway: Margin, drift: Tenths) -> Int {
-  proved require is_in_leeway(nearest, exact, leeway)
-  claim overshoot(result, nearest, exact) >= 0
-  claim every speed: Int {
-    if overshoot(speed, nearest, exact) >= 0 {
-      is_between(speed, nearest, result)
-        == (overshoot(speed, nearest, exact) <= drift and is_in_leeway(speed, exact, leeway))
-    }
-  }
-
-  if exact.is_below(rpm(nearest)) {
-    min(nearest + drift, fastest_in_leeway(exact, leeway))
-  } else {
-    max(nearest - drift, slowest_in_leeway(exact, leeway))
-  }
-}
-
-fn fastest_in_leeway(exact: Fraction, leeway: Margin) -> Int {
-  claim every speed: Int {
-    if speed * exact.bottom() >= 10 * exact.top() {
-      is_in_leeway(speed, exact, leeway) == (speed <= result)
-    }
-  }
-
-  exact.times(Fraction(10)).times(Fraction(1).plus(leeway.share)).floor()
-}
-
-fn slowest_in_leeway(exact: Fraction, leeway: Margin) -> Int {
-  claim every speed: Int {
-    if speed * exact.bottom() <= 10 * exact.top() {
-      is_in_leeway(speed, exact, leeway) == (speed >= result)
-    }
-  }
-
-  edge = exact.times(Fraction(10)).times(Fraction(1).minus(leeway.share))
-  slowest = edge.ceiling()
-  prove every speed: Int { (speed >= slowest) == (speed * edge.bottom() >= edge.top()) } by {
-    scaling_keeps_order(slowest, speed, edge.bottom())
-    scaling_keeps_order(speed, slowest - 1, edge.bottom())
-  }
-
-  slowest
+  room.best_on_way(nearest, target.drift_limit(nearest), window, clear.speed_range, target.drift)
 }
 
 fn short_room_at(set_speed: Tenths?, drift: Tenths, clear: ClearSpeeds) -> Tenths? {

@@ -1,5 +1,6 @@
+import ./tenths { Range, Tenths, is_between }
+
 // How much room a clear speed leaves for the motor's drift.
-import ./tenths { Range, Tenths }
 
 // Returns a speed's distance to the nearer end of its window, or the drift if that's less. An end
 // of the speed range doesn't count.
@@ -10,8 +11,6 @@ pub fn at(speed: Tenths, window: Range, speed_range: Range, drift: Tenths) -> In
   above = if window.high == speed_range.high { drift } else { window.high - speed }
   min(min(below, above), drift)
 }
-
-pub spec fn is_between(speed: Int, a: Int, b: Int) -> Bool { a <= speed <= b or b <= speed <= a }
 
 // Returns the window's tenth that has the most room on the way from `start` up or down to `limit`,
 // or the furthest of them in a tie.

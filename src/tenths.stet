@@ -10,6 +10,8 @@ pub fn rpm(speed: Tenths) -> Fraction {
   Fraction(speed, 10)
 }
 
+pub spec fn is_between(speed: Int, a: Int, b: Int) -> Bool { a <= speed <= b or b <= speed <= a }
+
 // The speeds from `low` to `high`, with both ends.
 pub data Range { low: Tenths, high: Tenths } where low <= high
 
