@@ -2,11 +2,11 @@
 import ./bands { Band }
 import ./drive_file { Drive }
 import ./fraction { Fraction }
-import ./room
+import ./room { has_most_room, is_short_room, loses_no_room, make_room, short_room_at }
 import ./rounding { distance, rounded_within, rounds_to }
 import ./runs { Run }
 import ./targets { Target }
-import ./tenths { Range, Tenths, is_between }
+import ./tenths { Range, Tenths }
 import ./windows { ClearSpeeds }
 
 // A blocked run has the clear tenth that's nearest its exact speed, if any speed is clear.
@@ -37,40 +37,6 @@ pub data Outcome {
   short_room: Tenths?,
 }
 
-// Says that `speed` is in the window and up to the drift past `nearest`, and that each other such
-// tenth in the leeway has less room, or has as much and isn't as far.
-spec fn has_most_room(
-  speed: Tenths,
-  nearest: Tenths,
-  target: Target,
-  window: Range,
-  speed_range: Range,
-) -> Bool {
-  past = target.overshoot(speed, nearest)
-  most = room.at(speed, window, speed_range, target.drift)
-  window.has(speed) and target.can_go_on_to(speed, nearest) and every other: Tenths {
-    if window.has(other) and target.can_go_on_to(other, nearest) {
-      there = room.at(other, window, speed_range, target.drift)
-      there < most or (there == most and target.overshoot(other, nearest) <= past)
-    }
-  }
-}
-
-// Says that going on from `nearest` to `speed` passes no band, and that if a band is then within
-// the drift, one was at least as near before.
-spec fn loses_no_room(speed: Int, nearest: Int, drift: Tenths, clear: ClearSpeeds) -> Bool {
-  (every other: Int {
-    if is_between(other, nearest, speed) { clear.has(other) }
-  })
-    and every risky: Int {
-      if clear.is_shaded(risky) and (risky - speed).abs() <= drift {
-        any other: Int {
-          clear.is_shaded(other) and (other - nearest).abs() <= (risky - speed).abs()
-        }
-      }
-    }
-}
-
 spec fn is_wanted(wanted: Tenths?, exact: Fraction, speed_range: Range) -> Bool {
   match wanted {
     some(speed) => speed_range.has(speed) and rounds_to(exact, speed)
@@ -88,10 +54,7 @@ spec fn Verdict.is_right(self, target: Target, clear: ClearSpeeds) -> Bool {
       and clear.has(speed)
       and (any nearest: Tenths {
         clear.is_nearest(nearest, exact)
-          and (any window in clear.windows {
-            window.range.has(nearest)
-              and has_most_room(speed, nearest, target, window.range, clear.speed_range)
-          })
+          and has_most_room(speed, nearest, target, clear)
           and loses_no_room(speed, nearest, target.drift, clear)
       })
       and every other: Int {
@@ -136,24 +99,6 @@ spec fn are_obstacles(obstacles: [Obstacle], wanted: Tenths?, shaded: [Band]) ->
       each.band < shaded.size and any hazard in shaded[each.band].hazards {
         hazard.range.has(speed) and each.mode == hazard.mode and each.ray == hazard.ray
       }
-    }
-}
-
-// Says that a run is short of room exactly when a shaded speed is within the drift of its set
-// speed, and that its room then ends a tenth before the nearest one.
-spec fn is_short_room(
-  short_room: Tenths?,
-  set_speed: Tenths?,
-  drift: Tenths,
-  clear: ClearSpeeds,
-) -> Bool {
-  speed = set_speed else return short_room is none
-  reach = short_room else drift
-  (every risky: Int {
-    if clear.is_shaded(risky) { (risky - speed).abs() > reach }
-  })
-    and if short_room is not none {
-      reach < drift and (clear.is_shaded(speed - reach - 1) or clear.is_shaded(speed + reach + 1))
     }
 }
 
@@ -228,30 +173,6 @@ fn decide(target: Target, wanted: Tenths?, clear: ClearSpeeds) -> Verdict {
   }
 
   :blocked(nearest)
-}
-
-// Returns where to set a run that can be moved to the clear tenth `nearest`.
-fn make_room(nearest: Tenths, target: Target, clear: ClearSpeeds) -> Tenths {
-  proved require clear.has(nearest) and target.is_in_leeway(nearest)
-  claim clear.has(result) and target.is_in_leeway(result)
-  claim loses_no_room(result, nearest, target.drift, clear)
-  claim any window in clear.windows {
-    window.range.has(nearest)
-      and has_most_room(result, nearest, target, window.range, clear.speed_range)
-  }
-
-  window = clear.window_of(nearest)
-  room.best_on_way(nearest, target.drift_limit(nearest), window, clear.speed_range, target.drift)
-}
-
-fn short_room_at(set_speed: Tenths?, drift: Tenths, clear: ClearSpeeds) -> Tenths? {
-  proved require if set_speed is some(speed) { clear.has(speed) }
-  claim is_short_room(result, set_speed, drift, clear)
-
-  speed = try set_speed
-  window = clear.window_of(speed)
-  found = room.at(speed, window, clear.speed_range, drift)
-  if found < drift { found } else { none }
 }
 
 fn obstacles_at(wanted: Tenths?, shaded: [Band]) -> List<Obstacle> {

@@ -4,8 +4,9 @@ import ./fraction { Fraction }
 import ./rounding { is_no_worse, is_preferred, nearest_in }
 import ./tenths { Range, Tenths }
 
-// A stretch of clear speeds, and the one that's recommended in it.
-pub data Window { range: Range, speed: Tenths }
+// A stretch of clear speeds, and the one that's recommended in it. An end with no band beside it is
+// an end of the speed range.
+pub data Window { range: Range, speed: Tenths, has_band_below: Bool, has_band_above: Bool }
 
 // The speed range, and its clear windows in order of speed.
 pub type ClearSpeeds { pub readonly speed_range: Range, pub readonly windows: List<Window> }
@@ -15,6 +16,10 @@ pub type ClearSpeeds { pub readonly speed_range: Range, pub readonly windows: Li
   // Each window goes on until it meets a band or an end of the speed range.
   claim every window in @windows {
     not is_in_any(window.range.low - 1, @windows) and not is_in_any(window.range.high + 1, @windows)
+  }
+  claim every window in @windows {
+    window.has_band_below == (window.range.low != @speed_range.low)
+      and window.has_band_above == (window.range.high != @speed_range.high)
   }
   // Each window's recommended speed is one of its own.
   claim every window in @windows { window.range.has(window.speed) }
@@ -43,8 +48,13 @@ pub fn ClearSpeeds.new(shaded: [Band], speed_range: Range) -> ClearSpeeds {
   proved require bands.are_apart(shaded)
   claim result.are_left_by(shaded, speed_range)
 
-  windows =
-    unshaded_ranges(shaded, speed_range).map(range => Window { range, speed: best_speed(range) })
+  windows = unshaded_ranges(shaded, speed_range).map(range => Window {
+    range,
+    speed: best_speed(range),
+    has_band_below: range.low != speed_range.low,
+    has_band_above: range.high != speed_range.high,
+  })
+
   ClearSpeeds { speed_range, windows }
 }
 
@@ -92,15 +102,15 @@ pub fn ClearSpeeds.includes(self, speed: Tenths) -> Bool {
   @windows.any(window => window.range.includes(speed))
 }
 
-pub fn ClearSpeeds.window_of(self, speed: Tenths) -> Range {
+pub fn ClearSpeeds.window_of(self, speed: Tenths) -> Window {
   proved require @has(speed)
-  claim result.has(speed) and any window in @windows { window.range == result }
-  claim result.low == @speed_range.low or @is_shaded(result.low - 1)
-  claim result.high == @speed_range.high or @is_shaded(result.high + 1)
+  claim result.range.has(speed) and @windows.has(result)
+  claim result.has_band_below == @is_shaded(result.range.low - 1)
+  claim result.has_band_above == @is_shaded(result.range.high + 1)
 
-  found = @windows.first_where(window => window.range.includes(speed))?.range
+  found = @windows.first_where(window => window.range.includes(speed))
     else panic("a clear speed is in a window")
-  prove @has(found.low) and @has(found.high)
+  prove @has(found.range.low) and @has(found.range.high)
   found
 }
 
