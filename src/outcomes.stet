@@ -2,6 +2,7 @@
 import ./bands { Band }
 import ./drive_file { Drive }
 import ./fraction { Fraction }
+import ./obstacles { Obstacle, are_obstacles, obstacles_at }
 import ./room { has_most_room, is_short_room, loses_no_room, make_room, short_room_at }
 import ./rounding { distance, rounded_within, rounds_to }
 import ./runs { Run }
@@ -21,9 +22,6 @@ pub fn Verdict.set_speed(self) -> Tenths? {
     :blocked(_) => none
   }
 }
-
-// A ray and a mode that shade a run's wanted speed, and the band that they do it in, by position.
-pub data Obstacle { band: Size, mode: Size, ray: Size }
 
 // `exact` is in rpm, and can be of any size. `wanted` is that rounded to a tenth, or none if that's
 // outside the speed range. `short_room` is the room at the set speed, if that's less than the
@@ -81,25 +79,6 @@ pub proof fn drift_changes_no_verdict(
 ) {
   require a.is_right(target, clear) and b.is_right(Target { ..target, drift: other_drift }, clear)
   claim a == b or (a is :moved(_) and b is :moved(_))
-}
-
-// Says that the obstacles are all that shades the wanted speed, and nothing else.
-spec fn are_obstacles(obstacles: [Obstacle], wanted: Tenths?, shaded: [Band]) -> Bool {
-  speed = wanted else return obstacles.is_empty()
-  (every at, band in shaded {
-    every hazard in band.hazards {
-      if hazard.range.has(speed) {
-        any each in obstacles {
-          each.band == at and each.mode == hazard.mode and each.ray == hazard.ray
-        }
-      }
-    }
-  })
-    and every each in obstacles {
-      each.band < shaded.size and any hazard in shaded[each.band].hazards {
-        hazard.range.has(speed) and each.mode == hazard.mode and each.ray == hazard.ray
-      }
-    }
 }
 
 pub spec fn Outcome.is_right(
@@ -173,13 +152,4 @@ fn decide(target: Target, wanted: Tenths?, clear: ClearSpeeds) -> Verdict {
   }
 
   :blocked(nearest)
-}
-
-fn obstacles_at(wanted: Tenths?, shaded: [Band]) -> List<Obstacle> {
-  proved require bands.are_apart(shaded)
-  claim are_obstacles(result, wanted, shaded)
-
-  speed = wanted else return []
-  band = shaded.find_where(each => each.range.includes(speed)) else return []
-  shaded[band].causes_at(speed).map(((mode, ray)) => Obstacle { band, mode, ray })
 }

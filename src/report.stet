@@ -4,7 +4,8 @@ import ./bands { Hazard }
 import ./encounters { Encounter }
 import ./fraction { Fraction }
 import ./gaps { Gap }
-import ./outcomes { Obstacle, Outcome, Verdict }
+import ./obstacles { Obstacle }
+import ./outcomes { Outcome, Verdict }
 import ./spans { Span }
 import ./speed_map { SpeedMap }
 import ./tenths { Tenths, rpm, rpm_text }
