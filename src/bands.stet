@@ -1,8 +1,9 @@
 // Merges risky speeds into bands.
+import ./causes { Cause }
 import ./tenths { Range, Tenths }
 
-// The speeds that are risky because of one ray and one mode, which are given by their positions.
-pub data Hazard { range: Range, ray: Size, mode: Size }
+// The speeds that are risky for one cause.
+pub data Hazard { range: Range, cause: Cause }
 
 pub type Band { pub readonly range: Range, pub readonly hazards: List<Hazard> }
   // A band shades the speeds of its hazards, and no others.
@@ -23,30 +24,28 @@ fn Band.absorb(edit self, hazard: Hazard) {
   @hazards.push(hazard)
 }
 
-// Returns each (mode, ray) that's behind the band, once.
-pub fn Band.causes(self) -> List<(Size, Size)> {
-  claim every hazard in @hazards { result.has((hazard.mode, hazard.ray)) }
+// Returns each cause that's behind the band, once.
+pub fn Band.causes(self) -> List<Cause> {
+  claim every hazard in @hazards { result.has(hazard.cause) }
   claim every cause in result {
-    any hazard in @hazards { cause == (hazard.mode, hazard.ray) }
+    any hazard in @hazards { cause == hazard.cause }
   }
 
-  Set.of(@hazards.map(hazard => (hazard.mode, hazard.ray))).keys()
+  Set.of(@hazards.map(hazard => hazard.cause)).keys()
 }
 
 // Returns those of the band's causes that would shade this speed by themselves, in the same order.
-pub fn Band.causes_at(self, speed: Tenths) -> List<(Size, Size)> {
+pub fn Band.causes_at(self, speed: Tenths) -> List<Cause> {
   claim every hazard in @hazards {
-    if hazard.range.has(speed) { result.has((hazard.mode, hazard.ray)) }
+    if hazard.range.has(speed) { result.has(hazard.cause) }
   }
 
   claim every cause in result {
-    any hazard in @hazards {
-      hazard.range.has(speed) and cause == (hazard.mode, hazard.ray)
-    }
+    any hazard in @hazards { hazard.range.has(speed) and cause == hazard.cause }
   }
 
   here = @hazards.filter(hazard => hazard.range.includes(speed))
-  shading = Set.of(here.map(hazard => (hazard.mode, hazard.ray)))
+  shading = Set.of(here.map(hazard => hazard.cause))
   @causes().filter(cause => shading.has(cause))
 }
 

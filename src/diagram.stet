@@ -140,7 +140,7 @@ fn Drawing.add_shading(edit self, map: SpeedMap) {
   @add(shapes.rect("clear-strip", in_strip(surveyed)))
   for position, band in map.bands {
     column = @column(band.range)
-    causes = band.causes().map(((mode, ray)) => report.cause_text(map, mode, ray)).join("; ")
+    causes = band.causes().map(cause => report.cause_text(map, cause)).join("; ")
     shaded = [shapes.rect("band", column), shapes.rect("band-strip", in_strip(column))]
     @add(shapes.with_tooltip("Avoid {band.range.rpm_text()} rpm: {causes}", shaded))
 
@@ -278,8 +278,8 @@ fn Drawing.add_mode(edit self, mode: Mode, color: Str) {
 
 fn Drawing.add_crossing(edit self, map: SpeedMap, position: Size, crossing: Encounter) {
   Encounter { speeds, hazard } = crossing
-  Segment { from, to } =
-    @plot.segment(map.rays[hazard.ray].line(), speeds) else panic("the plot shows every crossing")
+  Segment { from, to } = @plot.segment(map.rays[hazard.cause.ray].line(), speeds)
+    else panic("the plot shows every crossing")
   var marks = List<Html>()
   if from != to { marks.push(shapes.line("along", from, to, risky_color)) }
   marks.push(shapes.dot("crossing", from, placement.marker_radius, risky_color))
@@ -287,7 +287,7 @@ fn Drawing.add_crossing(edit self, map: SpeedMap, position: Size, crossing: Enco
 
   brief = report.crossing_label(position)
   text = "{brief}: {report.span_text(speeds, places: 1)} rpm"
-  @add(shapes.with_tooltip("{text}, {report.cause_text(map, hazard.mode, hazard.ray)}", marks))
+  @add(shapes.with_tooltip("{text}, {report.cause_text(map, hazard.cause)}", marks))
   @labels.push(Label { target: from, side: :around, color: risky_color, text, brief })
 }
 

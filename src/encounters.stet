@@ -2,6 +2,7 @@
 part lemmas/encounters
 
 import ./bands { Hazard }
+import ./causes { Cause }
 import ./drive_file { Drive }
 import ./fraction { Fraction }
 import ./margin { Margin }
@@ -11,7 +12,7 @@ import ./tenths { Range, rpm }
 import ./train { Ray }
 
 // The speeds at which a ray crosses a mode, or at which its frequency is within the margin of the
-// mode's. The hazard says which ray and mode, and what that rules out in the speed range.
+// mode's. The hazard has that cause, and says what that rules out in the speed range.
 pub data Encounter { speeds: Span, hazard: Hazard }
 
 // What a search looks for: the speeds at which a ray is within the share `hertz` of a mode's
@@ -56,7 +57,7 @@ spec fn reaches(speed_range: Range, low: Fraction, high: Fraction, share: Fracti
 }
 
 // Says that each speed at which a ray and a mode are within the tolerance is in an encounter of
-// that pair, if its margin reaches the speed range.
+// that cause, if its margin reaches the speed range.
 pub spec fn misses_nothing(
   found: [Encounter],
   drive: Drive,
@@ -64,38 +65,37 @@ pub spec fn misses_nothing(
   tolerance: Tolerance,
 ) -> Bool {
   every mode in 0..drive.modes.size {
-    every ray in 0..rays.size { misses_nothing_of(ray, mode, found, drive, rays, tolerance) }
+    every ray in 0..rays.size {
+      misses_nothing_of(Cause { ray, mode }, found, drive, rays, tolerance)
+    }
   }
 }
 
 spec fn misses_nothing_of(
-  ray: Int,
-  mode: Int,
+  cause: Cause,
   found: [Encounter],
   drive: Drive,
   rays: [Ray],
   tolerance: Tolerance,
 ) -> Bool {
   every speed: Fraction {
-    if are_near(ray, mode, speed, drive, rays, tolerance)
+    if are_near(cause, speed, drive, rays, tolerance)
         and reaches(drive.speeds, speed, speed, tolerance.speed) {
-      any each in found {
-        each.hazard.ray == ray and each.hazard.mode == mode and each.speeds.has(speed)
-      }
+      any each in found { each.hazard.cause == cause and each.speeds.has(speed) }
     }
   }
 }
 
 spec fn are_near(
-  ray: Int,
-  mode: Int,
+  cause: Cause,
   speed: Fraction,
   drive: Drive,
   rays: [Ray],
   tolerance: Tolerance,
 ) -> Bool {
-  0 <= ray < rays.size
-    and 0 <= mode < drive.modes.size
+  Cause { ray, mode } = cause
+  ray < rays.size
+    and mode < drive.modes.size
     and drive.modes[mode].is_near(rays[ray].hertz_at(speed), tolerance.hertz, speed)
 }
 
@@ -107,9 +107,7 @@ spec fn Encounter.is_real(self, drive: Drive, rays: [Ray], tolerance: Tolerance)
   not @speeds.is_empty()
     and is_rounded_margin(@hazard.range, @speeds, drive.speeds, tolerance.speed)
     and every speed: Fraction {
-      if @speeds.has(speed) {
-        are_near(@hazard.ray, @hazard.mode, speed, drive, rays, tolerance)
-      }
+      if @speeds.has(speed) { are_near(@hazard.cause, speed, drive, rays, tolerance) }
     }
 }
 
@@ -208,24 +206,23 @@ fn find(
       invariant are_real(found, drive, rays, tolerance)
       invariant every done in 0..mode {
         every other in 0..rays.size {
-          misses_nothing_of(other, done, found, drive, rays, tolerance)
+          misses_nothing_of(Cause { ray: other, mode: done }, found, drive, rays, tolerance)
         }
       }
 
       invariant every done in 0..ray {
-        misses_nothing_of(done, mode, found, drive, rays, tolerance)
+        misses_nothing_of(Cause { ray: done, mode }, found, drive, rays, tolerance)
       }
 
-      found.append(find_for_pair(ray, mode, drive, rays, curve, reach, tolerance))
+      found.append(find_for_cause(Cause { ray, mode }, drive, rays, curve, reach, tolerance))
     }
   }
 
   found
 }
 
-fn find_for_pair(
-  ray: Size,
-  mode: Size,
+fn find_for_cause(
+  cause: Cause,
   drive: Drive,
   rays: [Ray],
   curve: [Piece],
@@ -233,17 +230,18 @@ fn find_for_pair(
   tolerance: Tolerance,
 ) -> List<Encounter> {
   proved require modes.has_no_empty_piece(curve)
-  proved require mode < drive.modes.size and drive.modes[mode].is_traced_by(curve, reach)
+  proved require cause.mode < drive.modes.size
+    and drive.modes[cause.mode].is_traced_by(curve, reach)
   proved require is_far_enough(reach, drive.speeds, tolerance.speed)
-  claim misses_nothing_of(ray, mode, result, drive, rays, tolerance)
+  claim misses_nothing_of(cause, result, drive, rays, tolerance)
   claim are_real(result, drive, rays, tolerance)
   claim shade_their_margins(result, drive.speeds, tolerance.speed)
 
-  line = rays[ray].line()
+  line = rays[cause.ray].line()
   near = modes.speeds_near(curve, line, tolerance.hertz)
-  prove drive.modes[mode].agrees_with(curve, reach, line, tolerance.hertz)
+  prove drive.modes[cause.mode].agrees_with(curve, reach, line, tolerance.hertz)
   prove every speed: Fraction {
-    if are_near(ray, mode, speed, drive, rays, tolerance)
+    if are_near(cause, speed, drive, rays, tolerance)
         and reaches(drive.speeds, speed, speed, tolerance.speed) {
       spans.cover(near, speed)
     }
@@ -252,28 +250,24 @@ fn find_for_pair(
     is_within_reach(speed, reach, drive.speeds, tolerance.speed)
   }
 
-  shade_each(near, drive.speeds, tolerance, ray, mode)
+  shade_each(near, drive.speeds, tolerance, cause)
 }
 
 fn shade_each(
   near: [Span],
   speed_range: Range,
   tolerance: Tolerance,
-  ray: Size,
-  mode: Size,
+  cause: Cause,
 ) -> List<Encounter> {
   claim every speed: Fraction {
     if spans.cover(near, speed) and reaches(speed_range, speed, speed, tolerance.speed) {
-      any each in result {
-        each.hazard.ray == ray and each.hazard.mode == mode and each.speeds.has(speed)
-      }
+      any each in result { each.hazard.cause == cause and each.speeds.has(speed) }
     }
   }
 
   claim shade_their_margins(result, speed_range, tolerance.speed)
   claim every each in result {
-    each.hazard.ray == ray
-      and each.hazard.mode == mode
+    each.hazard.cause == cause
       and near.has(each.speeds)
       and is_rounded_margin(each.hazard.range, each.speeds, speed_range, tolerance.speed)
   }
@@ -282,14 +276,12 @@ fn shade_each(
   for at, speeds in near {
     invariant every done in near[..at] {
       if reaches(speed_range, done.low, done.high, tolerance.speed) {
-        any each in found {
-          each.hazard.ray == ray and each.hazard.mode == mode and each.speeds == done
-        }
+        any each in found { each.hazard.cause == cause and each.speeds == done }
       }
     }
 
     range = shade_margin(speeds, speed_range, tolerance.speed) else continue
-    found.push(Encounter { speeds, hazard: Hazard { range, ray, mode } })
+    found.push(Encounter { speeds, hazard: Hazard { range, cause } })
   }
 
   found
@@ -297,9 +289,7 @@ fn shade_each(
 
 pub spec fn Encounter.is_explained_by(self, crossings: [Encounter]) -> Bool {
   any crossing in crossings {
-    crossing.hazard.ray == @hazard.ray
-      and crossing.hazard.mode == @hazard.mode
-      and @speeds.has(crossing.speeds.low)
+    crossing.hazard.cause == @hazard.cause and @speeds.has(crossing.speeds.low)
   }
 }
 
@@ -308,14 +298,14 @@ pub fn without_crossings(approaches: [Encounter], crossings: [Encounter]) -> Lis
   claim every miss in result { approaches.has(miss) }
   claim every approach in approaches { result.has(approach) or approach.is_explained_by(crossings) }
 
-  by_cause = crossings.group_by(crossing => (crossing.hazard.ray, crossing.hazard.mode))
+  by_cause = crossings.group_by(crossing => crossing.hazard.cause)
   var near_misses = List<Encounter>()
   for at, approach in approaches {
     invariant every done in approaches[..at] {
       near_misses.has(done) or done.is_explained_by(crossings)
     }
 
-    is_explained = by_cause.get((approach.hazard.ray, approach.hazard.mode)) is some(same_cause)
+    is_explained = by_cause.get(approach.hazard.cause) is some(same_cause)
       and any_starts_in(same_cause, approach)
     if not is_explained { near_misses.push(approach) }
   }

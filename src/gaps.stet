@@ -1,11 +1,11 @@
 // How close the rays come to the natural frequencies at one speed.
+import ./causes { Cause }
 import ./fraction { Fraction }
 import ./modes { Mode }
 import ./train { Ray }
 
-// The distance from a ray to a mode, which are given by their positions, as a share of the mode's
-// frequency.
-pub data Gap { mode: Size, ray: Size, share: Fraction }
+// The distance from a ray to a mode, as a share of the mode's frequency.
+pub data Gap { cause: Cause, share: Fraction }
 
 // In a tie, it's the first mode's, and then the first ray's.
 pub fn smallest(modes: [Mode], rays: [Ray], speed: Fraction) -> Gap {
@@ -16,7 +16,7 @@ pub fn smallest(modes: [Mode], rays: [Ray], speed: Fraction) -> Gap {
     for ray, shaking in rates {
       share = shaking.distance_to(natural).over(natural)
       if found is some(best) and not share.is_below(best.share) { continue }
-      found = Gap { mode, ray, share }
+      found = Gap { cause: Cause { ray, mode }, share }
     }
   }
 

@@ -1,9 +1,10 @@
 // Finds what shades a run's wanted speed.
 import ./bands { Band }
+import ./causes { Cause }
 import ./tenths { Tenths }
 
-// A ray and a mode that shade a run's wanted speed, and the band that they do it in, by position.
-pub data Obstacle { band: Size, mode: Size, ray: Size }
+// A cause that shades a run's wanted speed, and the position of the band that it does so in.
+pub data Obstacle { band: Size, cause: Cause }
 
 // Says that the obstacles are all that shades the wanted speed, and nothing else.
 pub spec fn are_obstacles(obstacles: [Obstacle], wanted: Tenths?, shaded: [Band]) -> Bool {
@@ -11,15 +12,13 @@ pub spec fn are_obstacles(obstacles: [Obstacle], wanted: Tenths?, shaded: [Band]
   (every at, band in shaded {
     every hazard in band.hazards {
       if hazard.range.has(speed) {
-        any each in obstacles {
-          each.band == at and each.mode == hazard.mode and each.ray == hazard.ray
-        }
+        any each in obstacles { each.band == at and each.cause == hazard.cause }
       }
     }
   })
     and every each in obstacles {
       each.band < shaded.size and any hazard in shaded[each.band].hazards {
-        hazard.range.has(speed) and each.mode == hazard.mode and each.ray == hazard.ray
+        hazard.range.has(speed) and each.cause == hazard.cause
       }
     }
 }
@@ -30,5 +29,5 @@ pub fn obstacles_at(wanted: Tenths?, shaded: [Band]) -> List<Obstacle> {
 
   speed = wanted else return []
   band = shaded.find_where(each => each.range.includes(speed)) else return []
-  shaded[band].causes_at(speed).map(((mode, ray)) => Obstacle { band, mode, ray })
+  shaded[band].causes_at(speed).map(cause => Obstacle { band, cause })
 }

@@ -1,6 +1,7 @@
 // Puts a speed map into words and tables.
 import unicode { Align }
 import ./bands { Hazard }
+import ./causes { Cause }
 import ./encounters { Encounter }
 import ./fraction { Fraction }
 import ./gaps { Gap }
@@ -88,8 +89,8 @@ table verdict_text(verdict: Verdict) -> Str {
 fn run_notes(map: SpeedMap, outcome: Outcome) -> List<Text> {
   var notes = List<Text>()
   if outcome.wanted is none { notes.push("outside the speed range") }
-  for Obstacle { band, mode, ray } in outcome.obstacles {
-    notes.push("in {band_label(band)}: {cause_text(map, mode, ray)}")
+  for Obstacle { band, cause } in outcome.obstacles {
+    notes.push("in {band_label(band)}: {cause_text(map, cause)}")
   }
 
   if outcome.verdict is :blocked(some(nearest)) {
@@ -101,9 +102,9 @@ fn run_notes(map: SpeedMap, outcome: Outcome) -> List<Text> {
     notes.push("room: {rpm_text(room)} rpm, less than the drift")
   }
 
-  Gap { mode, ray, share } = gaps.smallest(map.drive.modes, map.rays, rpm(speed))
+  Gap { cause, share } = gaps.smallest(map.drive.modes, map.rays, rpm(speed))
   percent = share.times(Fraction(100)).to_fixed(1, :floor)
-  notes.push("closest: {cause_text(map, mode, ray)}, {percent}% apart")
+  notes.push("closest: {cause_text(map, cause)}, {percent}% apart")
   if unmeasured_note(map, speed) is some(note) { notes.push(note) }
   notes
 }
@@ -137,10 +138,10 @@ fn speed_table(map: SpeedMap) -> Table {
 fn band_table(map: SpeedMap) -> Table {
   var rows = List<List<Text>>()
   for at, band in map.bands {
-    for line, (mode, ray) in band.causes() {
-      cause = cause_text(map, mode, ray)
+    for line, cause in band.causes() {
+      named = cause_text(map, cause)
       rows.push(
-        if line == 0 { [band_label(at), band.range.rpm_text(), cause] } else { ["", "", cause] }
+        if line == 0 { [band_label(at), band.range.rpm_text(), named] } else { ["", "", named] }
       )
     }
   }
@@ -148,7 +149,8 @@ fn band_table(map: SpeedMap) -> Table {
   Table { heading: "Speeds to avoid", columns: [left("Band"), right("rpm"), left("Causes")], rows }
 }
 
-pub fn cause_text(map: SpeedMap, mode: Size, ray: Size) -> Text {
+pub fn cause_text(map: SpeedMap, cause: Cause) -> Text {
+  Cause { ray, mode } = cause
   parts = map.rays[ray].parts.map(part => part.name).join(", ")
   "{parts} ({ray_label(ray)}) against {map.drive.modes[mode].name}"
 }
@@ -157,13 +159,13 @@ fn crossing_table(map: SpeedMap) -> Table {
   var rows = List<List<Text>>()
   for at, crossing in map.crossings {
     Encounter { speeds, hazard } = crossing
-    line = map.rays[hazard.ray].line()
+    line = map.rays[hazard.cause.ray].line()
     rows.push([
       crossing_label(at),
       span_text(speeds, places: 1),
       span_text(Span { low: line.at(speeds.low), high: line.at(speeds.high) }, places: 2),
       band_of(map, hazard),
-      cause_text(map, hazard.mode, hazard.ray) + caveats(map, crossing),
+      cause_text(map, hazard.cause) + caveats(map, crossing),
     ])
   }
 
@@ -187,7 +189,7 @@ fn caveats(map: SpeedMap, crossing: Encounter) -> Text {
     notes.add("; outside the speed range")
   }
 
-  if not map.drive.modes[crossing.hazard.mode].is_measured_at(low) {
+  if not map.drive.modes[crossing.hazard.cause.mode].is_measured_at(low) {
     notes.add("; not measured at this speed")
   }
 
@@ -197,10 +199,11 @@ fn caveats(map: SpeedMap, crossing: Encounter) -> Text {
 fn near_miss_table(map: SpeedMap) -> Table {
   var rows = List<List<Text>>()
   for Encounter { hazard, .. } in map.near_misses {
-    Hazard { range, ray, mode } = hazard
-    is_measured = [range.low, range.high].all(end => map.drive.modes[mode].is_measured_at(rpm(end)))
+    Hazard { range, cause } = hazard
+    is_measured =
+      [range.low, range.high].all(end => map.drive.modes[cause.mode].is_measured_at(rpm(end)))
     caveat = if is_measured { "" } else { "; reaches beyond the measurements" }
-    rows.push([range.rpm_text(), band_of(map, hazard), cause_text(map, mode, ray) + caveat])
+    rows.push([range.rpm_text(), band_of(map, hazard), cause_text(map, cause) + caveat])
   }
 
   Table {

@@ -46,8 +46,8 @@ proof fn near_speeds_are_shaded(
       }
     }
   } by {
-    prove misses_nothing_of(ray, mode, found, drive, rays, tolerance)
-    prove are_near(ray, mode, speed, drive, rays, tolerance)
+    prove misses_nothing_of(Cause { ray, mode }, found, drive, rays, tolerance)
+    prove are_near(Cause { ray, mode }, speed, drive, rays, tolerance)
   }
 }
 
