@@ -1,38 +1,38 @@
+import ./bare_motor { BareMotor, mode }
 import ./drive_file
 import ./margin { Margin }
 import ./svg_tags { attribute, number_after, tags_of }
 
-// The diagram of a bare motor, whose one ray is at 1 Hz for each 60 rpm.
-fn diagram_of(speeds: Str, more: Str) -> Text {
-  source = "speeds {speeds} rpm\nmargin 5%\nmotor rotor\n{more}"
-  svg(speed_map.survey(drive_file.parse(source)))
-}
+fn BareMotor.drawn(self) -> Text { svg(@survey()) }
 
 const escalator: Str = embed "../examples/escalator.drive"
 
-// From 0 to 1000 rpm, this is drawn at 0.85 pixels to the rpm, and 0 to 10 Hz at 56 to the Hz.
-const hum = "mode hum\nat 200 rpm 9 Hz\nat 800 rpm 9 Hz"
+// Its plot has 0 to 1000 rpm at 0.85 pixels to the rpm, and 0 to 10 Hz at 56 to the Hz.
+const humming = BareMotor {
+  speeds: "100 to 1000",
+  margin: "5%",
+  modes: [mode("hum", ["200 rpm 9 Hz", "800 rpm 9 Hz"])],
+}
 
 test "a ray runs from the origin to the plot's edge" {
-  expect diagram_of("100 to 1000", hum)
-    .contains(`<line class="ray" x1="80.0" y1="690.0" x2="590.0" y2="130.0"`)
+  expect humming.drawn().contains(`<line class="ray" x1="80.0" y1="690.0" x2="590.0" y2="130.0"`)
 }
 
 test "a mode is solid between its measurements, and dashed beyond them" {
-  drawn = diagram_of("100 to 1000", hum)
+  drawn = humming.drawn()
   expect drawn.contains(`<line class="assumed" x1="80.0" y1="186.0" x2="250.0" y2="186.0"`)
   expect drawn.contains(`<line class="mode" x1="250.0" y1="186.0" x2="760.0" y2="186.0"`)
   expect drawn.contains(`<line class="assumed" x1="760.0" y1="186.0" x2="930.0" y2="186.0"`)
 }
 
 test "a name can't become markup" {
-  drawn = diagram_of("100 to 1000", "title <script>&\nmode <b>\nat 1 rpm 9 Hz")
+  drawn = BareMotor { ..humming, title: "<script>&", modes: [mode("<b>", ["1 rpm 9 Hz"])] }.drawn()
   expect drawn.contains("&lt;script&gt;&amp;")
   expect not drawn.contains("<script") and not drawn.contains("<b>")
 }
 
 test "a crossing is marked in its band, with a recommended speed on each side" {
-  drawn = diagram_of("100 to 1000", hum)
+  drawn = humming.drawn()
   expect drawn.contains(`<circle class="crossing" cx="539.0" cy="186.0"`)
   expect drawn.contains("<title>Avoid 513.0 to 567.0 rpm: rotor (R1) against hum</title>")
   expect drawn.contains(`<rect class="band" x="516.0" y="130.0" width="45.9" height="560.0"/>`)
@@ -41,23 +41,29 @@ test "a crossing is marked in its band, with a recommended speed on each side" {
 }
 
 test "the plot widens to show a crossing outside the speed range" {
-  expect diagram_of(each("500 to 520", "560 to 570"), hum).contains(`<circle class="crossing"`)
+  drive = BareMotor { ..humming, speeds: each("500 to 520", "560 to 570") }
+  expect drive.drawn().contains(`<circle class="crossing"`)
 }
 
 test "a ray that runs along a mode is marked for the whole stretch" {
-  expect diagram_of("700 to 800", "mode hum\nat 600 rpm 10 Hz\nat 1200 rpm 20 Hz")
-    .contains(`<line class="along" x1="80.0"`)
+  along = mode("hum", ["600 rpm 10 Hz", "1200 rpm 20 Hz"])
+  drive = BareMotor { speeds: "700 to 800", margin: "5%", modes: [along] }
+  expect drive.drawn().contains(`<line class="along" x1="80.0"`)
 }
 
 test "each crossing, ray, mode, band and recommended speed has its label" {
   label = each("C1: 540.0 rpm", "R1 rotor", "hum", "B1", "306 rpm", "784 rpm")
-  expect diagram_of("100 to 1000", hum).contains(">{label}</text>")
+  expect humming.drawn().contains(">{label}</text>")
+}
+
+// Returns a gear with each number of teeth from `fewest` to `most`, which is named after that.
+fn gears_from(fewest: Int, most: Int) -> List<Text> {
+  List.filled_by(most - fewest + 1, at => "gear g{fewest + at} {fewest + at} teeth")
 }
 
 test "a crowded band still names every part" {
-  var gears = ""
-  for teeth in 1000..1300 { gears.add("gear g{teeth} {teeth} teeth\n") }
-  drawn = diagram_of("100 to 1000", "{gears}mode hum\nat 500 rpm 9000 Hz")
+  hum = mode("hum", ["500 rpm 9000 Hz"])
+  drawn = BareMotor { ..humming, wheels: gears_from(1000, 1299), modes: [hum] }.drawn()
   expect drawn.count(`<rect class="band" `) == 1 and drawn.contains("There was no room for ")
   for teeth in 1000..1300 {
     // It's once in the band's table, and once in the table of crossings.
@@ -66,18 +72,18 @@ test "a crowded band still names every part" {
 }
 
 test "a ray that's above the plot is mentioned" {
-  expect diagram_of("500 to 600", "gear fast 90 teeth\n{hum}")
-    .contains(">Above the plot at these speeds: R2.</text>")
+  drive = BareMotor { ..humming, speeds: "500 to 600", wheels: ["gear fast 90 teeth"] }
+  expect drive.drawn().contains(">Above the plot at these speeds: R2.</text>")
 }
 
 test "a mode keeps its label when rays fill the room beside the plot" {
-  var gears = ""
-  for teeth in 2..60 { gears.add("gear g{teeth} {teeth} teeth\n") }
-  expect diagram_of("0 to 10", "{gears}mode hum\nat 5 rpm 10 Hz").contains(">hum</text>")
+  hum = mode("hum", ["5 rpm 10 Hz"])
+  drive = BareMotor { speeds: "0 to 10", margin: "5%", wheels: gears_from(2, 59), modes: [hum] }
+  expect drive.drawn().contains(">hum</text>")
 }
 
 test "a band of a single speed is drawn" {
-  drawn = diagram_of("100 to 513", hum)
+  drawn = BareMotor { ..humming, speeds: "100 to 513" }.drawn()
   expect drawn.contains("<title>Avoid 513.0 to 513.0 rpm")
   expect not drawn.contains(`width="0.0"`)  // A viewer skips such a rectangle, outline and all.
 }
@@ -85,9 +91,14 @@ test "a band of a single speed is drawn" {
 type Digits = Int where 0 <= it <= 9
 
 test "each band can be seen, however small it is beside the range" (zeros: Digits, hertz: u8) {
-  speeds = "speeds 0 to 1{"0".repeat(zeros)} rpm\nmargin {each("0", "0.01", "5")}%"
-  source = "{speeds}\nmotor rotor\ngear g 7 teeth\nmode hum\nat 0 rpm {hertz}.1 Hz"
-  map = speed_map.survey(drive_file.parse(source))
+  drive = BareMotor {
+    speeds: "0 to 1{"0".repeat(zeros)}",
+    margin: each("0%", "0.01%", "5%"),
+    wheels: ["gear g 7 teeth"],
+    modes: [mode("hum", ["0 rpm {hertz}.1 Hz"])],
+  }
+
+  map = drive.survey()
   shaded = tags_of(each("band", "band-strip"), svg(map))
   expect shaded.count(tag => attribute("width", tag) > 0.0) == map.bands.size
 }
@@ -127,16 +138,17 @@ type Gears = List<Teeth> where it.size <= 12
 type Level = Int where 5 <= it <= 120
 type Levels = List<Level> where 1 <= it.size <= 4
 
-// The map of a motor with these gears on its shaft, and a mode at each of these frequencies.
-fn crowded_map(gears: [Int], levels: [Int]) -> SpeedMap {
-  var source = "speeds 100 to 1500 rpm\nmargin 2%\nmotor rotor\n"
-  for at, teeth in gears { source.add("gear g{at} {teeth} teeth\n") }
-  for at, hertz in levels { source.add("mode m{at}\nat 0 rpm {hertz} Hz\n") }
-  speed_map.survey(drive_file.parse(source))
+// Returns the drive with a gear of each of these sizes, and a mode at each of these frequencies.
+fn BareMotor.crowded_with(self, gears: [Int], levels: [Int]) -> BareMotor {
+  wheels = List.filled_by(gears.size, at => "gear g{at} {gears[at]} teeth")
+  modes = List.filled_by(levels.size, at => mode("m{at}", ["0 rpm {levels[at]} Hz"]))
+  BareMotor { ..self, wheels, modes }
 }
 
+const narrow_margin = BareMotor { speeds: "100 to 1500", margin: "2%", modes: [] }
+
 test "each crossing's label leads to its own dot, past no other" (gears: Gears, levels: Levels) {
-  drawn = svg(crowded_map(gears, levels))
+  drawn = narrow_margin.crowded_with(gears, levels).drawn()
   expect misleading_leaders(drawn) == []
 
   dots = dots_in(drawn)
@@ -149,18 +161,19 @@ test "each crossing's label leads to its own dot, past no other" (gears: Gears, 
 }
 
 test "a dozen crossings that are close together all have labels" {
-  drawn = svg(crowded_map([26, 28, 4, 18, 34, 33, 27, 21, 32, 24, 39, 15], [69]))
+  gears = [26, 28, 4, 18, 34, 33, 27, 21, 32, 24, 39, 15]
+  drawn = narrow_margin.crowded_with(gears, [69]).drawn()
   expect dots_in(drawn).size == 12 and drawn.count(`fill="#b71c1c">C`) == 12
 }
 
 test "any dozen crossings in a row on one mode have labels" (fewest: Teeth, level: Level) {
-  drawn = svg(crowded_map(List.filled_by(12, at => fewest + at), [level]))
+  drawn = narrow_margin.crowded_with(List.filled_by(12, at => fewest + at), [level]).drawn()
   expect drawn.count(`fill="#b71c1c">C`) == dots_in(drawn).size
 }
 
 test "a set speed has its line and label, and a blocked run has another kind at its wanted speed" {
-  runs = "run slow 200 rpm\nrun shifted 560 rpm within 5%\nrun stuck 540 rpm\nrun fast 2000 rpm"
-  drawn = diagram_of("100 to 1000", "{hum}\n{runs}")
+  runs: List<Text> = ["slow 200 rpm", "shifted 560 rpm within 5%", "stuck 540 rpm", "fast 2000 rpm"]
+  drawn = BareMotor { ..humming, runs }.drawn()
   expect tags_of("set", drawn).map(tag => attribute("x1", tag)) == [250.0, 562.0]  // 567.1 rpm
   expect tags_of("blocked", drawn).map(tag => attribute("x1", tag)) == [539.0]
   expect tags_of("set-mark", drawn).size == 2 and drawn.contains(".set \{")
@@ -174,23 +187,27 @@ test "a set speed has its line and label, and a blocked run has another kind at 
 }
 
 test "a run that's moved into the range is drawn where it's set, even on the plot's edge" {
-  drawn = diagram_of("0 to 1000", "{hum}\nrun fast 1050 rpm within 5%\nrun still 0.01 rpm")
+  runs: List<Text> = ["fast 1050 rpm within 5%", "still 0.01 rpm"]
+  drawn = BareMotor { ..humming, speeds: "0 to 1000", runs }.drawn()
   expect tags_of("set", drawn).map(tag => attribute("x1", tag)) == [930.0, 80.0]
   expect not drawn.contains("no room")
 }
 
 test "a moved run's line follows the drift, and a drift of 0 changes nothing" {
-  drive = "{hum}\nrun slow 200 rpm\nrun shifted 560 rpm within 5%\nrun stuck 540 rpm"
-  drawn = diagram_of("100 to 1000", "{drive}\ndrift 12.9 rpm")
+  drive = BareMotor {
+    ..humming,
+    runs: ["slow 200 rpm", "shifted 560 rpm within 5%", "stuck 540 rpm"],
+  }
+
+  drawn = BareMotor { ..drive, drift: "12.9" }.drawn()
   expect tags_of("set", drawn).map(tag => attribute("x1", tag)) == [250.0, 573.0]  // 580.0 rpm
   expect tags_of("blocked", drawn).map(tag => attribute("x1", tag)) == [539.0]
-  expect diagram_of("100 to 1000", "{drive}\ndrift 0 rpm") == diagram_of("100 to 1000", drive)
+  expect BareMotor { ..drive, drift: "0" }.drawn() == drive.drawn()
 }
 
 test "a crowd of runs is all drawn and listed, and leaves the crossing its label" {
-  var runs = ""
-  for at in 0..200 { runs.add("run <{at}> {400 + at} rpm within 20%\n") }
-  drawn = diagram_of("100 to 1000", "{hum}\n{runs}")
+  runs = List.filled_by(200, at => "<{at}> {400 + at} rpm within 20%")
+  drawn = BareMotor { ..humming, runs }.drawn()
   expect tags_of("set", drawn).size == 200 and drawn.contains("There was no room for ")
   expect tags_of("cell", drawn).count(tag => tag.contains(">&lt;")) == 200
   expect drawn.contains(">C1: 540.0 rpm</text>") and misleading_leaders(drawn) == []
@@ -206,18 +223,24 @@ fn step_ticks(drawn: Str) -> List<(F64, F64)> {
 
 test "a pitch adds a scale in m/s, even with no runs" {
   // 1000 rpm is 0.25 m/s.
-  steps = "{hum}\nsprocket step 3 teeth"
-  drawn = diagram_of("100 to 1000", "{steps}\npitch step 5 mm")
+  steps = BareMotor { ..humming, wheels: ["sprocket step 3 teeth"] }
+  drawn = BareMotor { ..steps, pitch: "step 5 mm" }.drawn()
   expect step_ticks(drawn)
     == [(0.0, 80.0), (0.05, 250.0), (0.1, 420.0), (0.15, 590.0), (0.2, 760.0), (0.25, 930.0)]
   expect drawn.contains(">Step speed (m/s)</text>") and not drawn.contains("Running speeds")
-  expect not diagram_of("100 to 1000", "{steps}\nrun r 200 rpm").contains("m/s")
+  expect not BareMotor { ..steps, runs: ["r 200 rpm"] }.drawn().contains("m/s")
 }
 
 test "the scale in m/s agrees with the one in rpm, wherever that starts" (pitch: Level) {
   (low, high) = each((0, 400), (900, 1000))
-  drawn = diagram_of("{low} to {high}", "{hum}\ngear step 1 tooth\npitch step {pitch} mm")
-  ticks = step_ticks(drawn)
+  drive = BareMotor {
+    ..humming,
+    speeds: "{low} to {high}",
+    wheels: ["gear step 1 tooth"],
+    pitch: "step {pitch} mm",
+  }
+
+  ticks = step_ticks(drive.drawn())
   expect ticks.size >= 3
   for (speed, x) in ticks {
     share = (speed * 60_000.0 / F64(pitch) - F64(low)) / F64(high - low)

@@ -17,6 +17,12 @@ test "a wheel is on the shaft above it, and the motor needn't come first" {
     == Train { shafts: ["s", "m"], motor: 1, wheels: [b, a], links: [Link { first: a, second: b }] }
 }
 
+test "neither a blank line nor a mode ends a shaft" {
+  between = each("\n", "mode buzz\nat 0 rpm 5 Hz\n")
+  train = parse_train("motor m\nshaft s\n{between}gear b 50 teeth").train
+  expect train.wheels == [Wheel { name: "b", kind: :gear, shaft: 1, teeth: 50 }]
+}
+
 test "one chain can pass over several sprockets" {
   text = "motor m\nsprocket a 10 teeth\nshaft s\nsprocket b 20 teeth\nshaft t\nsprocket c 5 teeth\n"
   turns = parse_train(text + "chain a b c").train.turns()
