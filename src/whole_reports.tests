@@ -1,10 +1,150 @@
 // Drive files, and all that the command prints for each.
 import server/scenarios { CommandResult, run_command }
-import ./main { refusal, with_tool }
+import ./main { escalator, hoist, refusal, with_tool }
 
 fn expect_report(drive: Str, expected: Str) {
   with_tool(() => {
     expect run_command("-", input: drive) == CommandResult { stdout: expected }
+  })
+}
+
+test "the report on a drive that was worked out by hand" with scenarios {
+  expected = """
+    Hoist
+    Motor speeds 150.0 to 1000.0 rpm, margin 10%
+
+    Recommended speeds
+        rpm     Clear window  Notes
+      165.0   150.0 to 179.9
+      380.0   220.1 to 539.9  widest window
+      863.0  726.1 to 1000.0  not measured at this speed: frame
+
+    Speeds to avoid
+      Band             rpm  Causes
+      B1    180.0 to 220.0  pinion, wheel (R3) against frame
+      B2    540.0 to 726.0  rotor (R2) against frame
+                            pinion, wheel (R3) against cover
+
+    Crossings
+      Crossing    rpm     Hz  Band  Cause
+      C1        200.0  10.00  B1    pinion, wheel (R3) against frame
+      C2        600.0  10.00  B2    rotor (R2) against frame
+      C3        660.0  33.00  B2    pinion, wheel (R3) against cover
+
+    Rays
+      Ray  Per motor turn  Hz at 1000.0 rpm  Parts
+      R1              3/7             7.143  drum (turning)
+      R2                1            16.667  rotor (turning)
+      R3                3            50.000  pinion (3 teeth), wheel (7 teeth)
+
+    """
+  with_tool(() => {
+    expect run_command("hoist") == CommandResult { stdout: expected }
+    expect run_command("-", input: hoist) == CommandResult { stdout: expected }
+  })
+}
+
+test "the report on the example escalator and its runs" with scenarios {
+  expected = """
+    Escalator 4, upper drive
+    Motor speeds 200.0 to 1500.0 rpm, margin 5%
+
+    Running speeds
+      Run         Wanted rpm  Set rpm    m/s  Result
+      standby          383.3    383.3  0.200  clear
+                                              closest: drive sprocket, main sprocket (R6) against truss bounce, 14.3% apart
+                                              not measured at this speed: landing plate hum
+      rated            958.3    958.3  0.500  clear
+                                              closest: motor rotor (R7) against machine bed rock, 14.6% apart
+      rush hour       1245.8   1280.6  0.668  moved
+                                              in B4: drive sprocket, main sprocket (R6) against machine bed rock
+                                              closest: drive sprocket, main sprocket (R6) against machine bed rock, 5.0% apart
+      metro           1437.5        -      -  blocked
+                                              in B5: step sprocket (R4) against truss bounce
+                                              nearest clear: 1375.0 rpm
+      inspection       320.0    297.6  0.155  moved
+                                              in B1: motor rotor (R7) against truss bounce
+                                              in B1: drive sprocket, main sprocket (R6) against truss bounce
+                                              closest: motor rotor (R7) against truss bounce, 5.0% apart
+                                              not measured at this speed: landing plate hum
+
+    Recommended speeds
+         rpm      Clear window  Notes
+       249.0    200.0 to 297.6  not measured at this speed: landing plate hum
+       429.0    351.7 to 506.7
+       633.0    562.5 to 703.9
+       962.0   848.4 to 1075.8  widest window
+      1328.0  1280.6 to 1375.0
+
+    Speeds to avoid
+      Band               rpm  Causes
+      B1      297.7 to 351.6  motor rotor (R7) against truss bounce
+                              drive sprocket, main sprocket (R6) against truss bounce
+      B2      506.8 to 562.4  worm, worm wheel (R8) against machine bed rock
+      B3      704.0 to 848.3  handrail driver, handrail sprocket (R5) against truss bounce
+                              worm, worm wheel (R8) against landing plate hum
+      B4    1075.9 to 1280.5  motor rotor (R7) against machine bed rock
+                              drive sprocket, main sprocket (R6) against machine bed rock
+      B5    1375.1 to 1500.0  step sprocket (R4) against truss bounce
+                              motor rotor (R7) against landing plate hum
+
+    Crossings
+      Crossing     rpm     Hz  Band  Cause
+      C1         313.7   5.23  B1    motor rotor (R7) against truss bounce
+      C2         334.5   5.23  B1    drive sprocket, main sprocket (R6) against truss bounce
+      C3         534.5  17.82  B2    worm, worm wheel (R8) against machine bed rock
+      C4         743.9   5.37  B3    handrail driver, handrail sprocket (R5) against truss bounce
+      C5         807.9  26.93  B3    worm, worm wheel (R8) against landing plate hum
+      C6        1136.2  18.94  B4    motor rotor (R7) against machine bed rock
+      C7        1215.3  19.02  B4    drive sprocket, main sprocket (R6) against machine bed rock
+      C8        1451.5   5.59  B5    step sprocket (R4) against truss bounce
+      C9        1554.0  25.90  B5    motor rotor (R7) against landing plate hum; outside the speed range; not measured at this speed
+
+    Rays
+      Ray  Per motor turn  Hz at 1500.0 rpm  Parts
+      R1          46/3185             0.361  main shaft (turning)
+      R2         138/8281             0.417  handrail shaft (turning)
+      R3             2/49             1.020  gearbox output (turning)
+      R4         736/3185             5.777  step sprocket (16 teeth)
+      R5          276/637            10.832  handrail driver (30 teeth), handrail sprocket (26 teeth)
+      R6            46/49            23.469  drive sprocket (23 teeth), main sprocket (65 teeth)
+      R7                1            25.000  motor rotor (turning)
+      R8                2            50.000  worm (2 teeth), worm wheel (49 teeth)
+
+    """
+  with_tool(() => {
+    scenarios.write_file("escalator", escalator)
+    expect run_command("escalator") == CommandResult { stdout: expected }
+  })
+}
+
+test "a drift of 8 rpm changes only the example's moved runs" with scenarios {
+  expected = """
+    Running speeds
+      Run         Wanted rpm  Set rpm    m/s  Result
+      standby          383.3    383.3  0.200  clear
+                                              closest: drive sprocket, main sprocket (R6) against truss bounce, 14.3% apart
+                                              not measured at this speed: landing plate hum
+      rated            958.3    958.3  0.500  clear
+                                              closest: motor rotor (R7) against machine bed rock, 14.6% apart
+      rush hour       1245.8   1288.6  0.672  moved
+                                              in B4: drive sprocket, main sprocket (R6) against machine bed rock
+                                              closest: drive sprocket, main sprocket (R6) against machine bed rock, 5.6% apart
+      metro           1437.5        -      -  blocked
+                                              in B5: step sprocket (R4) against truss bounce
+                                              nearest clear: 1375.0 rpm
+      inspection       320.0    289.6  0.151  moved
+                                              in B1: motor rotor (R7) against truss bounce
+                                              in B1: drive sprocket, main sprocket (R6) against truss bounce
+                                              closest: motor rotor (R7) against truss bounce, 7.5% apart
+                                              not measured at this speed: landing plate hum
+    """
+  with_tool(() => {
+    scenarios.write_file("escalator", escalator)
+    scenarios.write_file("drifting", concat([escalator, "drift 8 rpm"]))
+    var sections = run_command("escalator").stdout.split_text("\n\n").map(each => Text(each))
+    sections[1] = expected
+    expect run_command("drifting") == CommandResult { stdout: sections.join("\n\n") }
   })
 }
 
