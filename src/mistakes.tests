@@ -1,12 +1,19 @@
 // What the command says about a mistake in the drive file or the options.
 import tasks
 import server/scenarios { CommandResult, run_command }
+import ./bare_motor { BareMotor, mode }
 import ./diagram
 import ./drive_file
 import ./main { escalator, hoist, refusal, with_tool }
 import ./report
-import ./run_table { swaying }
 import ./speed_map
+
+// Its file has six lines.
+const sway = BareMotor {
+  speeds: "300.0 to 900.0",
+  margin: "10%",
+  modes: [mode("sway", ["0 rpm 10 Hz", "1000 rpm 10 Hz"])],
+}
 
 test "each kind of failure has its message and exit code" with scenarios {
   with_tool(() => {
@@ -37,12 +44,11 @@ type Hundredths = Int where 0 <= it < 10_000
 
 test "wherever a percentage is given, it needs its sign" (amount: Hundredths) with scenarios {
   number = each("0", "{amount / 100}", "{amount / 100}.{(amount % 100).zero_pad(2)}")
-  (command, lines, exit_code, place) = each(
-    ("-", "margin N", 1, "line 5: "),
-    ("-", "margin 5%\nrun r 600 rpm within N", 1, "line 6: "),
-    ("- --margin N", "margin 5%", 2, "--margin "),
+  (command, drive, exit_code, place) = each(
+    ("-", BareMotor { ..sway, margin: "N" }.source(), 1, "line 2: "),
+    ("-", BareMotor { ..sway, runs: ["r 600 rpm within N"] }.source(), 1, "line 7: "),
+    ("- --margin N", sway.source(), 2, "--margin "),
   )
-  drive = "speeds 300 to 900 rpm\nmotor rotor\nmode sway\nat 0 rpm 10 Hz\n{lines}"
   with_tool(() => {
     signed = run_command(command.replace("N", "{number}%"), input: drive.replace("N", "{number}%"))
     expect signed.exit_code == 0
@@ -62,7 +68,7 @@ test "the example is refused if its last mode line is commented out" with scenar
 }
 
 test "a mistake in a pitch or a run is reported with its line" with scenarios {
-  drive = swaying("300.0 to 900.0") + "sprocket step 2 teeth\n"
+  drive = BareMotor { ..sway, wheels: ["sprocket step 2 teeth"] }.source()
   with_tool(() => {
     expect run_command("-", input: drive + "run rated 0.5 m/s within 5%")
       == refusal(1, "line 8: a run in m/s needs a pitch line, as in: pitch WHEEL 135.5 mm")
@@ -74,25 +80,20 @@ test "a mistake in a pitch or a run is reported with its line" with scenarios {
 }
 
 test "a missing pitch is reported at the first of several runs in m/s" with scenarios {
-  drive = """
-    speeds 300.0 to 900.0 rpm
-    margin 10%
-    motor rotor
-    mode sway
-      at 0 rpm 10 Hz
-    run a 400 rpm
-    run b 0.5 m/s
-    run c 0.6 m/s
-    run d 800 rpm
-    """
+  drive = BareMotor {
+    ..sway,
+    modes: [mode("sway", ["0 rpm 10 Hz"])],
+    runs: ["a 400 rpm", "b 0.5 m/s", "c 0.6 m/s", "d 800 rpm"],
+  }
+
   with_tool(() => {
-    expect run_command("-", input: drive)
+    expect run_command("-", input: drive.source())
       == refusal(1, "line 7: a run in m/s needs a pitch line, as in: pitch WHEEL 135.5 mm")
   })
 }
 
 test "a mistake in a drift is reported with its line" with scenarios {
-  drive = swaying("300.0 to 900.0") + "run rated 640 rpm within 10%\n"
+  drive = BareMotor { ..sway, runs: ["rated 640 rpm within 10%"] }.source()
   with_tool(() => {
     expect run_command("-", input: drive + "drift 2.55 rpm")
       == refusal(1, "line 8: \"2.55\" isn't a speed to a tenth of an rpm, such as 1450.5")

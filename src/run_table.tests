@@ -1,30 +1,43 @@
 // The table of running speeds, as the command prints it.
 import server/scenarios { CommandResult, run_command }
+import ./bare_motor { BareMotor, mode }
 import ./main { with_tool }
 
-pub fn swaying(speeds: Str) -> Text {
-  "speeds {speeds} rpm\nmargin 10%\nmotor rotor\nmode sway\nat 0 rpm 10 Hz\nat 1000 rpm 10 Hz\n"
+// It's risky from 540.0 to 660.0 rpm.
+const sway = BareMotor {
+  speeds: "300.0 to 900.0",
+  margin: "10%",
+  modes: [mode("sway", ["0 rpm 10 Hz", "1000 rpm 10 Hz"])],
 }
 
-// Checks that the lines `runs` put this table first in the drive's report, and change nothing else.
-fn expect_run_table(drive: Str, runs: Str, expected: Str, command: Str = "-") {
+// Checks that the drive's runs put this table first in its report, and that neither they nor its
+// pitch and its drift change anything else.
+fn expect_run_table(drive: BareMotor, expected: Str, command: Str = "-") {
+  without_runs = BareMotor { ..drive, runs: [] }
+  plain = BareMotor { ..without_runs, pitch: none, drift: none }
   with_tool(() => {
-    (heading, some(tables)) =
-      run_command(command, input: drive).stdout.cut_text("\n\n") else panic("a report has tables")
-    expect run_command(command, input: drive + runs)
+    printed = run_command(command, input: plain.source()).stdout
+    expect run_command(command, input: without_runs.source()).stdout == printed
+
+    (heading, some(tables)) = printed.cut_text("\n\n") else panic("a report has tables")
+    expect run_command(command, input: drive.source())
       == CommandResult { stdout: "{heading}\n\n{expected}\n\n{tables}" }
   })
 }
 
 test "runs on a tie, on a band's edge and outside the range" with scenarios {
-  runs = """
-    run tie 600 rpm within 20%
-    run tight 600 rpm within 10%
-    run fixed 660 rpm
-    run half 660.05 rpm
-    run over 1000 rpm within 10%
-    run under 250 rpm within 10%
-    """
+  drive = BareMotor {
+    ..sway,
+    runs: [
+      "tie 600 rpm within 20%",
+      "tight 600 rpm within 10%",
+      "fixed 660 rpm",
+      "half 660.05 rpm",
+      "over 1000 rpm within 10%",
+      "under 250 rpm within 10%",
+    ],
+  }
+
   expected = """
     Running speeds
       Run    Wanted rpm  Set rpm  Result
@@ -46,53 +59,44 @@ test "runs on a tie, on a band's edge and outside the range" with scenarios {
                                   outside the speed range
                                   nearest clear: 300.0 rpm
     """
-  expect_run_table(swaying("300.0 to 900.0"), runs, expected)
+  expect_run_table(drive, expected)
 }
 
 test "a run in a range with no clear speed" with scenarios {
+  drive = BareMotor { ..sway, speeds: "550.0 to 650.0", runs: ["rated 600 rpm within 50%"] }
   expected = """
     Running speeds
       Run    Wanted rpm  Set rpm  Result
       rated       600.0        -  blocked
                                   in B1: rotor (R1) against sway
     """
-  expect_run_table(swaying("550.0 to 650.0"), "run rated 600 rpm within 50%", expected)
+  expect_run_table(drive, expected)
 }
 
 test "--margin decides whether a run is clear" with scenarios {
+  drive = BareMotor { ..sway, runs: ["rated 560 rpm within 2%"] }
   expected = """
     Running speeds
       Run    Wanted rpm  Set rpm  Result
       rated       560.0    560.0  clear
                                   closest: rotor (R1) against sway, 6.6% apart
     """
-  expect_run_table(
-    swaying("300.0 to 900.0"),
-    "run rated 560 rpm within 2%",
-    expected,
-    "- --margin 5%",
-  )
+  expect_run_table(drive, expected, "- --margin 5%")
 }
 
 test "runs in m/s, at a speed that wasn't measured and on two crossings" with scenarios {
-  drive = """
-    speeds 300.0 to 900.0 rpm
-    margin 10%
-    motor rotor
-      sprocket step 2 teeth
-    mode sway
-      at 450 rpm 10 Hz
-      at 800 rpm 10 Hz
-    mode hum
-      at 0 rpm 20 Hz
-      at 1000 rpm 20 Hz
+  drive = BareMotor {
+    speeds: "300.0 to 900.0",
+    margin: "10%",
+    wheels: ["sprocket step 2 teeth"],
+    modes: [
+      mode("sway", ["450 rpm 10 Hz", "800 rpm 10 Hz"]),
+      mode("hum", ["0 rpm 20 Hz", "1000 rpm 20 Hz"]),
+    ],
+    pitch: "step 25 mm",
+    runs: ["slow 0.35 m/s", "rated 0.48 m/s within 10%"],
+  }
 
-    """
-  runs = """
-    pitch step 25 mm
-    run slow 0.35 m/s
-    run rated 0.48 m/s within 10%
-    """
   expected = """
     Running speeds
       Run    Wanted rpm  Set rpm    m/s  Result
@@ -104,17 +108,21 @@ test "runs in m/s, at a speed that wasn't measured and on two crossings" with sc
                                          in B2: step (R2) against hum
                                          closest: rotor (R1) against sway, 10.0% apart
     """
-  expect_run_table(drive, runs, expected)
+  expect_run_table(drive, expected)
 }
 
 test "drift moves a run on, and leaves a clear one and a blocked one" with scenarios {
-  runs = """
-    run tie 600 rpm within 20%
-    run high 640 rpm within 10%
-    run edge 660.1 rpm within 10%
-    run tight 600 rpm within 10%
-    drift 12.5 rpm
-    """
+  drive = BareMotor {
+    ..sway,
+    runs: [
+      "tie 600 rpm within 20%",
+      "high 640 rpm within 10%",
+      "edge 660.1 rpm within 10%",
+      "tight 600 rpm within 10%",
+    ],
+    drift: "12.5",
+  }
+
   expected = """
     Running speeds
       Run    Wanted rpm  Set rpm  Result
@@ -131,11 +139,16 @@ test "drift moves a run on, and leaves a clear one and a blocked one" with scena
                                   in B1: rotor (R1) against sway
                                   nearest clear: 539.9 rpm
     """
-  expect_run_table(swaying("300.0 to 900.0"), runs, expected)
+  expect_run_table(drive, expected)
 }
 
 test "drift applies to a run that's moved in from outside the range" with scenarios {
-  runs = "run over 950 rpm within 10%\nrun under 280 rpm within 20%"
+  drive = BareMotor {
+    ..sway,
+    runs: ["over 950 rpm within 10%", "under 280 rpm within 20%"],
+    drift: "20",
+  }
+
   expected = """
     Running speeds
       Run    Wanted rpm  Set rpm  Result
@@ -146,21 +159,20 @@ test "drift applies to a run that's moved in from outside the range" with scenar
                                   outside the speed range
                                   closest: rotor (R1) against sway, 46.6% apart
     """
-  expect_run_table("drift 20 rpm\n" + swaying("300.0 to 900.0"), runs, expected)
+  expect_run_table(drive, expected)
 }
 
 test "a run's m/s and its notes follow the drift" with scenarios {
-  drive = """
-    speeds 300.0 to 900.0 rpm
-    margin 10%
-    motor rotor
-      sprocket step 1 teeth
-    mode sway
-      at 535 rpm 10 Hz
-      at 1000 rpm 10 Hz
-    pitch step 50 mm
+  drive = BareMotor {
+    speeds: "300.0 to 900.0",
+    margin: "10%",
+    wheels: ["sprocket step 1 teeth"],
+    modes: [mode("sway", ["535 rpm 10 Hz", "1000 rpm 10 Hz"])],
+    pitch: "step 50 mm",
+    runs: ["rated 0.46 m/s within 10%"],
+    drift: "10",
+  }
 
-    """
   expected = """
     Running speeds
       Run    Wanted rpm  Set rpm    m/s  Result
@@ -169,10 +181,11 @@ test "a run's m/s and its notes follow the drift" with scenarios {
                                          closest: rotor, step (R1) against sway, 11.6% apart
                                          not measured at this speed: sway
     """
-  expect_run_table(drive, "run rated 0.46 m/s within 10%\ndrift 10 rpm", expected)
+  expect_run_table(drive, expected)
 }
 
 test "a drift of 0 leaves a moved run on the nearest clear tenth" with scenarios {
+  drive = BareMotor { ..sway, runs: ["rated 640 rpm within 10%"], drift: "0" }
   expected = """
     Running speeds
       Run    Wanted rpm  Set rpm  Result
@@ -180,35 +193,28 @@ test "a drift of 0 leaves a moved run on the nearest clear tenth" with scenarios
                                   in B1: rotor (R1) against sway
                                   closest: rotor (R1) against sway, 10.0% apart
     """
-  expect_run_table(swaying("300.0 to 900.0"), "run rated 640 rpm within 10%\ndrift 0 rpm", expected)
-}
-
-// A bare motor with two level modes, at these frequencies.
-fn two_modes(low: Str, high: Str) -> Text {
-  """
-    speeds 100.0 to 1500.0 rpm
-    margin 5%
-    motor rotor
-    mode low
-      at 0 rpm {low} Hz
-      at 1500 rpm {low} Hz
-    mode high
-      at 0 rpm {high} Hz
-      at 1500 rpm {high} Hz
-
-    """
+  expect_run_table(drive, expected)
 }
 
 test "a clear or moved run says if it has less room than the drift" with scenarios {
-  runs = """
-    run up 625 rpm within 5%
-    run down 640 rpm within 5%
-    run tight 625 rpm within 1%
-    run roomy 700 rpm within 5%
-    run near 562 rpm
-    run enough 561.9 rpm
-    drift 8 rpm
-    """
+  drive = BareMotor {
+    speeds: "100.0 to 1500.0",
+    margin: "5%",
+    modes: [
+      mode("low", ["0 rpm 10 Hz", "1500 rpm 10 Hz"]),
+      mode("high", ["0 rpm 11.15 Hz", "1500 rpm 11.15 Hz"]),
+    ],
+    runs: [
+      "up 625 rpm within 5%",
+      "down 640 rpm within 5%",
+      "tight 625 rpm within 1%",
+      "roomy 700 rpm within 5%",
+      "near 562 rpm",
+      "enough 561.9 rpm",
+    ],
+    drift: "8",
+  }
+
   expected = """
     Running speeds
       Run     Wanted rpm  Set rpm  Result
@@ -233,14 +239,21 @@ test "a clear or moved run says if it has less room than the drift" with scenari
       enough       561.9    561.9  clear
                                    closest: rotor (R1) against low, 6.3% apart
     """
-  expect_run_table(two_modes("10", "11.15"), runs, expected)
+  expect_run_table(drive, expected)
 }
 
 test "a run that the drift could carry over a band is short of room" with scenarios {
-  runs = """
-    run rated 605 rpm within 5%
-    drift 17 rpm
-    """
+  drive = BareMotor {
+    speeds: "100.0 to 1500.0",
+    margin: "5%",
+    modes: [
+      mode("low", ["0 rpm 10 Hz", "1500 rpm 10 Hz"]),
+      mode("high", ["0 rpm 10.28 Hz", "1500 rpm 10.28 Hz"]),
+    ],
+    runs: ["rated 605 rpm within 5%"],
+    drift: "17",
+  }
+
   expected = """
     Running speeds
       Run    Wanted rpm  Set rpm  Result
@@ -249,17 +262,26 @@ test "a run that the drift could carry over a band is short of room" with scenar
                                   room: 2.2 rpm, less than the drift
                                   closest: rotor (R1) against high, 1.3% apart
     """
-  expect_run_table(two_modes("10", "10.28"), runs, expected, "- --margin 1% --svg map.svg")
+  expect_run_table(drive, expected, "- --margin 1% --svg map.svg")
 }
 
 test "an end of the speed range takes no room from a run" with scenarios {
-  runs = """
-    run over 1510 rpm within 5%
-    run inside 1485 rpm within 5%
-    run under 95 rpm within 20%
-    run slow 104 rpm within 20%
-    drift 8 rpm
-    """
+  drive = BareMotor {
+    speeds: "100.0 to 1500.0",
+    margin: "5%",
+    modes: [
+      mode("low", ["0 rpm 1.8 Hz", "1500 rpm 1.8 Hz"]),
+      mode("high", ["0 rpm 23.66 Hz", "1500 rpm 23.66 Hz"]),
+    ],
+    runs: [
+      "over 1510 rpm within 5%",
+      "inside 1485 rpm within 5%",
+      "under 95 rpm within 20%",
+      "slow 104 rpm within 20%",
+    ],
+    drift: "8",
+  }
+
   expected = """
     Running speeds
       Run     Wanted rpm  Set rpm  Result
@@ -278,5 +300,5 @@ test "an end of the speed range takes no room from a run" with scenarios {
                                    room: 2.5 rpm, less than the drift
                                    closest: rotor (R1) against low, 7.4% apart
     """
-  expect_run_table(two_modes("1.8", "23.66"), runs, expected)
+  expect_run_table(drive, expected)
 }
