@@ -12,54 +12,38 @@ test "--svg saves the diagram, or prints it alone" with scenarios {
   })
 }
 
-test "the drive file is never overwritten, and a bad one leaves the old diagram" with scenarios {
+test "a mistake in the drive file leaves what was saved before" with scenarios {
+  before = each("<svg/>", "old")
   with_tool(() => {
-    expect run_command("hoist --svg ./hoist")
-      == refusal(3, "the diagram would overwrite the drive file")
-    expect scenarios.read_file("hoist") == hoist
-
-    scenarios.write_file("map.svg", "old")
+    scenarios.write_file("map.svg", before)
     expect run_command("- --svg map.svg", input: "motor").exit_code == 1
-    expect scenarios.read_file("map.svg") == "old"
+    expect scenarios.read_file("map.svg") == before
   })
 }
 
-test "a drive file that's given on standard input isn't overwritten" with scenarios {
-  with_tool(() => {
-    expect run_command("- --svg hoist", input: hoist)
-      == refusal(3, "the diagram would overwrite \"hoist\", which doesn't begin with <svg")
-    expect scenarios.read_file("hoist") == hoist
-  })
+fn refusal_to_replace(path: Str) -> CommandResult {
+  refusal(3, "the diagram would overwrite \"{path}\", which doesn't begin with <svg")
 }
 
-test "the diagram replaces neither another drive nor one that was changed in a pipe"
-    with scenarios {
-  changed = hoist.replace("margin 10%", "margin 6%")
-  command = each("--svg hoist other", "- --svg hoist")
-  with_tool(() => {
-    scenarios.write_file("other", changed)
-    CommandResult { exit_code, stdout, stderr } = run_command(command, input: changed)
-    expect scenarios.read_file("hoist") == hoist
-    expect exit_code == 3 and stdout == "" and stderr.contains("overwrite")
-  })
-}
-
-test "however the drive is given, the diagram replaces only an SVG or an empty file"
-    with scenarios {
-  drive = each("drive", "./drive", "-")
+test "however a drive is given, the diagram replaces neither its file nor another" with scenarios {
+  given = each("drive", "./drive", "-")
   target = each("drive", "./drive", "other", "./other")
+  command = each("{given} --svg {target}", "--svg {target} {given}")
   source = each(hoist, "\u{feff}{hoist.replace("\n", "\r\n")}\r\n")
-  other = each("", "<svg/>", "old", "x".repeat(source.size))
+
+  // On standard input, the drive is `source`, so `other` stands for one that's changed in a pipe.
+  other = each(source.replace("margin 10%", "margin 6%"), "x".repeat(source.size))
   with_tool(() => {
     scenarios.write_file("drive", source)
     scenarios.write_file("other", other)
-    drawn = run_command("drive --svg -").stdout
-    exit_code = run_command("{drive} --svg {target}", input: source).exit_code
+    expect run_command(command, input: source)
+      == if given != "-" and target.ends_with("drive") {
+        refusal(3, "the diagram would overwrite the drive file")
+      } else {
+        refusal_to_replace(target)
+      }
 
-    is_allowed = target.ends_with("other") and other is "" | "<svg/>"
-    expect scenarios.read_file("drive") == source
-    expect scenarios.read_file("other") == if is_allowed { drawn } else { other }
-    expect exit_code == if is_allowed { 0 } else { 3 }
+    expect scenarios.read_file("drive") == source and scenarios.read_file("other") == other
   })
 }
 
@@ -67,6 +51,8 @@ test "however the drive is given, the diagram replaces only an SVG or an empty f
 table Opening | text: Str {
   nothing     | ""
   svg         | "<svg"
+  diagram     | "<svg/>"
+  word        | "old"
   cut_short   | "<sv"
   capitals    | "<SVG"
   indented    | " <svg"
@@ -78,7 +64,7 @@ table Opening | text: Str {
 
 test "only an empty file or one that begins with <svg is replaced" (rest: List<u8>) with scenarios {
   contents = concat([each(Opening.all).text, rest])
-  target = each("file", "link")
+  (given, target) = each(("hoist", "file"), ("hoist", "link"), ("./hoist", "./file"), ("-", "file"))
   with_tool(() => {
     scenarios.write_file("file", contents)
     scenarios.main_host().edit_disk(disk => {
@@ -87,12 +73,12 @@ test "only an empty file or one that begins with <svg is replaced" (rest: List<u
       }
     })
 
-    ran = run_command("hoist --svg {target}")
+    ran = run_command("{given} --svg {target}", input: hoist)
     if contents.is_empty() or contents.starts_with("<svg") {
       expect ran == run_command("hoist")
       expect scenarios.read_file("file") == run_command("hoist --svg -").stdout
     } else {
-      expect ran.exit_code == 3 and ran.stdout == "" and ran.stderr.contains("overwrite")
+      expect ran == refusal_to_replace(target)
       expect scenarios.read_file_bytes("file") == contents
     }
   })
