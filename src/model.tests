@@ -167,7 +167,7 @@ fn Case.is_near(self, pair: Pair, cell: Int) -> Bool {
     and reaches_zero(-pair.excess(from, over), -pair.excess(to, over))
 }
 
-// An unbroken run of cells in which a ray is within the margin of a mode, and what that shades.
+// An unbroken stretch of cells in which a ray is within the margin of a mode, and what that shades.
 type Approach { shaded: Stretch, has_crossing: Bool }
 
 fn Case.approaches(self, pair: Pair) -> List<Approach> {
@@ -194,8 +194,8 @@ fn Case.approaches(self, pair: Pair) -> List<Approach> {
   found
 }
 
-// A run of speeds. A clear one has no causes.
-type Run { range: Stretch, causes: List<Text> }
+// A band or a clear window. A window has no causes.
+type Zone { range: Stretch, causes: List<Text> }
 
 // Returns the causes that shade each tenth.
 fn Case.causes_by_speed(self) -> List<List<Text>> {
@@ -211,23 +211,23 @@ fn Case.causes_by_speed(self) -> List<List<Text>> {
   causes
 }
 
-fn Case.runs(self) -> List<Run> {
+fn Case.zones(self) -> List<Zone> {
   causes = @causes_by_speed()
-  var runs = List<Run>(), start = @first()
+  var zones = List<Zone>(), start = @first()
   for speed in @first()..=@last() {
     if speed < @last() and causes[speed + 1].is_empty() == causes[speed].is_empty() { continue }
     all = Set.of(causes[start..=speed].flat_map(each => each)).keys()
-    runs.push(Run { range: Stretch { low: start, high: speed }, causes: all.sorted() })
+    zones.push(Zone { range: Stretch { low: start, high: speed }, causes: all.sorted() })
     start = speed + 1
   }
 
-  runs
+  zones
 }
 
-fn Case.bands(self) -> List<Run> { @runs().filter(run => not run.causes.is_empty()) }
+fn Case.bands(self) -> List<Zone> { @zones().filter(zone => not zone.causes.is_empty()) }
 
 fn Case.windows(self) -> List<Stretch> {
-  @runs().filter(run => run.causes.is_empty()).map(run => run.range)
+  @zones().filter(zone => zone.causes.is_empty()).map(zone => zone.range)
 }
 
 fn Stretch.recommended(self) -> Int {
@@ -255,7 +255,7 @@ fn Crossing.written(self, factor: Ratio, places: Size) -> Text {
   if @first == @last { first } else { "{first} to {last}" }
 }
 
-fn band_holding(bands: [Run], held: Stretch) -> Text {
+fn band_holding(bands: [Zone], held: Stretch) -> Text {
   at = bands.find_where(band => band.range.low <= held.low and held.high <= band.range.high)
     else panic("whatever is risky is in a band")
   "B{at + 1}"
@@ -466,24 +466,24 @@ test "one tooth too many locks any loop" (case: Case, kind: Kind, from: Pick, to
 }
 
 // A `run` line. Its speed is in hundredths of an rpm, or in mm/s.
-type Request { speed: Amount, leeway: Leeway, is_in_meters: Bool = false }
+type Run { speed: Amount, leeway: Leeway, is_in_meters: Bool = false }
 type Amount = Int where 1 <= it <= 13_000
 type Leeway = Int where 0 <= it <= 99
-type Requests = List<Request> where it.size <= 6
+type Runs = List<Run> where it.size <= 6
 
 // A `pitch` line, for one of the wheels if there are any. Its length is in tenths of a mm.
-type Stride { wheel: Pick, length: Amount }
+type Pitch { wheel: Pick, length: Amount }
 
 // Returns the pitch line, and the steps' speed in m/s at 1 rpm.
-fn Case.pitch(self, stride: Stride) -> (Text, Ratio)? {
+fn Case.pitch_line(self, pitch: Pitch) -> (Text, Ratio)? {
   wheels = Train(@joints).shakers(@is_backward).filter(part => part.teeth is not none)
   if wheels.is_empty() { return none }
-  Shaker { name, rate, .. } = wheels[stride.wheel % wheels.size]
-  ("pitch {name} {tenths(stride.length)} mm\n", rate.times(stride.length, 10 * 1000 * 60))
+  Shaker { name, rate, .. } = wheels[pitch.wheel % wheels.size]
+  ("pitch {name} {tenths(pitch.length)} mm\n", rate.times(pitch.length, 10 * 1000 * 60))
 }
 
 // Runs on both sides of each window's edges, and midway between each window and the next.
-fn Case.awkward_requests(self) -> List<Request> {
+fn Case.awkward_runs(self) -> List<Run> {
   var speeds = List<Int>(), previous = 0
   for Stretch { low, high } in @windows() {
     speeds.append([10 * low - 6, 10 * low - 5, 10 * high + 4, 10 * high + 5, 5 * (previous + low)])
@@ -492,7 +492,7 @@ fn Case.awkward_requests(self) -> List<Request> {
 
   speeds
     .filter(speed => speed > 0)
-    .flat_map(speed => { [0, 50].map(leeway => Request { speed, leeway }) })
+    .flat_map(speed => { [0, 50].map(leeway => Run { speed, leeway }) })
 }
 
 // Returns the smallest gap's note. The pairs are in order of mode, and then of ray.
@@ -596,17 +596,17 @@ fn Survey.run_rows(self, exact: Ratio, leeway: Int, drift: Int, per_rpm: Ratio?)
 // In tenths of an rpm. The largest is wider than any case's range.
 type Drift = Int where 0 <= it <= 700
 
-fn check_runs(case: Case, stride: Stride?, requests: [Request], drift: Drift?) {
-  pitch = if stride is some(given) { case.pitch(given) } else { none }
-  per_rpm = pitch.map(each => each.1)
+fn check_runs(case: Case, pitch: Pitch?, runs: [Run], drift: Drift?) {
+  pitched = if pitch is some(given) { case.pitch_line(given) } else { none }
+  per_rpm = pitched.map(each => each.1)
   plain = report.text(speed_map.survey(drive_file.parse(case.source())))
   ranges = case.bands().map(band => band.range)
   bands = List.filled_by(ranges.size, at => (ranges[at], printed_bands(plain)[at].1))
   model = Survey { case, shading: case.causes_by_speed(), bands }
 
   var lines = "", expected = List<Text>()
-  first = Request { speed: 5 * (case.first() + case.last()), leeway: 5 }
-  for at, Request { speed, leeway, is_in_meters } in [first] + requests + case.awkward_requests() {
+  first = Run { speed: 5 * (case.first() + case.last()), leeway: 5 }
+  for at, Run { speed, leeway, is_in_meters } in [first] + runs + case.awkward_runs() {
     (written, exact) = if is_in_meters and per_rpm is some(factor) {
       ("{fixed(Ratio(speed, 1000), places: 3)} m/s", Ratio(speed * factor.bottom, 100 * factor.top))
     } else {
@@ -619,7 +619,7 @@ fn check_runs(case: Case, stride: Stride?, requests: [Request], drift: Drift?) {
     expected.extend(rows[1..])
   }
 
-  if pitch is some((line, _)) { lines.add(line) }
+  if pitched is some((line, _)) { lines.add(line) }
   if drift is some(given) { lines.add("drift {tenths(given)} rpm\n") }
   map = speed_map.survey(drive_file.parse(case.source() + lines))
   printed = report.text(map)
@@ -631,14 +631,14 @@ fn check_runs(case: Case, stride: Stride?, requests: [Request], drift: Drift?) {
     == expected.filter(row => row.starts_with("room: ")).join("\n")
 }
 
-test "each run's rows match the model" (case: Case, stride: Stride?, requests: Requests) {
+test "each run's rows match the model" (case: Case, pitch: Pitch?, runs: Runs) {
   set_time_limit(120s)
-  check_runs(case, stride, requests, drift: none)
+  check_runs(case, pitch, runs, drift: none)
 }
 
-test "they match with a drift" (case: Case, stride: Stride?, requests: Requests, drift: Drift) {
+test "they match with a drift" (case: Case, pitch: Pitch?, runs: Runs, drift: Drift) {
   set_time_limit(120s)
-  check_runs(case, stride, requests, drift)
+  check_runs(case, pitch, runs, drift)
 }
 
 test "they match where the drift ends in a window, in a band, beyond one or outside the range" {
@@ -686,7 +686,7 @@ test "the diagram's bands, recommended speeds and crossings are where the model 
   shaded = tags.filter(tag => tag.starts_with(`<rect class="band" `))
   strips = tags.filter(tag => tag.starts_with(`<rect class="band-strip" `))
   expect shaded.size == bands.size and strips.size == bands.size
-  for at, Run { range, causes } in bands {
+  for at, Zone { range, causes } in bands {
     left = attribute("x", shaded[at])
     expect speeds.shows(in_rpm(range.low), left)
     expect speeds.shows(in_rpm(range.high), left + attribute("width", shaded[at]))
