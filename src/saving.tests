@@ -63,7 +63,9 @@ table Opening | text: Str {
 }
 
 test "only an empty file or one that begins with <svg is replaced" (rest: List<u8>) with scenarios {
-  contents = concat([each(Opening.all).text, rest])
+  set_time_limit(120s)
+  opening = each(Opening.all).text
+  contents = each(concat([opening]), concat([opening, rest]))
   (given, target) = each(("hoist", "file"), ("hoist", "link"), ("./hoist", "./file"), ("-", "file"))
   with_tool(() => {
     scenarios.write_file("file", contents)
