@@ -1,5 +1,5 @@
-// Small gear trains for the model in model.tests. Each grows outward from its motor, so a shaft's
-// rate is known as soon as the shaft is added, and none of the program's code is needed to find it.
+// Small gear trains for the slow model. Each grows outward from its motor, so a shaft's rate is
+// known as soon as the shaft is added, and none of the program's code is needed to find it.
 pub type Teeth = Int where 1 <= it <= 6
 
 // A choice among the shafts so far. 0 is the motor's.
