@@ -51,6 +51,7 @@ table Keyword | form: Str {
 
 // What the lines so far have said.
 type Draft {
+  line_number: Int = 0,  // of the latest line
   title: Text? = none,
   speeds: Range? = none,
   margin: Margin? = none,
@@ -62,6 +63,7 @@ type Draft {
   is_in_mode: Bool = false,  // from a mode line to the next blank one
   pitch: Pitch? = none,
   runs: List<Run> = [],
+  first_line_needing_pitch: Int? = none,
   drift: Tenths? = none,
   name_keys: Set<Text> = Set(),
 }
@@ -70,15 +72,14 @@ type Draft {
 type DraftMode { name: Text, hertz_by_speed: Map<Fraction, Fraction> = Map() }
 
 pub fn parse(text: Str) -> Drive {
-  var draft = Draft {}, first_line_needing_pitch: Int? = none
-  for index, line in text.trim_prefix("\u{feff}").lines() {
-    draft.read_line(line) catch mistake { fail Error { line: index + 1, message: mistake.message } }
-    if first_line_needing_pitch is none and draft.runs.last()?.unit == :meters_per_second {
-      first_line_needing_pitch = index + 1
+  var draft = Draft {}
+  for line in text.trim_prefix("\u{feff}").lines() {
+    draft.read_line(line) catch mistake {
+      fail Error { line: draft.line_number, message: mistake.message }
     }
   }
 
-  if draft.pitch is none and first_line_needing_pitch is some(line) {
+  if draft.pitch is none and draft.first_line_needing_pitch is some(line) {
     fail Error { line, message: "a run in m/s needs a pitch line, as in: {Keyword.pitch.form}" }
   }
 
@@ -101,6 +102,7 @@ fn missing(keyword: Keyword) -> Error {
 }
 
 fn Draft.read_line(edit self, line: Str) {
+  @line_number += 1
   if line.trim_chars(blanks).is_empty() { @is_in_mode = false }
   words = split_words(line)
   first = words.first() else return
@@ -281,6 +283,9 @@ fn Draft.add_run(edit self, name: Str, speed_word: Str, unit_word: Str, leeway_w
   speed = read_positive(speed_word, "a run's speed")
   leeway = Margin.read(leeway_word) else fail Mistake { message: "the leeway {Margin.misfit}" }
   @runs.push(Run { name, speed, unit, leeway })
+  if unit is :meters_per_second and @first_line_needing_pitch is none {
+    @first_line_needing_pitch = @line_number
+  }
 }
 
 fn DraftMode.finish(self) -> Mode {
