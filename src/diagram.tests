@@ -1,6 +1,6 @@
 import ./bare_motor { BareMotor, mode }
 import ./drive_file
-import ./margin { Margin }
+import ./percentage { Percentage }
 import ./svg_tags { attribute, number_after, tags_of }
 
 fn BareMotor.drawn(self) -> Text { svg(@survey()) }
@@ -129,7 +129,7 @@ fn misleading_leaders(drawn: Str) -> List<Str> {
 
 test "a label doesn't seem to belong to the next crossing" {
   var drive = drive_file.parse(escalator)
-  drive.margin = Margin.read("0%") else panic("a margin")
+  drive.margin = Percentage.read("0%") else panic("a margin")
   expect misleading_leaders(svg(speed_map.survey(drive))) == []
 }
 

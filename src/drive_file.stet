@@ -3,8 +3,8 @@ import decimal
 import scan
 import unicode
 import ./fraction { Fraction }
-import ./margin { Margin }
 import ./modes { Measurement, Mode }
+import ./percentage { Percentage }
 import ./runs { Pitch, Run, Unit }
 import ./tenths { Range, Tenths }
 import ./train { Link, Teeth, Train, Wheel, WheelKind }
@@ -12,7 +12,7 @@ import ./train { Link, Teeth, Train, Wheel, WheelKind }
 pub data Drive {
   title: Text,
   speeds: Range,
-  margin: Margin,
+  margin: Percentage,
   train: Train,
   modes: List<Mode>,
   pitch: Pitch?,
@@ -54,7 +54,7 @@ type Draft {
   line_number: Int = 0,  // of the latest line
   title: Text? = none,
   speeds: Range? = none,
-  margin: Margin? = none,
+  margin: Percentage? = none,
   motor: Size? = none,
   shafts: List<Text> = [],
   wheels: Map<Text, Wheel> = Map(),
@@ -231,8 +231,8 @@ fn read_tenths(word: Str) -> Tenths {
   fail Mistake { message: "\"{word}\" isn't a speed to a tenth of an rpm, such as 1450.5" }
 }
 
-fn read_margin(word: Str) -> Margin {
-  Margin.read(word) else fail Mistake { message: "the margin {Margin.misfit}" }
+fn read_margin(word: Str) -> Percentage {
+  Percentage.read(word) else fail Mistake { message: "the margin {Percentage.misfit}" }
 }
 
 fn read_number(word: Str) -> Fraction {
@@ -281,7 +281,8 @@ fn Draft.add_run(edit self, name: Str, speed_word: Str, unit_word: Str, leeway_w
 
   @reserve_name(name)
   speed = read_positive(speed_word, "a run's speed")
-  leeway = Margin.read(leeway_word) else fail Mistake { message: "the leeway {Margin.misfit}" }
+  leeway = Percentage.read(leeway_word)
+    else fail Mistake { message: "the leeway {Percentage.misfit}" }
   @runs.push(Run { name, speed, unit, leeway })
   if unit is :meters_per_second and @first_line_needing_pitch is none {
     @first_line_needing_pitch = @line_number

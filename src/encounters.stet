@@ -5,8 +5,8 @@ import ./bands { Hazard }
 import ./causes { Cause }
 import ./drive_file { Drive }
 import ./fraction { Fraction }
-import ./margin { Margin }
 import ./modes { Piece }
+import ./percentage { Percentage }
 import ./spans { Span }
 import ./tenths { Range, rpm }
 import ./train { Ray }
@@ -20,13 +20,13 @@ pub data Encounter { speeds: Span, hazard: Hazard }
 pub type Tolerance { pub readonly hertz: Fraction, pub readonly speed: Fraction }
   claim 0 <= @speed.top() < @speed.bottom()
 
-pub fn Tolerance.of_crossings(margin: Margin) -> Tolerance {
+pub fn Tolerance.of_crossings(margin: Percentage) -> Tolerance {
   claim result.hertz.top() == 0 and result.speed == margin.share
 
   Tolerance { hertz: Fraction(0), speed: margin.share }
 }
 
-pub fn Tolerance.of_approaches(margin: Margin) -> Tolerance {
+pub fn Tolerance.of_approaches(margin: Percentage) -> Tolerance {
   claim result.hertz == margin.share and result.speed.top() == 0
 
   Tolerance { hertz: margin.share, speed: Fraction(0) }

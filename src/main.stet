@@ -4,14 +4,14 @@ import io
 import system
 import ./diagram
 import ./drive_file
-import ./margin { Margin }
+import ./percentage { Percentage }
 import ./report
 import ./speed_map
 
 // Finds the motor speeds at which a geared drive shakes its frame.
 data Options {
   drive: cli.FileOrDash,  // the drive file, or - for standard input
-  margin: Margin?,        // use this margin, such as 8%, in place of the file's
+  margin: Percentage?,    // use this margin, such as 8%, in place of the file's
   svg: cli.FileOrDash?,   // save the diagram, or with - print it in place of the report
 }
 

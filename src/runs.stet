@@ -1,12 +1,12 @@
 // The speeds that the drive has to run at, and how the steps' speed follows from the motor's.
 import ./fraction { Fraction }
-import ./margin { Margin }
+import ./percentage { Percentage }
 import ./train { Wheel }
 
 pub type Unit = rpm | meters_per_second
 
 // The run may be moved by the share `leeway` of its speed.
-pub data Run { name: Text, speed: Fraction, unit: Unit, leeway: Margin }
+pub data Run { name: Text, speed: Fraction, unit: Unit, leeway: Percentage }
 
 // How far the steps travel for each of the wheel's teeth.
 pub data Pitch { wheel: Wheel, millimeters: Fraction }

@@ -1,12 +1,12 @@
 // What a run asks of the motor, and how far its leeway and the drift let it be moved.
 import ./fraction { Fraction, scaling_keeps_order }
-import ./margin { Margin }
+import ./percentage { Percentage }
 import ./rounding { distance }
 import ./tenths { Tenths, is_between, rpm }
 
 // `exact` is in rpm. The run may be moved by the share `leeway` of that, and should get as much
 // room as `drift`.
-pub data Target { exact: Fraction, leeway: Margin, drift: Tenths }
+pub data Target { exact: Fraction, leeway: Percentage, drift: Tenths }
 
 pub spec fn Target.is_in_leeway(self, speed: Int) -> Bool {
   distance(speed, @exact) * @leeway.share.bottom() <= 10 * @exact.top() * @leeway.share.top()
