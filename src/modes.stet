@@ -62,6 +62,10 @@ pub fn Mode.is_measured_at(self, speed: Fraction) -> Bool {
   )
 }
 
+pub fn Mode.is_measured_throughout(self, speeds: Span) -> Bool {
+  @is_measured_at(speeds.low) and @is_measured_at(speeds.high)
+}
+
 // Returns the natural frequency at a speed, in Hz.
 pub fn Mode.frequency_at(self, speed: Fraction) -> Fraction {
   next = @measurements.partition_point(measured => measured.speed.is_below(speed))

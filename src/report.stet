@@ -65,8 +65,11 @@ fn run_table(map: SpeedMap) -> Table {
 
   var rows = List<List<Text>>()
   for outcome in map.outcomes {
+    // A row shows its wanted speed even outside the range, where `outcome.wanted` is none and the
+    // speed may be too large for Tenths. So it's rounded again here, in the same way.
+    wanted = outcome.exact.to_fixed(1)
     set_rpm = outcome.verdict.set_speed().map(speed => rpm(speed))
-    var row: List<Text> = [outcome.name, outcome.exact.to_fixed(1), set_rpm?.to_fixed(1) else "-"]
+    var row: List<Text> = [outcome.name, wanted, set_rpm?.to_fixed(1) else "-"]
     if map.step_speed_per_rpm is some(factor) {
       row.push(set_rpm?.times(factor).to_fixed(3) else "-")
     }
@@ -189,7 +192,7 @@ fn caveats(map: SpeedMap, crossing: Encounter) -> Text {
     notes.add("; outside the speed range")
   }
 
-  if not map.drive.modes[crossing.hazard.cause.mode].is_measured_at(low) {
+  if not map.drive.modes[crossing.hazard.cause.mode].is_measured_throughout(crossing.speeds) {
     notes.add("; not measured at this speed")
   }
 
@@ -200,8 +203,8 @@ fn near_miss_table(map: SpeedMap) -> Table {
   var rows = List<List<Text>>()
   for Encounter { hazard, .. } in map.near_misses {
     Hazard { range, cause } = hazard
-    is_measured =
-      [range.low, range.high].all(end => map.drive.modes[cause.mode].is_measured_at(rpm(end)))
+    speeds = Span { low: rpm(range.low), high: rpm(range.high) }
+    is_measured = map.drive.modes[cause.mode].is_measured_throughout(speeds)
     caveat = if is_measured { "" } else { "; reaches beyond the measurements" }
     rows.push([range.rpm_text(), band_of(map, hazard), cause_text(map, cause) + caveat])
   }
