@@ -12,7 +12,7 @@ import ./tenths { Range, rpm }
 import ./train { Ray }
 
 // The speeds at which a ray crosses a mode, or at which its frequency is within the margin of the
-// mode's. The hazard has that cause, and says what that rules out in the speed range.
+// mode's. The hazard names that cause, and what it rules out in the speed range.
 pub data Encounter { speeds: Span, hazard: Hazard }
 
 // What a search looks for: the speeds at which a ray is within the share `hertz` of a mode's

@@ -10,6 +10,7 @@ pub data Window { range: Range, speed: Tenths, has_band_below: Bool, has_band_ab
 
 // The speed range, and its clear windows in order of speed.
 pub type ClearSpeeds { pub readonly speed_range: Range, pub readonly windows: List<Window> }
+  // No window reaches outside the speed range.
   claim every speed: Int {
     if is_in_any(speed, @windows) { @speed_range.has(speed) }
   }
@@ -17,6 +18,7 @@ pub type ClearSpeeds { pub readonly speed_range: Range, pub readonly windows: Li
   claim every window in @windows {
     not is_in_any(window.range.low - 1, @windows) and not is_in_any(window.range.high + 1, @windows)
   }
+  // So an end is at a band unless it's an end of the range.
   claim every window in @windows {
     window.has_band_below == (window.range.low != @speed_range.low)
       and window.has_band_above == (window.range.high != @speed_range.high)
